@@ -1,0 +1,99 @@
+// Handles one connection: it runs each line that the player types, and sends what's in their
+// outbox.
+import net
+import shared_state { Tx }
+import tasks
+import server/listener
+import ./command { Command }
+import ./market { ClientId, Market, Shared }
+import ./refusal { Refusal }
+import ./words
+
+const max_line_size = 1024
+const unseated_timeout = 30m
+
+pub const options: listener.Options = listener.Options {
+  idle_timeout: unseated_timeout,
+  shutdown_timeout: 4s,
+  limits: tasks.Limits { cpu: :per_slice(10s), memory: 16 << 20 },
+}
+
+// However the connection ends, its Guest is dropped, and that frees the seat.
+unique type Guest { id: ClientId } cleanup disconnect(id)
+
+fn disconnect(id: ClientId) {
+  shared_state.change(Shared, (state, tx) => state.disconnect(edit tx, id))
+}
+
+pub fn handle_connection(edit connection: listener.Connection) {
+  guest = Guest { id: shared_state.change(Shared, (state, _) => state.connect()) }
+  connection.send("{words.welcome}\n")
+  loop {
+    outbox = shared_state.change(Shared, (state, _) => state.take_outbox(guest.id))
+    connection.send(outbox.text)
+    if outbox.has_overflowed {
+      return connection.send("You fell too far behind. Goodbye.\n")
+    }
+
+    // People make typing mistakes, so a bad line doesn't end the connection.
+    request = next_command(edit connection, guest.id) catch Refusal(refusal) {
+      refuse(guest.id, refusal)
+      continue
+    }
+
+    match request {
+      none => {}
+      some(:quit) => return connection.send("Goodbye.\n")
+      some(given) => {
+        shared_state.change(
+          Shared,
+          (state, tx) => run(edit state, edit tx, guest.id, given),
+        ) catch refusal {
+          refuse(guest.id, refusal)
+        }
+      }
+    }
+  }
+}
+
+// Returns none for a blank line, or if there's something to send before a line arrives.
+fn next_command(edit connection: listener.Connection, id: ClientId) -> Command? {
+  // A seated merchant may be thinking, or waiting for one who is. TCP keepalive drops a dead one.
+  is_seated = shared_state.read(Shared, state => state.is_seated(id))
+  connection.idle_timeout = if is_seated { forever } else { unseated_timeout }
+  connection.mark_idle()
+  line = connection.read_line_or(
+    max_line_size,
+    market.output_added_for(id),
+    () => shared_state.read(Shared, state => state.has_output(id)),
+  ) catch :too_long {
+    connection.skip_line()
+    fail Refusal.line_too_long
+  }
+
+  text = (try line).utf8_lossy()
+  if text.is_blank() { none } else { command.parse(text) }
+}
+
+fn run(edit state: Market, edit tx: Tx, id: ClientId, given: Command) {
+  match given {
+    :join(name, table_name) => state.join(edit tx, id, name, table_name)
+    :leave => state.leave(edit tx, id)
+    :help => state.tell(edit tx, id, words.help)
+    :quit => panic("the connection's loop handles quit")
+  }
+}
+
+fn refuse(id: ClientId, refusal: Refusal) {
+  shared_state.change(Shared, (state, tx) => state.tell(edit tx, id, "! {refusal.advice}"))
+}
+
+// The listener calls this whenever a connection ends, unless handle_connection returned normally.
+pub fn send_goodbye(socket: net.Conn, reason: listener.EndReason) {
+  match reason {
+    :full => _ = Net.write(socket, "The market is full. Try again later.\n")
+    :draining => _ = Net.write(socket, "The server is shutting down. Goodbye.\n")
+    :idle => _ = Net.write(socket, "You've been silent for too long. Goodbye.\n")
+    :too_long | :stopped(_) | :closed | :aborted => {}
+  }
+}
