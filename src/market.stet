@@ -3,9 +3,9 @@
 import shared_state { SharedState, Table, Tx, Visitor }
 import tasks
 import ./command { Name }
+import ./event { max_merchants }
 import ./refusal { Refusal }
 
-const max_merchants = 5
 const max_outbox_size = 256 << 10  // A client that falls further behind than this is disconnected.
 const output_added = tasks.Notify.new()
 

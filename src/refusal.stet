@@ -9,4 +9,5 @@ pub table Refusal | advice: Str {
   not_seated      | "You aren't at a table. Say: join NAME"
   name_taken      | "Someone at that table has that name."
   table_full      | "That table is full. To open another, say: join NAME TABLE"
+  not_your_turn   | "It isn't your turn."
 }

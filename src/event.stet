@@ -1,0 +1,41 @@
+// What happens in a game, and how much of it each merchant sees.
+import ./balance { Palm, Pans, Tip, Weights }
+
+pub const min_merchants = 2
+pub const max_merchants = 5
+pub const max_rounds = 12
+
+pub type Seat = Int where 0 <= it < max_merchants
+pub type Round = Int where 1 <= it <= max_rounds
+pub data Turn { round: Round, seat: Seat }
+
+// The part of a weighing that everyone sees.
+pub data Weighing { turn: Turn, pans: Pans, tip: Tip }
+
+pub type Event =
+  | turn_began(Turn)
+  | weighed(Weighing, Palm)
+  | watched(Weighing)  // a weighing, as the other merchants see it
+  | revealed(Weighing, Palm)
+  | departed(Seat)
+
+pub fn Event.seen_from(self, seat: Seat) -> Event {
+  if self is :weighed(weighing, _) and weighing.turn.seat != seat {
+    :watched(weighing)
+  } else {
+    self
+  }
+}
+
+// Whether this could have happened if the sacks had these weights.
+pub spec fn fits(weights: Weights, event: Event) -> Bool {
+  match event {
+    :weighed(weighing, palm) | :revealed(weighing, palm) => {
+      balance.tip_of(weights, weighing.pans, palm) == weighing.tip
+    }
+    :watched(weighing) => {
+      any palm: Palm { balance.tip_of(weights, weighing.pans, palm) == weighing.tip }
+    }
+    :turn_began(_) | :departed(_) => true
+  }
+}

@@ -1,0 +1,129 @@
+// The rules of one game. They use no ports: the caller supplies the deal, and tells the players.
+import ./balance { Palm, Pans, Weights }
+import ./event { Event, Seat, Turn, Weighing, fits, max_merchants, max_rounds, min_merchants }
+import ./refusal { Refusal }
+
+pub data Merchant { name: Text, is_present: Bool = true }
+
+pub type Phase = weighing | over
+
+// The weights and the history are private, so what a player is told has to come from `seen_from`.
+pub type Game {
+  weights: Weights,
+  history: List<Event>,
+  pub readonly merchants: List<Merchant>,
+  pub readonly turn: Turn,
+  pub readonly phase: Phase,
+}
+  claim balance.is_deal(@weights)
+  claim @turn.seat < @merchants.size <= max_merchants
+
+  // A sack's weight never changes.
+  claim every method { @weights == old @weights }
+
+  // All that has happened is true of the real weights.
+  claim every event in @history { fits(@weights, event) }
+
+  // A palm is revealed a round later: never sooner, and always by then.
+  claim every event in @history {
+    if event is :revealed(weighing, _) { is_a_round_later(@turn, weighing.turn) }
+  }
+  claim every event in @history {
+    if event is :weighed(weighing, palm) {
+      weighing.turn.seat < @merchants.size
+        and if is_a_round_later(@turn, weighing.turn) { @history.has(:revealed(weighing, palm)) }
+    }
+  }
+
+// Whether play has come back to the seat that had the `earlier` turn.
+spec fn is_a_round_later(now: Turn, earlier: Turn) -> Bool {
+  now.round > earlier.round + 1 or (now.round == earlier.round + 1 and now.seat >= earlier.seat)
+}
+
+// The merchants play in the order of `names`.
+pub fn Game.new(names: [Text], weights: Weights) -> Game {
+  require min_merchants <= names.size <= max_merchants
+  require balance.is_deal(weights)
+
+  turn = Turn { round: 1, seat: 0 }
+  merchants = names.map(name => Merchant { name })
+  Game { weights, history: [:turn_began(turn)], merchants, turn, phase: :weighing }
+}
+
+pub fn Game.event_count(self) -> Size { @history.size }
+
+// All that one merchant has seen, oldest first.
+pub fn Game.seen_from(self, seat: Seat) -> List<Event> {
+  // They see no rival's palm until a round later.
+  claim every event in result {
+    match event {
+      :weighed(weighing, _) => weighing.turn.seat == seat
+      :revealed(weighing, _) => is_a_round_later(@turn, weighing.turn)
+      else => true
+    }
+  }
+
+  // Nothing that they see is false.
+  claim every event in result { fits(@weights, event) }
+
+  @history.map(event => event.seen_from(seat))
+}
+
+pub fn Game.weigh(edit self, seat: Seat, pans: Pans, palm: Palm) {
+  claim succeeds == (old @phase == :weighing and seat == old @turn.seat)
+  claim if fails { identical(self, old self) }
+
+  if @phase != :weighing or seat != @turn.seat { fail Refusal.not_your_turn }
+  weighing = Weighing { turn: @turn, pans, tip: balance.tip_of(@weights, pans, palm) }
+  @history.push(:weighed(weighing, palm))
+  @end_turn()
+}
+
+// The merchant's turns are skipped from now on. A game can't go on with only one merchant.
+pub fn Game.depart(edit self, seat: Seat) {
+  require seat < @merchants.size
+
+  if @phase == :over { return }
+  @merchants[seat].is_present = false
+  @history.push(:departed(seat))
+  if @merchants.count(merchant => merchant.is_present) < min_merchants {
+    @phase = :over
+  } else if seat == @turn.seat {
+    @end_turn()
+  }
+}
+
+fn Game.end_turn(edit self) {
+  while next_turn(@turn, @merchants.size) is some(turn) {
+    @move_to(turn)
+    if @merchants[turn.seat].is_present {
+      @history.push(:turn_began(turn))
+      @phase = :weighing
+      return
+    }
+  }
+
+  @phase = :over
+}
+
+// Returns none after the last round.
+fn next_turn(turn: Turn, merchant_count: Int) -> Turn? {
+  require merchant_count <= max_merchants
+
+  if turn.seat + 1 < merchant_count { return Turn { ..turn, seat: turn.seat + 1 } }
+  if turn.round < max_rounds { Turn { round: turn.round + 1, seat: 0 } } else { none }
+}
+
+// Reveals what this seat palmed in the round before, even if its merchant has left since.
+fn Game.move_to(edit self, turn: Turn) {
+  proved require next_turn(@turn, @merchants.size) == turn
+
+  @history.append(@history.filter_map(event => reveal_at(turn, event)))
+  @turn = turn
+}
+
+fn reveal_at(turn: Turn, event: Event) -> Event? {
+  :weighed(weighing, palm) = event else return none
+  is_due = weighing.turn.seat == turn.seat and weighing.turn.round == turn.round - 1
+  if is_due { :revealed(weighing, palm) } else { none }
+}
