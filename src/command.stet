@@ -1,19 +1,25 @@
 // Reads a line that a player typed.
+import ./balance { Brass, Palm, Pans, Sacks, Side, Spice }
 import ./refusal { Refusal }
 
 // Other players see a name, so it can't hold anything that could pass for the server's words.
 pub type Name = Text where 1 <= it.size <= 20 and it.bytes.all(b => b is 'a'..='z' | '0'..='9')
 
-pub type Command = join(name: Name, table_name: Name) | leave | help | quit
+pub type Move = weigh(Pans, Palm)
+
+pub type Command = join(name: Name, table_name: Name) | start | play(Move) | leave | help | quit
 
 const default_table = "bazaar"
 
 pub fn parse(line: Str) -> Command {
-  lowered = line.lower_ascii()
-  match lowered.words().list() {
+  lowered = line.lower_ascii().replace("+", " ")  // The server writes "cumin + 3", so players may.
+  words = lowered.words().list()
+  match words {
     ["join", name] => :join(parse_name(name), parse_name(default_table))
     ["join", name, table_name] => :join(parse_name(name), parse_name(table_name))
     ["join", ..] => fail Refusal.bad_join
+    ["start"] => :start
+    ["weigh", ..] => :play(parse_weighing(words[1..]))
     ["leave"] => :leave
     ["help"] => :help
     ["quit"] => :quit
@@ -22,3 +28,28 @@ pub fn parse(line: Str) -> Command {
 }
 
 fn parse_name(word: Str) -> Name { Name.of(word) else fail Refusal.bad_name }
+
+// Reads `LEFT vs RIGHT`, where each side lists sacks, and one of them also has the palmed weight.
+fn parse_weighing(words: [Str]) -> Move {
+  [left_words, right_words] = words.split_where(word => word == "vs") else fail Refusal.bad_weighing
+  left = parse_sacks(left_words.filter(word => not is_number(word)))
+  right = parse_sacks(right_words.filter(word => not is_number(word)))
+  if left.is_empty() and right.is_empty() { fail Refusal.no_sacks }
+  if left.any(sack => right.has(sack)) { fail Refusal.sack_twice }
+
+  [number] = words.filter(is_number) else fail Refusal.bad_palm
+  brass = Brass.of(number.to_int() else fail Refusal.bad_palm) else fail Refusal.bad_palm
+  side: Side = if left_words.has(number) { :left } else { :right }
+  :weigh(Pans { left, right }, Palm { brass, side })
+}
+
+fn is_number(word: Str) -> Bool { word.bytes.all(byte => byte.is_digit()) }
+
+fn parse_sacks(words: [Str]) -> Sacks {
+  Sacks.of(words.map(word => parse_spice(word))) else fail Refusal.sack_twice
+}
+
+// Each spice has its own first letter, so any start of its name will do.
+fn parse_spice(word: Str) -> Spice {
+  Spice.all.first_where(spice => spice.name.starts_with(word)) else fail Refusal.unknown_sack
+}

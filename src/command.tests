@@ -11,6 +11,28 @@ test "a name is short and plain" {
   expect parse("join ann {name}") fails :bad_name
 }
 
+test "a weighing lists each pan's sacks, and the palm goes where its number is" {
+  pans = Pans { left: [:cumin, :mace], right: [:pepper] }
+  expect parse(each("weigh cumin mace vs pepper 3", "weigh c+m vs 3 + PEP"))
+    == :play(:weigh(pans, Palm { brass: 3, side: :right }))
+  expect parse("weigh 5 vs saffron")
+    == :play(:weigh(Pans { left: [], right: [:saffron] }, Palm { brass: 5, side: :left }))
+}
+
+test "every spice can be named by its first letter" {
+  spice = each(Spice.all)
+  expect parse_spice(spice.name[..1]) == spice
+}
+
+test "a weighing needs two pans, real sacks and one brass weight" {
+  expect parse(each("weigh", "weigh c 3", "weigh c vs m vs 3")) fails :bad_weighing
+  expect parse(each("weigh salt vs 3", "weigh cumins vs 3", "weigh c vs -3")) fails :unknown_sack
+  expect parse(each("weigh c c vs 3", "weigh c vs cumin 3")) fails :sack_twice
+  expect parse("weigh vs 3") fails :no_sacks
+  expect parse("weigh c vs m {each("", "0", "6", "1 2", "9".repeat(30))}") fails :bad_palm
+  expect parse("weigh c 2 vs m 2") fails :bad_palm
+}
+
 test "any line is a command or is refused" (line: Text) {
   _ = parse(line) catch refusal { expect refusal.advice != "" }
 }

@@ -50,6 +50,8 @@ pub fn Game.new(names: [Text], weights: Weights) -> Game {
   Game { weights, history: [:turn_began(turn)], merchants, turn, phase: :weighing }
 }
 
+pub fn Game.names(self) -> List<Text> { @merchants.map(merchant => merchant.name) }
+
 pub fn Game.event_count(self) -> Size { @history.size }
 
 // All that one merchant has seen, oldest first.

@@ -47,6 +47,78 @@ test "of seven who join at once, five get a seat" with scenarios {
   })
 }
 
+// Seats players who are named after their connections, starts a game, and returns the order of
+// play.
+fn start_game(players: [Str]) -> List<Text> {
+  for player in players { _ = say(player, "join {player}") }
+  opening = say(players[0], "start")
+  for player in players { _ = hear(player) }
+  between(opening, "Order of play: ", ".").split_text(", ").map(name => Text(name))
+}
+
+fn between(text: Str, before: Str, after: Str) -> Text {
+  (text.cut_text(before).1 else panic("no `{before}` in: {text}")).cut_text(after).0
+}
+
+// No deal can make this go any other way.
+const lopsided = "weigh anise cumin ginger vs 2"
+
+test "a rival is told the palm a round later, and not before" with scenarios {
+  with_server(() => {
+    [first, second] = start_game(["ann", "bob"]) else panic("two play")
+    expect say(first, lopsided) == """
+      You weigh. The left pan sinks: anise + cumin + ginger > 2
+      -- Round 1 of 12: {second}'s turn.
+
+      """
+    expect hear(second) == """
+      {first} weighs anise + cumin + ginger vs nothing, with a hidden palm. The left pan sinks.
+      -- Round 1 of 12: your turn. Weigh, as in: weigh cumin mace vs pepper 3
+
+      """
+    expect say(second, "weigh vs mace 5") == """
+      You weigh. The right pan sinks: nothing < mace + 5
+      {first}'s palm from round 1 is revealed: anise + cumin + ginger > 2
+      -- Round 2 of 12: {first}'s turn.
+
+      """
+  })
+}
+
+test "a game needs two merchants, and takes no more once it has begun" with scenarios {
+  with_server(() => {
+    _ = say("ann", "join ann")
+    expect say("ann", "start") == refused(:too_few)
+    expect say("ann", lopsided) == refused(:no_game)
+    _ = say("ann", "leave")
+    _ = start_game(["ann", "bob"])
+    expect say("bob", "start") == refused(:already_started)
+    expect say("cy", "join cy") == refused(:table_busy)
+  })
+}
+
+test "when everyone says start at once, one game begins" with scenarios {
+  with_server(() => {
+    for i in 0..3 { _ = say("p{i}", "join p{i}") }
+    heard = simulate(only: [], () => tasks.map_index(3, i => say("p{i}", "start") + hear("p{i}")))
+    expect heard.all(text => text.count("The game begins.") == 1)
+    expect heard.count(text => text.contains(refused(:already_started))) == 2
+  })
+}
+
+test "a dropped connection passes the turn on, and the last merchant keeps the table"
+    with scenarios {
+  with_server(() => {
+    [first, second, third] = start_game(["ann", "bob", "cy"]) else panic("three play")
+    expect say(second, lopsided) == refused(:not_your_turn)
+    close(first)
+    expect hear(second).starts_with("{first} is out of the game.\n-- Round 1 of 12: your turn.")
+    _ = say(second, "leave")
+    expect hear(third).ends_with("To play again, say: start\n")
+    expect say("di", "join di") == "di joins table bazaar. Seated: {third}, di.\n"
+  })
+}
+
 test "a bad line is refused, and the connection carries on" with scenarios {
   with_server(() => {
     expect hear("ann") == "{words.welcome}\n"

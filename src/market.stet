@@ -1,10 +1,14 @@
 // The state that all connections share: who sits at which table, and what each has yet to be sent.
 // A change runs on a draft, so one that's refused or panics leaves the state as it was.
+import random
 import shared_state { SharedState, Table, Tx, Visitor }
 import tasks
-import ./command { Name }
-import ./event { max_merchants }
+import ./balance { Weight, Weights }
+import ./command { Move, Name }
+import ./event { Seat, max_merchants, min_merchants }
+import ./game { Game }
 import ./refusal { Refusal }
+import ./words
 
 const max_outbox_size = 256 << 10  // A client that falls further behind than this is disconnected.
 const output_added = tasks.Notify.new()
@@ -20,7 +24,7 @@ data Client { table_name: Name? = none, outbox: Outbox = Outbox {} }
 data Member { id: ClientId, name: Name }
 
 // One of the game's tables. It lasts while anyone sits at it.
-data Room { members: List<Member> = [] }
+data Room { members: List<Member> = [], game: Game? = none }
 
 pub type Market {
   clients: Table<ClientId, Client> = Table(),
@@ -53,6 +57,7 @@ pub fn Market.is_seated(self, id: ClientId) -> Bool { @clients.at(id).table_name
 pub fn Market.join(edit self, edit tx: Tx, id: ClientId, name: Name, table_name: Name) {
   if @is_seated(id) { fail Refusal.already_seated }
   edit room = @rooms.get_or_insert(table_name, Room {})
+  if room.game is not none { fail Refusal.table_busy }
   if room.members.size >= max_merchants { fail Refusal.table_full }
   if room.members.any(member => member.name == name) { fail Refusal.name_taken }
   room.members.push(Member { id, name })
@@ -73,7 +78,73 @@ fn Market.vacate(edit self, edit tx: Tx, id: ClientId, table_name: Name) {
   name = room.name_of(id)
   room.members.retain(member => member.id != id)
   if room.members.is_empty() { return @rooms.remove(table_name) }
-  @tell_table(edit tx, table_name, "{name} leaves the table.")
+  if edit room.game is some(game) {
+    told = game.event_count()
+    game.depart(seat_of(game, name))
+    @tell_news(edit tx, table_name, told)
+  } else {
+    @tell_table(edit tx, table_name, "{name} leaves the table.")
+  }
+}
+
+pub fn Market.start(edit self, edit tx: Tx, id: ClientId) {
+  table_name = @table_of(id)
+  edit room = @rooms.at_to_edit(table_name)
+  if room.game is not none { fail Refusal.already_started }
+  if room.members.size < min_merchants { fail Refusal.too_few }
+  names = shuffled(room.members.map(member => Text(member.name)))
+  room.game = Game.new(names, deal())
+  @tell_table(edit tx, table_name, words.opening(names))
+  @tell_news(edit tx, table_name, 0)
+}
+
+fn deal() -> Weights {
+  weights = shuffled<Weight>([1, 2, 3, 4, 5, 6, 7, 8, 9])
+  [weights[0], weights[1], weights[2], weights[3], weights[4], weights[5]]
+}
+
+// Each shuffle has a seed of its own, so that one which players see says nothing about another.
+fn shuffled<T>(take items: List<T>) -> List<T> {
+  var rng = random.new(Random.below(Int.max_value()))
+  rng.shuffle(edit items)
+  items
+}
+
+pub fn Market.play(edit self, edit tx: Tx, id: ClientId, move: Move) {
+  table_name = @table_of(id)
+  edit room = @rooms.at_to_edit(table_name)
+  name = room.name_of(id)
+  edit game = room.game else fail Refusal.no_game
+  seat = seat_of(game, name)
+  told = game.event_count()
+  match move {
+    :weigh(pans, palm) => game.weigh(seat, pans, palm)
+  }
+
+  @tell_news(edit tx, table_name, told)
+}
+
+// Tells each merchant what they saw after the first `told` events, and clears a finished game away.
+fn Market.tell_news(edit self, edit tx: Tx, table_name: Name, told: Size) {
+  room = copy @rooms.at(table_name)
+  game = room.game else panic("news comes from a game")
+  names = game.names()
+  for member in room.members {
+    seat = seat_of(game, member.name)
+    for event in game.seen_from(seat)[told..] {
+      @tell(edit tx, member.id, words.narrate(event, names, seat))
+    }
+  }
+
+  if game.phase == :over {
+    @rooms.at_to_edit(table_name).game = none
+    @tell_table(edit tx, table_name, "The game is over. To play again, say: start")
+  }
+}
+
+fn seat_of(game: Game, name: Str) -> Seat {
+  game.merchants.find_where(merchant => merchant.name == name)
+    else panic("nobody joins a table during its game")
 }
 
 fn Market.table_of(self, id: ClientId) -> Name {

@@ -9,5 +9,14 @@ pub table Refusal | advice: Str {
   not_seated      | "You aren't at a table. Say: join NAME"
   name_taken      | "Someone at that table has that name."
   table_full      | "That table is full. To open another, say: join NAME TABLE"
+  table_busy      | "That table is in the middle of a game. To open another, say: join NAME TABLE"
+  too_few         | "A game needs at least two merchants."
+  already_started | "The game has started already."
+  no_game         | "There's no game at your table. To begin one, say: start"
+  bad_weighing    | "Say what's on each pan, as in: weigh cumin mace vs pepper 3"
+  unknown_sack    | "The sacks are anise, cumin, ginger, mace, pepper and saffron."
+  sack_twice      | "There's only one sack of each spice."
+  no_sacks        | "You need at least one sack."
+  bad_palm        | "Palm exactly one brass weight, from 1 to 5, as in: weigh cumin mace vs pepper 3"
   not_your_turn   | "It isn't your turn."
 }

@@ -78,6 +78,8 @@ fn next_command(edit connection: listener.Connection, id: ClientId) -> Command? 
 fn run(edit state: Market, edit tx: Tx, id: ClientId, given: Command) {
   match given {
     :join(name, table_name) => state.join(edit tx, id, name, table_name)
+    :start => state.start(edit tx, id)
+    :play(move) => state.play(edit tx, id, move)
     :leave => state.leave(edit tx, id)
     :help => state.tell(edit tx, id, words.help)
     :quit => panic("the connection's loop handles quit")

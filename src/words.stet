@@ -1,4 +1,6 @@
 // What the server says to players.
+import ./balance { Palm, Sacks, Side, Tip }
+import ./event { Event, Seat, Turn, Weighing, max_rounds }
 
 pub const welcome = """
   THE SPICE MERCHANTS' BALANCE
@@ -6,7 +8,80 @@ pub const welcome = """
   """
 
 pub const help = """
-  Commands:
+  There are six sacks: anise, cumin, ginger, mace, pepper and saffron.
+  Each weighs 1 to 9 lb, and no two weigh the same.
+  On your turn, put sacks on the balance, and palm a brass weight of 1 to 5 lb
+  onto either pan. Everyone sees the sacks and the tip, but your palm is only
+  revealed a round later.
+  Commands (a spice's first letter will do):
     join NAME [TABLE]            sit at a table
+    start                        begin a game with the 2 to 5 who are seated
+    weigh cumin mace vs pepper 3 weigh, and palm 3 lb onto the right pan
     leave, quit                  leave the table, or the server
   """
+
+pub fn opening(names: [Text]) -> Text {
+  """
+    The game begins. Order of play: {names.join(", ")}.
+    The sacks are anise, cumin, ginger, mace, pepper and saffron.
+    Each weighs 1 to 9 lb, and no two weigh the same.
+    """
+}
+
+// Tells an event to the merchant in `listener`'s seat, who has to be one that saw it.
+pub fn narrate(event: Event, names: [Text], listener: Seat) -> Text {
+  match event {
+    :turn_began(turn) => turn_line(turn, names, listener)
+    :weighed(weighing, palm) => "You weigh. {tip_words(weighing.tip)}: {equation(weighing, palm)}"
+    :watched(weighing) => "{names[weighing.turn.seat]} weighs {onlookers_view(weighing)}"
+    :revealed(weighing, palm) => {
+      Turn { round, seat } = weighing.turn
+      "{names[seat]}'s palm from round {round} is revealed: {equation(weighing, palm)}"
+    }
+    :departed(seat) => "{names[seat]} is out of the game."
+  }
+}
+
+fn turn_line(turn: Turn, names: [Text], listener: Seat) -> Text {
+  whose = if turn.seat == listener {
+    "your turn. Weigh, as in: weigh cumin mace vs pepper 3"
+  } else {
+    "{names[turn.seat]}'s turn."
+  }
+
+  "-- Round {turn.round} of {max_rounds}: {whose}"
+}
+
+table tip_words(tip: Tip) -> Str {
+  :left_sinks  => "The left pan sinks"
+  :level       => "The pans hang level"
+  :right_sinks => "The right pan sinks"
+}
+
+table tip_sign(tip: Tip) -> Str {
+  :left_sinks  => ">"
+  :level       => "="
+  :right_sinks => "<"
+}
+
+// This avoids `<` and `>`, which would be false of the sacks alone.
+fn onlookers_view(weighing: Weighing) -> Text {
+  pans = "{sum_of(weighing.pans.left)} vs {sum_of(weighing.pans.right)}"
+  "{pans}, with a hidden palm. {tip_words(weighing.tip)}."
+}
+
+// As in "cumin + mace > pepper + 3".
+fn equation(weighing: Weighing, palm: Palm) -> Text {
+  left = pan_words(weighing.pans.left, :left, palm)
+  right = pan_words(weighing.pans.right, :right, palm)
+  "{left} {tip_sign(weighing.tip)} {right}"
+}
+
+fn pan_words(sacks: Sacks, side: Side, palm: Palm) -> Text {
+  if palm.side != side { return sum_of(sacks) }
+  if sacks.is_empty() { "{palm.brass}" } else { "{sum_of(sacks)} + {palm.brass}" }
+}
+
+fn sum_of(sacks: Sacks) -> Text {
+  if sacks.is_empty() { "nothing" } else { sacks.map(sack => sack.name).join(" + ") }
+}
