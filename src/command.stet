@@ -1,11 +1,12 @@
 // Reads a line that a player typed.
 import ./balance { Brass, Palm, Pans, Sacks, Side, Spice }
+import ./order { Order }
 import ./refusal { Refusal }
 
 // Other players see a name, so it can't hold anything that could pass for the server's words.
 pub type Name = Text where 1 <= it.size <= 20 and it.bytes.all(b => b is 'a'..='z' | '0'..='9')
 
-pub type Move = weigh(Pans, Palm)
+pub type Move = weigh(Pans, Palm) | claim_order(Order, Sacks) | pass
 
 pub type Command = join(name: Name, table_name: Name) | start | play(Move) | leave | help | quit
 
@@ -20,6 +21,8 @@ pub fn parse(line: Str) -> Command {
     ["join", ..] => fail Refusal.bad_join
     ["start"] => :start
     ["weigh", ..] => :play(parse_weighing(words[1..]))
+    ["claim", ..] => :play(parse_claim(words[1..]))
+    ["pass"] => :play(:pass)
     ["leave"] => :leave
     ["help"] => :help
     ["quit"] => :quit
@@ -41,6 +44,14 @@ fn parse_weighing(words: [Str]) -> Move {
   brass = Brass.of(number.to_int() else fail Refusal.bad_palm) else fail Refusal.bad_palm
   side: Side = if left_words.has(number) { :left } else { :right }
   :weigh(Pans { left, right }, Palm { brass, side })
+}
+
+// Reads an order's weight, and then the sacks that are meant to make it up.
+fn parse_claim(words: [Str]) -> Move {
+  [number, _, ..] = words else fail Refusal.bad_claim
+  pounds = number.to_int() else fail Refusal.bad_claim
+  order = Order.all.first_where(each => each.pounds == pounds) else fail Refusal.no_such_order
+  :claim_order(order, parse_sacks(words[1..]))
 }
 
 fn is_number(word: Str) -> Bool { word.bytes.all(byte => byte.is_digit()) }

@@ -33,6 +33,14 @@ test "a weighing needs two pans, real sacks and one brass weight" {
   expect parse("weigh c 2 vs m 2") fails :bad_palm
 }
 
+test "a claim names an order by its weight, and lists sacks" {
+  expect parse("claim 14 cumin + m") == :play(:claim_order(:apothecary, [:cumin, :mace]))
+  expect parse(each("claim", "claim 14", "claim cumin mace")) fails :bad_claim
+  expect parse("claim {each(9, 22, -10)} cumin") fails :no_such_order
+  expect parse("claim 14 cumin cumin") fails :sack_twice
+  expect parse("claim 14 cumin 3") fails :unknown_sack
+}
+
 test "any line is a command or is refused" (line: Text) {
   _ = parse(line) catch refusal { expect refusal.advice != "" }
 }

@@ -1,5 +1,6 @@
 // What happens in a game, and how much of it each merchant sees.
-import ./balance { Palm, Pans, Tip, Weights }
+import ./balance { Palm, Pans, Sacks, Tip, Weights }
+import ./order { Order }
 
 pub const min_merchants = 2
 pub const max_merchants = 5
@@ -12,11 +13,20 @@ pub data Turn { round: Round, seat: Seat }
 // The part of a weighing that everyone sees.
 pub data Weighing { turn: Turn, pans: Pans, tip: Tip }
 
+// Sacks that were offered for an order, and the customer's verdict. Everyone sees all of it.
+pub data Claim { turn: Turn, order: Order, sacks: Sacks, is_exact: Bool }
+
+pub fn Claim.coins(self) -> Int {
+  if @is_exact { @order.coins } else { -order.fine }
+}
+
 pub type Event =
   | turn_began(Turn)
   | weighed(Weighing, Palm)
   | watched(Weighing)  // a weighing, as the other merchants see it
   | revealed(Weighing, Palm)
+  | ordered(Order)
+  | claimed(Claim)
   | departed(Seat)
 
 pub fn Event.seen_from(self, seat: Seat) -> Event {
@@ -36,6 +46,7 @@ pub spec fn fits(weights: Weights, event: Event) -> Bool {
     :watched(weighing) => {
       any palm: Palm { balance.tip_of(weights, weighing.pans, palm) == weighing.tip }
     }
-    :turn_began(_) | :departed(_) => true
+    :claimed(made) => made.is_exact == (balance.total(weights, made.sacks) == made.order.pounds)
+    :turn_began(_) | :ordered(_) | :departed(_) => true
   }
 }

@@ -1,16 +1,23 @@
 // The rules of one game. They use no ports: the caller supplies the deal, and tells the players.
-import ./balance { Palm, Pans, Weights }
-import ./event { Event, Seat, Turn, Weighing, fits, max_merchants, max_rounds, min_merchants }
+import ./balance { Palm, Pans, Sacks, Weights }
+import ./event {
+  Claim, Event, Seat, Turn, Weighing, fits, max_merchants, max_rounds, min_merchants,
+}
+import ./order { Order }
 import ./refusal { Refusal }
+
+const max_open_orders = 3
 
 pub data Merchant { name: Text, is_present: Bool = true }
 
-pub type Phase = weighing | over
+// A turn is a weighing, and then a claim or a pass.
+pub type Phase = weighing | claiming | over
 
 // The weights and the history are private, so what a player is told has to come from `seen_from`.
 pub type Game {
   weights: Weights,
   history: List<Event>,
+  orders: List<Order>,  // those not yet filled, of which the first few are open
   pub readonly merchants: List<Merchant>,
   pub readonly turn: Turn,
   pub readonly phase: Phase,
@@ -24,6 +31,11 @@ pub type Game {
   // All that has happened is true of the real weights.
   claim every event in @history { fits(@weights, event) }
 
+  // No order is paid twice, or is still on offer once it has been paid.
+  claim every order: Order {
+    @orders.count(each => each == order) + @history.count(event => fills(event, order)) <= 1
+  }
+
   // A palm is revealed a round later: never sooner, and always by then.
   claim every event in @history {
     if event is :revealed(weighing, _) { is_a_round_later(@turn, weighing.turn) }
@@ -35,22 +47,43 @@ pub type Game {
     }
   }
 
+spec fn fills(event: Event, order: Order) -> Bool {
+  event is :claimed(made) and made.is_exact and made.order == order
+}
+
 // Whether play has come back to the seat that had the `earlier` turn.
 spec fn is_a_round_later(now: Turn, earlier: Turn) -> Bool {
   now.round > earlier.round + 1 or (now.round == earlier.round + 1 and now.seat >= earlier.seat)
 }
 
-// The merchants play in the order of `names`.
-pub fn Game.new(names: [Text], weights: Weights) -> Game {
+// How many orders a game is dealt.
+pub fn order_count(merchant_count: Size) -> Size { merchant_count + 3 }
+
+// The merchants play in the order of `names`, and the customers arrive in the order of `orders`.
+pub fn Game.new(names: [Text], weights: Weights, orders: [Order]) -> Game {
   require min_merchants <= names.size <= max_merchants
   require balance.is_deal(weights)
+  require not orders.is_empty()
+  require Order.all.all(order => orders.count(each => each == order) <= 1)
 
   turn = Turn { round: 1, seat: 0 }
   merchants = names.map(name => Merchant { name })
-  Game { weights, history: [:turn_began(turn)], merchants, turn, phase: :weighing }
+  var history = orders.first_items(max_open_orders).map(order => Event.ordered(order))
+  history.push(:turn_began(turn))
+  Game { weights, history, orders, merchants, turn, phase: :weighing }
 }
 
 pub fn Game.names(self) -> List<Text> { @merchants.map(merchant => merchant.name) }
+
+pub fn Game.open_orders(self) -> [Order] { @orders.first_items(max_open_orders) }
+
+pub fn Game.coins(self, seat: Seat) -> Int {
+  @history.sum(event => if event is :claimed(made) and made.turn.seat == seat {
+    made.coins()
+  } else {
+    0
+  })
+}
 
 pub fn Game.event_count(self) -> Size { @history.size }
 
@@ -75,10 +108,41 @@ pub fn Game.weigh(edit self, seat: Seat, pans: Pans, palm: Palm) {
   claim succeeds == (old @phase == :weighing and seat == old @turn.seat)
   claim if fails { identical(self, old self) }
 
-  if @phase != :weighing or seat != @turn.seat { fail Refusal.not_your_turn }
+  @check_turn(seat, :weighing)
   weighing = Weighing { turn: @turn, pans, tip: balance.tip_of(@weights, pans, palm) }
   @history.push(:weighed(weighing, palm))
+  @phase = :claiming
+}
+
+pub fn Game.claim_order(edit self, seat: Seat, order: Order, sacks: Sacks) {
+  claim succeeds
+    == (old @phase == :claiming and seat == old @turn.seat and (old self).open_orders().has(order))
+  claim if fails { identical(self, old self) }
+
+  @check_turn(seat, :claiming)
+  at = @open_orders().find(order) else fail Refusal.no_such_order
+  is_exact = balance.total(@weights, sacks) == order.pounds
+  @history.push(:claimed(Claim { turn: @turn, order, sacks, is_exact }))
+  if is_exact {
+    _ = @orders.remove(at)
+    if @orders.get(max_open_orders - 1) is some(next) { @history.push(:ordered(next)) }
+  }
+
+  if @orders.is_empty() { @phase = :over } else { @end_turn() }
+}
+
+pub fn Game.pass(edit self, seat: Seat) {
+  claim succeeds == (old @phase == :claiming and seat == old @turn.seat)
+  claim if fails { identical(self, old self) }
+
+  @check_turn(seat, :claiming)
   @end_turn()
+}
+
+fn Game.check_turn(self, seat: Seat, phase: Phase) {
+  if @phase == :over or seat != @turn.seat { fail Refusal.not_your_turn }
+  if @phase == :weighing and phase != :weighing { fail Refusal.weigh_first }
+  if @phase == :claiming and phase != :claiming { fail Refusal.already_weighed }
 }
 
 // The merchant's turns are skipped from now on. A game can't go on with only one merchant.

@@ -68,20 +68,40 @@ test "a rival is told the palm a round later, and not before" with scenarios {
     [first, second] = start_game(["ann", "bob"]) else panic("two play")
     expect say(first, lopsided) == """
       You weigh. The left pan sinks: anise + cumin + ginger > 2
-      -- Round 1 of 12: {second}'s turn.
+      Now pass, or claim an order, as in: claim 14 cumin mace
 
       """
+    expect say(first, "pass") == "-- Round 1 of 12: {second}'s turn.\n"
     expect hear(second) == """
       {first} weighs anise + cumin + ginger vs nothing, with a hidden palm. The left pan sinks.
       -- Round 1 of 12: your turn. Weigh, as in: weigh cumin mace vs pepper 3
 
       """
-    expect say(second, "weigh vs mace 5") == """
-      You weigh. The right pan sinks: nothing < mace + 5
+    expect say(second, "weigh vs mace 5")
+      .starts_with("You weigh. The right pan sinks: nothing < mace + 5\n")
+    expect say(second, "pass") == """
       {first}'s palm from round 1 is revealed: anise + cumin + ginger > 2
       -- Round 2 of 12: {first}'s turn.
 
       """
+  })
+}
+
+test "everyone hears a claim and its verdict" with scenarios {
+  with_server(() => {
+    _ = say("ann", "join ann")
+    _ = say("bob", "join bob")
+    opening = say("ann", "start")
+    expect opening.count("New order: ") == 3
+    first = between(opening, "Order of play: ", ",")
+    pounds = between(opening, "New order: ", " lb")
+    customer = between(opening, " lb for the ", ",")
+    _ = say(first, lopsided)
+
+    // No order is as light as a single sack.
+    verdict = "{first} offers mace as {pounds} lb. Wrong! The {customer} fines them 2 coins.\n"
+    expect say(first, "claim {pounds} mace").starts_with(verdict)
+    expect hear(if first == "ann" { "bob" } else { "ann" }).contains(verdict)
   })
 }
 

@@ -7,6 +7,7 @@ import ./balance { Weight, Weights }
 import ./command { Move, Name }
 import ./event { Seat, max_merchants, min_merchants }
 import ./game { Game }
+import ./order { Order }
 import ./refusal { Refusal }
 import ./words
 
@@ -93,8 +94,9 @@ pub fn Market.start(edit self, edit tx: Tx, id: ClientId) {
   if room.game is not none { fail Refusal.already_started }
   if room.members.size < min_merchants { fail Refusal.too_few }
   names = shuffled(room.members.map(member => Text(member.name)))
-  room.game = Game.new(names, deal())
-  @tell_table(edit tx, table_name, words.opening(names))
+  orders = shuffled(copy Order.all)
+  room.game = Game.new(names, deal(), orders[..game.order_count(names.size)])
+  @tell_table(edit tx, table_name, words.opening(names, game.order_count(names.size)))
   @tell_news(edit tx, table_name, 0)
 }
 
@@ -119,6 +121,8 @@ pub fn Market.play(edit self, edit tx: Tx, id: ClientId, move: Move) {
   told = game.event_count()
   match move {
     :weigh(pans, palm) => game.weigh(seat, pans, palm)
+    :claim_order(order, sacks) => game.claim_order(seat, order, sacks)
+    :pass => game.pass(seat)
   }
 
   @tell_news(edit tx, table_name, told)

@@ -18,5 +18,9 @@ pub table Refusal | advice: Str {
   sack_twice      | "There's only one sack of each spice."
   no_sacks        | "You need at least one sack."
   bad_palm        | "Palm exactly one brass weight, from 1 to 5, as in: weigh cumin mace vs pepper 3"
+  bad_claim       | "Give an order's weight and then your sacks, as in: claim 14 cumin mace"
+  no_such_order   | "No open order has that weight."
+  weigh_first     | "You have to weigh first."
+  already_weighed | "You've weighed already. Now claim an order, or say: pass"
   not_your_turn   | "It isn't your turn."
 }

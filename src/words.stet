@@ -1,6 +1,7 @@
 // What the server says to players.
 import ./balance { Palm, Sacks, Side, Tip }
-import ./event { Event, Seat, Turn, Weighing, max_rounds }
+import ./event { Claim, Event, Seat, Turn, Weighing, max_rounds }
+import ./order { Order }
 
 pub const welcome = """
   THE SPICE MERCHANTS' BALANCE
@@ -13,18 +14,24 @@ pub const help = """
   On your turn, put sacks on the balance, and palm a brass weight of 1 to 5 lb
   onto either pan. Everyone sees the sacks and the tip, but your palm is only
   revealed a round later.
+  Then pass, or claim an order with sacks that add up to exactly its weight.
+  A right claim earns the order's coins, and a wrong one costs {order.fine}.
+  The richest merchant wins when the orders run out, or after {max_rounds} rounds.
   Commands (a spice's first letter will do):
     join NAME [TABLE]            sit at a table
     start                        begin a game with the 2 to 5 who are seated
     weigh cumin mace vs pepper 3 weigh, and palm 3 lb onto the right pan
+    claim 14 cumin mace          offer those sacks for the 14 lb order
+    pass                         end your turn without a claim
     leave, quit                  leave the table, or the server
   """
 
-pub fn opening(names: [Text]) -> Text {
+pub fn opening(names: [Text], order_count: Int) -> Text {
   """
     The game begins. Order of play: {names.join(", ")}.
     The sacks are anise, cumin, ginger, mace, pepper and saffron.
     Each weighs 1 to 9 lb, and no two weigh the same.
+    {order_count} customers will come today.
     """
 }
 
@@ -32,12 +39,19 @@ pub fn opening(names: [Text]) -> Text {
 pub fn narrate(event: Event, names: [Text], listener: Seat) -> Text {
   match event {
     :turn_began(turn) => turn_line(turn, names, listener)
-    :weighed(weighing, palm) => "You weigh. {tip_words(weighing.tip)}: {equation(weighing, palm)}"
+    :weighed(weighing, palm) => {
+      """
+        You weigh. {tip_words(weighing.tip)}: {equation(weighing, palm)}
+        Now pass, or claim an order, as in: claim 14 cumin mace
+        """
+    }
     :watched(weighing) => "{names[weighing.turn.seat]} weighs {onlookers_view(weighing)}"
     :revealed(weighing, palm) => {
       Turn { round, seat } = weighing.turn
       "{names[seat]}'s palm from round {round} is revealed: {equation(weighing, palm)}"
     }
+    :ordered(order) => "New order: {order_words(order)}."
+    :claimed(made) => "{names[made.turn.seat]} offers {offer_words(made)}. {verdict_words(made)}"
     :departed(seat) => "{names[seat]} is out of the game."
   }
 }
@@ -50,6 +64,20 @@ fn turn_line(turn: Turn, names: [Text], listener: Seat) -> Text {
   }
 
   "-- Round {turn.round} of {max_rounds}: {whose}"
+}
+
+fn order_words(order: Order) -> Text {
+  "{order.pounds} lb for the {order.name}, who pays {order.coins} coins"
+}
+
+fn offer_words(made: Claim) -> Text { "{sum_of(made.sacks)} as {made.order.pounds} lb" }
+
+fn verdict_words(made: Claim) -> Text {
+  if made.is_exact {
+    "Exact! The {made.order.name} pays {made.coins()} coins."
+  } else {
+    "Wrong! The {made.order.name} fines them {-made.coins()} coins."
+  }
 }
 
 table tip_words(tip: Tip) -> Str {
