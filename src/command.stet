@@ -8,7 +8,15 @@ pub type Name = Text where 1 <= it.size <= 20 and it.bytes.all(b => b is 'a'..='
 
 pub type Move = weigh(Pans, Palm) | claim_order(Order, Sacks) | pass
 
-pub type Command = join(name: Name, table_name: Name) | start | play(Move) | leave | help | quit
+pub type Command =
+  | join(name: Name, table_name: Name)
+  | start
+  | play(Move)
+  | look
+  | clues
+  | leave
+  | help
+  | quit
 
 const default_table = "bazaar"
 
@@ -23,6 +31,8 @@ pub fn parse(line: Str) -> Command {
     ["weigh", ..] => :play(parse_weighing(words[1..]))
     ["claim", ..] => :play(parse_claim(words[1..]))
     ["pass"] => :play(:pass)
+    ["look"] => :look
+    ["clues"] => :clues
     ["leave"] => :leave
     ["help"] => :help
     ["quit"] => :quit

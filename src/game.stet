@@ -77,6 +77,8 @@ pub fn Game.names(self) -> List<Text> { @merchants.map(merchant => merchant.name
 
 pub fn Game.open_orders(self) -> [Order] { @orders.first_items(max_open_orders) }
 
+pub fn Game.unfilled_count(self) -> Size { @orders.size }
+
 pub fn Game.coins(self, seat: Seat) -> Int {
   @history.sum(event => if event is :claimed(made) and made.turn.seat == seat {
     made.coins()

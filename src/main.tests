@@ -105,11 +105,44 @@ test "everyone hears a claim and its verdict" with scenarios {
   })
 }
 
+test "clues and look keep a palm secret too" with scenarios {
+  with_server(() => {
+    [first, second] = start_game(["ann", "bob"]) else panic("two play")
+    expect say(first, "clues") == "You have no clues yet.\n"
+    _ = say(first, lopsided)
+    _ = hear(second)
+    expect say(first, "clues") == "anise + cumin + ginger > 2  (only you know this)\n"
+    expect say(second, "clues")
+      == "{first} weighed anise + cumin + ginger vs nothing, with a hidden palm. The left pan sinks.\n"
+
+    overview = say(first, "look")
+    expect overview.count("Order: ") == 3
+    expect overview.ends_with("Now pass, or claim an order, as in: claim 14 cumin mace\n")
+    pounds = between(overview, "Order: ", " lb")
+    _ = say(first, "claim {pounds} mace")
+    expect say(second, "look").ends_with("""
+      Orders left to fill: 5. Coins: {first} -2, {second} 0.
+      -- Round 1 of 12: your turn. Weigh, as in: weigh cumin mace vs pepper 3
+
+      """)
+
+    _ = say(second, "weigh vs mace 5\npass")
+    expect say(second, "clues") == """
+      anise + cumin + ginger > 2
+      mace is not {pounds}
+      nothing < mace + 5  (only you know this)
+
+      """
+  })
+}
+
 test "a game needs two merchants, and takes no more once it has begun" with scenarios {
   with_server(() => {
     _ = say("ann", "join ann")
     expect say("ann", "start") == refused(:too_few)
     expect say("ann", lopsided) == refused(:no_game)
+    expect say("ann", "clues") == refused(:no_game)
+    expect say("ann", "look") == "Table bazaar is waiting for someone to say start. Seated: ann.\n"
     _ = say("ann", "leave")
     _ = start_game(["ann", "bob"])
     expect say("bob", "start") == refused(:already_started)

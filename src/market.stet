@@ -62,7 +62,7 @@ pub fn Market.join(edit self, edit tx: Tx, id: ClientId, name: Name, table_name:
   if room.members.size >= max_merchants { fail Refusal.table_full }
   if room.members.any(member => member.name == name) { fail Refusal.name_taken }
   room.members.push(Member { id, name })
-  names = room.members.map(member => member.name).join(", ")
+  names = room.names().join(", ")
   @clients.at_to_edit(id).table_name = table_name
   @tell_table(edit tx, table_name, "{name} joins table {table_name}. Seated: {names}.")
 }
@@ -93,7 +93,7 @@ pub fn Market.start(edit self, edit tx: Tx, id: ClientId) {
   edit room = @rooms.at_to_edit(table_name)
   if room.game is not none { fail Refusal.already_started }
   if room.members.size < min_merchants { fail Refusal.too_few }
-  names = shuffled(room.members.map(member => Text(member.name)))
+  names = shuffled(room.names())
   orders = shuffled(copy Order.all)
   room.game = Game.new(names, deal(), orders[..game.order_count(names.size)])
   @tell_table(edit tx, table_name, words.opening(names, game.order_count(names.size)))
@@ -128,6 +128,25 @@ pub fn Market.play(edit self, edit tx: Tx, id: ClientId, move: Move) {
   @tell_news(edit tx, table_name, told)
 }
 
+pub fn Market.look(edit self, edit tx: Tx, id: ClientId) {
+  table_name = @table_of(id)
+  room = @rooms.at(table_name)
+  text = if room.game is some(game) {
+    words.overview(game, seat_of(game, room.name_of(id)))
+  } else {
+    "Table {table_name} is waiting for someone to say start. Seated: {room.names().join(", ")}."
+  }
+
+  @tell(edit tx, id, text)
+}
+
+pub fn Market.list_clues(edit self, edit tx: Tx, id: ClientId) {
+  room = @rooms.at(@table_of(id))
+  game = room.game else fail Refusal.no_game
+  text = words.clues(game.seen_from(seat_of(game, room.name_of(id))), game.names())
+  @tell(edit tx, id, text)
+}
+
 // Tells each merchant what they saw after the first `told` events, and clears a finished game away.
 fn Market.tell_news(edit self, edit tx: Tx, table_name: Name, told: Size) {
   room = copy @rooms.at(table_name)
@@ -154,6 +173,8 @@ fn seat_of(game: Game, name: Str) -> Seat {
 fn Market.table_of(self, id: ClientId) -> Name {
   @clients.at(id).table_name else fail Refusal.not_seated
 }
+
+fn Room.names(self) -> List<Text> { @members.map(member => Text(member.name)) }
 
 fn Room.name_of(self, id: ClientId) -> Name {
   @members.first_where(member => member.id == id)?.name else panic("a seated client is a member")

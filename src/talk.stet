@@ -80,6 +80,8 @@ fn run(edit state: Market, edit tx: Tx, id: ClientId, given: Command) {
     :join(name, table_name) => state.join(edit tx, id, name, table_name)
     :start => state.start(edit tx, id)
     :play(move) => state.play(edit tx, id, move)
+    :look => state.look(edit tx, id)
+    :clues => state.list_clues(edit tx, id)
     :leave => state.leave(edit tx, id)
     :help => state.tell(edit tx, id, words.help)
     :quit => panic("the connection's loop handles quit")

@@ -1,12 +1,15 @@
 // What the server says to players.
 import ./balance { Palm, Sacks, Side, Tip }
 import ./event { Claim, Event, Seat, Turn, Weighing, max_rounds }
+import ./game { Game }
 import ./order { Order }
 
 pub const welcome = """
   THE SPICE MERCHANTS' BALANCE
   To sit down, say: join NAME. For the rules, say: help
   """
+
+const claim_prompt = "Now pass, or claim an order, as in: claim 14 cumin mace"
 
 pub const help = """
   There are six sacks: anise, cumin, ginger, mace, pepper and saffron.
@@ -23,6 +26,8 @@ pub const help = """
     weigh cumin mace vs pepper 3 weigh, and palm 3 lb onto the right pan
     claim 14 cumin mace          offer those sacks for the 14 lb order
     pass                         end your turn without a claim
+    look                         show the orders, the coins and whose turn it is
+    clues                        list all that you've learned
     leave, quit                  leave the table, or the server
   """
 
@@ -42,7 +47,7 @@ pub fn narrate(event: Event, names: [Text], listener: Seat) -> Text {
     :weighed(weighing, palm) => {
       """
         You weigh. {tip_words(weighing.tip)}: {equation(weighing, palm)}
-        Now pass, or claim an order, as in: claim 14 cumin mace
+        {claim_prompt}
         """
     }
     :watched(weighing) => "{names[weighing.turn.seat]} weighs {onlookers_view(weighing)}"
@@ -54,6 +59,48 @@ pub fn narrate(event: Event, names: [Text], listener: Seat) -> Text {
     :claimed(made) => "{names[made.turn.seat]} offers {offer_words(made)}. {verdict_words(made)}"
     :departed(seat) => "{names[seat]} is out of the game."
   }
+}
+
+pub fn overview(game: Game, listener: Seat) -> Text {
+  var lines = game.open_orders().map(order => "Order: {order_words(order)}.")
+  purses =
+    List.filled_by(game.merchants.size, seat => "{game.merchants[seat].name} {game.coins(seat)}")
+  lines.push("Orders left to fill: {game.unfilled_count()}. Coins: {purses.join(", ")}.")
+  is_claiming = game.phase == :claiming and game.turn.seat == listener
+  lines.push(if is_claiming { claim_prompt } else { turn_line(game.turn, game.names(), listener) })
+  lines.join("\n")
+}
+
+// Lists what a merchant has seen of the weights, and leaves the deductions to them.
+pub fn clues(seen: [Event], names: [Text]) -> Text {
+  lines = seen.filter_map(event => clue_words(event, seen, names))
+  if lines.is_empty() { "You have no clues yet." } else { lines.join("\n") }
+}
+
+// A weighing is listed once, with its palm if that has been seen.
+fn clue_words(event: Event, seen: [Event], names: [Text]) -> Text? {
+  match event {
+    :weighed(weighing, palm) => {
+      secrecy = if revealed_palm(weighing, seen) is none { "  (only you know this)" } else { "" }
+      "{equation(weighing, palm)}{secrecy}"
+    }
+    :watched(weighing) => match revealed_palm(weighing, seen) {
+      some(palm) => equation(weighing, palm)
+      none => "{names[weighing.turn.seat]} weighed {onlookers_view(weighing)}"
+    }
+    :claimed(made) => {
+      "{sum_of(made.sacks)} {if made.is_exact { "=" } else { "is not" }} {made.order.pounds}"
+    }
+    :turn_began(_) | :revealed(_, _) | :ordered(_) | :departed(_) => none
+  }
+}
+
+fn revealed_palm(weighing: Weighing, seen: [Event]) -> Palm? {
+  for event in seen {
+    if event is :revealed(shown, palm) and shown == weighing { return palm }
+  }
+
+  none
 }
 
 fn turn_line(turn: Turn, names: [Text], listener: Seat) -> Text {
