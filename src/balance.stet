@@ -2,8 +2,10 @@
 
 pub type Spice = anise | cumin | ginger | mace | pepper | saffron
 
+pub const max_brass = 5
+
 pub type Weight = u8 where 1 <= it <= 9
-pub type Brass = Int where 1 <= it <= 5
+pub type Brass = Int where 1 <= it <= max_brass
 
 // A weight for each sack, in the order of Spice's cases.
 pub type Weights = [Weight; 6]
