@@ -102,6 +102,7 @@ fn judge(made: Claim, at: Size, seen: [Event], candidates: [Candidate]) -> Judgm
     invariant every done in candidates[..index] {
       if is_exact(done.weights, made) != made.is_exact { done.outlasted < since }
     }
+
     invariant since == 0 or not is_settled(made, seen, since - 1)
 
     if is_exact(candidate.weights, made) != made.is_exact {

@@ -1,12 +1,11 @@
 // Reads a line that a player typed.
 import ./balance { Brass, Palm, Pans, Sacks, Side, Spice }
+import ./game { Move }
 import ./order { Order }
 import ./refusal { Refusal }
 
 // Other players see a name, so it can't hold anything that could pass for the server's words.
 pub type Name = Text where 1 <= it.size <= 20 and it.bytes.all(b => b is 'a'..='z' | '0'..='9')
-
-pub type Move = weigh(Pans, Palm) | claim_order(Order, Sacks) | pass
 
 pub type Command =
   | join(name: Name, table_name: Name)

@@ -10,6 +10,8 @@ const max_open_orders = 3
 
 pub data Merchant { name: Text, is_present: Bool = true }
 
+pub type Move = weigh(Pans, Palm) | claim_order(Order, Sacks) | pass
+
 // A turn is a weighing, and then a claim or a pass.
 pub type Phase = weighing | claiming | over
 
@@ -87,6 +89,23 @@ pub fn Game.coins(self, seat: Seat) -> Int {
   })
 }
 
+// The richest of the merchants who stayed to the end.
+pub fn Game.winners(self) -> List<Seat> {
+  var present = List<Seat>()
+  for seat, merchant in @merchants {
+    if merchant.is_present { present.push(seat) }
+  }
+
+  present.filter(seat => present.all(rival => @coins(rival) <= @coins(seat)))
+}
+
+// The weights stay secret until the game is over.
+pub fn Game.final_weights(self) -> Weights? {
+  claim (result is not none) == (@phase == :over)
+
+  if @phase == :over { @weights } else { none }
+}
+
 pub fn Game.event_count(self) -> Size { @history.size }
 
 // All that one merchant has seen, oldest first.
@@ -106,7 +125,15 @@ pub fn Game.seen_from(self, seat: Seat) -> List<Event> {
   @history.map(event => event.seen_from(seat))
 }
 
-pub fn Game.weigh(edit self, seat: Seat, pans: Pans, palm: Palm) {
+pub fn Game.play(edit self, seat: Seat, move: Move) {
+  match move {
+    :weigh(pans, palm) => @weigh(seat, pans, palm)
+    :claim_order(order, sacks) => @claim_order(seat, order, sacks)
+    :pass => @pass(seat)
+  }
+}
+
+fn Game.weigh(edit self, seat: Seat, pans: Pans, palm: Palm) {
   claim succeeds == (old @phase == :weighing and seat == old @turn.seat)
   claim if fails { identical(self, old self) }
 
@@ -116,7 +143,7 @@ pub fn Game.weigh(edit self, seat: Seat, pans: Pans, palm: Palm) {
   @phase = :claiming
 }
 
-pub fn Game.claim_order(edit self, seat: Seat, order: Order, sacks: Sacks) {
+fn Game.claim_order(edit self, seat: Seat, order: Order, sacks: Sacks) {
   claim succeeds
     == (old @phase == :claiming and seat == old @turn.seat and (old self).open_orders().has(order))
   claim if fails { identical(self, old self) }
@@ -133,7 +160,7 @@ pub fn Game.claim_order(edit self, seat: Seat, order: Order, sacks: Sacks) {
   if @orders.is_empty() { @phase = :over } else { @end_turn() }
 }
 
-pub fn Game.pass(edit self, seat: Seat) {
+fn Game.pass(edit self, seat: Seat) {
   claim succeeds == (old @phase == :claiming and seat == old @turn.seat)
   claim if fails { identical(self, old self) }
 

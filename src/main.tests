@@ -136,6 +136,23 @@ test "clues and look keep a palm secret too" with scenarios {
   })
 }
 
+test "after the last round everyone gets the same reckoning, and they can play again"
+    with scenarios {
+  with_server(() => {
+    players = start_game(["ann", "bob"])
+    pounds = between(say(players[0], "look"), "Order: ", " lb")
+    _ = say(players[0], "{lopsided}\nclaim {pounds} mace")
+    var ending = ""
+    for turn in 1..24 { ending = say(players[turn % 2], "{lopsided}\npass") }
+
+    report = between(ending + hear(players[1]), "== The reckoning ==", "To play again")
+    expect report.contains("as {pounds} lb was wrong.\n    Certain to fail from the start.\n")
+    expect report.ends_with("{players[1]} wins!\n")
+    expect hear(players[0]).ends_with("{report}To play again, say: start\n")
+    expect say("ann", "start").starts_with("The game begins.")
+  })
+}
+
 test "a game needs two merchants, and takes no more once it has begun" with scenarios {
   with_server(() => {
     _ = say("ann", "join ann")

@@ -4,9 +4,9 @@ import random
 import shared_state { SharedState, Table, Tx, Visitor }
 import tasks
 import ./balance { Weight, Weights }
-import ./command { Move, Name }
+import ./command { Name }
 import ./event { Seat, max_merchants, min_merchants }
-import ./game { Game }
+import ./game { Game, Move }
 import ./order { Order }
 import ./refusal { Refusal }
 import ./words
@@ -18,8 +18,11 @@ pub shared port Shared = SharedState<Market>
 
 pub type ClientId = distinct Int
 
+// A reckoning takes too long to work out in a change, so each connection is given the game instead.
+pub type Message = lines(Text) | reckoning(Game)
+
 // What a client has yet to be sent. If it has overflowed, the connection ends after that.
-pub data Outbox { text: Text = "", has_overflowed: Bool = false }
+pub data Outbox { messages: List<Message> = [], text_size: Size = 0, has_overflowed: Bool = false }
 
 data Client { table_name: Name? = none, outbox: Outbox = Outbox {} }
 data Member { id: ClientId, name: Name }
@@ -119,12 +122,7 @@ pub fn Market.play(edit self, edit tx: Tx, id: ClientId, move: Move) {
   edit game = room.game else fail Refusal.no_game
   seat = seat_of(game, name)
   told = game.event_count()
-  match move {
-    :weigh(pans, palm) => game.weigh(seat, pans, palm)
-    :claim_order(order, sacks) => game.claim_order(seat, order, sacks)
-    :pass => game.pass(seat)
-  }
-
+  game.play(seat, move)
   @tell_news(edit tx, table_name, told)
 }
 
@@ -161,7 +159,8 @@ fn Market.tell_news(edit self, edit tx: Tx, table_name: Name, told: Size) {
 
   if game.phase == :over {
     @rooms.at_to_edit(table_name).game = none
-    @tell_table(edit tx, table_name, "The game is over. To play again, say: start")
+    for member in room.members { @post(edit tx, member.id, :reckoning(game)) }
+    @tell_table(edit tx, table_name, "To play again, say: start")
   }
 }
 
@@ -186,15 +185,24 @@ fn Market.tell_table(edit self, edit tx: Tx, table_name: Name, text: Str) {
 
 // Queues one or more lines for a client.
 pub fn Market.tell(edit self, edit tx: Tx, id: ClientId, text: Str) {
+  @post(edit tx, id, :lines(text))
+}
+
+// A finished game isn't counted toward the limit, since the lines that told it were.
+fn Market.post(edit self, edit tx: Tx, id: ClientId, take message: Message) {
   edit outbox = @clients.at_to_edit(id).outbox
-  if outbox.text.size + text.size > max_outbox_size { outbox.has_overflowed = true }
-  if not outbox.has_overflowed { outbox.text.add("{text}\n") }
+  if outbox.has_overflowed { return }
+  if message is :lines(text) { outbox.text_size += text.size }
+  outbox.has_overflowed = outbox.text_size > max_outbox_size
+  outbox.messages.push(message)
   tx.wake_all(output_added_for(id))
 }
 
 pub fn output_added_for(id: ClientId) -> tasks.Notify { output_added.derive(Int(id)) }
 
-pub fn Market.has_output(self, id: ClientId) -> Bool { @clients.at(id).outbox != Outbox {} }
+pub fn Market.has_output(self, id: ClientId) -> Bool {
+  not @clients.at(id).outbox.messages.is_empty()
+}
 
 pub fn Market.take_outbox(edit self, id: ClientId) -> Outbox {
   replace(edit @clients.at_to_edit(id).outbox, Outbox {})

@@ -1,11 +1,13 @@
 // Handles one connection: it runs each line that the player types, and sends what's in their
 // outbox.
+import cores
 import net
 import shared_state { Tx }
 import tasks
 import server/listener
 import ./command { Command }
-import ./market { ClientId, Market, Shared }
+import ./market { ClientId, Market, Message, Shared }
+import ./reckoning
 import ./refusal { Refusal }
 import ./words
 
@@ -30,7 +32,7 @@ pub fn handle_connection(edit connection: listener.Connection) {
   connection.send("{words.welcome}\n")
   loop {
     outbox = shared_state.change(Shared, (state, _) => state.take_outbox(guest.id))
-    connection.send(outbox.text)
+    for message in outbox.messages { deliver(edit connection, message) }
     if outbox.has_overflowed {
       return connection.send("You fell too far behind. Goodbye.\n")
     }
@@ -52,6 +54,19 @@ pub fn handle_connection(edit connection: listener.Connection) {
           refuse(guest.id, refusal)
         }
       }
+    }
+  }
+}
+
+fn deliver(edit connection: listener.Connection, message: Message) {
+  match message {
+    :lines(text) => connection.send("{text}\n")
+    :reckoning(game) => {
+      connection.flush()
+
+      // This only comes to nothing if the listener has canceled the connection.
+      text = cores.compute(() => reckoning.report(game)) else fail listener.EndReason.aborted
+      connection.send("{text}\n")
     }
   }
 }

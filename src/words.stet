@@ -88,14 +88,12 @@ fn clue_words(event: Event, seen: [Event], names: [Text]) -> Text? {
       some(palm) => equation(weighing, palm)
       none => "{names[weighing.turn.seat]} weighed {onlookers_view(weighing)}"
     }
-    :claimed(made) => {
-      "{sum_of(made.sacks)} {if made.is_exact { "=" } else { "is not" }} {made.order.pounds}"
-    }
+    :claimed(made) => claim_fact(made)
     :turn_began(_) | :revealed(_, _) | :ordered(_) | :departed(_) => none
   }
 }
 
-fn revealed_palm(weighing: Weighing, seen: [Event]) -> Palm? {
+pub fn revealed_palm(weighing: Weighing, seen: [Event]) -> Palm? {
   for event in seen {
     if event is :revealed(shown, palm) and shown == weighing { return palm }
   }
@@ -117,7 +115,11 @@ fn order_words(order: Order) -> Text {
   "{order.pounds} lb for the {order.name}, who pays {order.coins} coins"
 }
 
-fn offer_words(made: Claim) -> Text { "{sum_of(made.sacks)} as {made.order.pounds} lb" }
+pub fn offer_words(made: Claim) -> Text { "{sum_of(made.sacks)} as {made.order.pounds} lb" }
+
+pub fn claim_fact(made: Claim) -> Text {
+  "{sum_of(made.sacks)} {if made.is_exact { "=" } else { "is not" }} {made.order.pounds}"
+}
 
 fn verdict_words(made: Claim) -> Text {
   if made.is_exact {
@@ -140,13 +142,13 @@ table tip_sign(tip: Tip) -> Str {
 }
 
 // This avoids `<` and `>`, which would be false of the sacks alone.
-fn onlookers_view(weighing: Weighing) -> Text {
+pub fn onlookers_view(weighing: Weighing) -> Text {
   pans = "{sum_of(weighing.pans.left)} vs {sum_of(weighing.pans.right)}"
   "{pans}, with a hidden palm. {tip_words(weighing.tip)}."
 }
 
 // As in "cumin + mace > pepper + 3".
-fn equation(weighing: Weighing, palm: Palm) -> Text {
+pub fn equation(weighing: Weighing, palm: Palm) -> Text {
   left = pan_words(weighing.pans.left, :left, palm)
   right = pan_words(weighing.pans.right, :right, palm)
   "{left} {tip_sign(weighing.tip)} {right}"

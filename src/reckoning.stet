@@ -1,0 +1,86 @@
+// The end of a game: the true weights, the winner, and when each claim became certain.
+import ./balance { Spice }
+import ./certainty { Judgment }
+import ./event { Claim, Event, Seat }
+import ./game { Game }
+import ./words
+
+// This tries every deal against each merchant's evidence, so keep it out of the shared state.
+pub fn report(game: Game) -> Text {
+  weights = game.final_weights() else panic("only a finished game has a reckoning")
+  sacks = Spice.all.map(spice => "{spice.name} {weights[Int(spice)]}")
+  var lines: List<Text> = ["== The reckoning ==", "The sacks weighed: {sacks.join(", ")}."]
+  for seat in 0..game.merchants.size { lines.append(account_of(game, seat)) }
+  lines.push(winners_line(game))
+  lines.join("\n")
+}
+
+fn account_of(game: Game, seat: Seat) -> List<Text> {
+  names = game.names()
+  seen = game.seen_from(seat)
+  absence = if game.merchants[seat].is_present { "" } else { ", but left" }
+  var lines: List<Text> = [
+    "{names[seat]} has {game.coins(seat).with_noun("coin", "coins")}{absence}.",
+  ]
+  for judgment in certainty.judge_claims(seen, seat) {
+    made = judgment.made
+    verdict = if made.is_exact { "exact" } else { "wrong" }
+    lines.push("  Round {made.turn.round}: {words.offer_words(made)} was {verdict}.")
+    lines.push("    {certainty_words(judgment, seen, names)}")
+  }
+
+  for event in seen {
+    if event is :weighed(weighing, palm) and words.revealed_palm(weighing, seen) is none {
+      lines.push(
+        "  Still palmed from round {weighing.turn.round}: {words.equation(weighing, palm)}"
+      )
+    }
+  }
+
+  lines
+}
+
+fn certainty_words(judgment: Judgment, seen: [Event], names: [Text]) -> Text {
+  match judgment.certainty {
+    :certain(since) => {
+      label = if judgment.made.is_exact { "Certain" } else { "Certain to fail" }
+      if since == 0 {
+        "{label} from the start."
+      } else {
+        "{label} {moment_of(seen[since - 1], names)}"
+      }
+    }
+    :gamble(exact, possible) => {
+      odds = "{exact.with_commas()} of {possible.with_commas()} possible sets of weights"
+      "A gamble until the verdict: {odds} made it exact."
+    }
+  }
+}
+
+fn moment_of(clue: Event, names: [Text]) -> Text {
+  match clue {
+    :weighed(weighing, palm) => {
+      "since round {weighing.turn.round}, from their own weighing: {words.equation(weighing, palm)}"
+    }
+    :watched(weighing) => {
+      weigher = names[weighing.turn.seat]
+      "since round {weighing.turn.round}, from watching {weigher} weigh {words.onlookers_view(weighing)}"
+    }
+    :revealed(weighing, palm) => {
+      weigher = names[weighing.turn.seat]
+      "since round {weighing.turn.round + 1}, from {weigher}'s revealed palm: {words.equation(weighing, palm)}"
+    }
+    :claimed(made) => {
+      "since round {made.turn.round}, from {names[made.turn.seat]}'s claim: {words.claim_fact(made)}"
+    }
+    :turn_began(_) | :ordered(_) | :departed(_) => panic("this event rules out no weights")
+  }
+}
+
+fn winners_line(game: Game) -> Text {
+  names = game.winners().map(seat => game.merchants[seat].name)
+  match names {
+    [name] => "{name} wins!"
+    else => "{names.join(" and ")} share the win."
+  }
+}
