@@ -27,6 +27,11 @@ pub type Game {
   claim balance.is_deal(@weights)
   claim @turn.seat < @merchants.size <= max_merchants
 
+  // Play never waits for a merchant who has left. `move_to` passes through their seat on its way.
+  claim every method except [move_to] {
+    if not (old self).is_stuck() { not @is_stuck() }
+  }
+
   // A sack's weight never changes.
   claim every method { @weights == old @weights }
 
@@ -49,6 +54,8 @@ pub type Game {
     }
   }
 
+spec fn Game.is_stuck(self) -> Bool { @phase != :over and not @merchants[@turn.seat].is_present }
+
 spec fn fills(event: Event, order: Order) -> Bool {
   event is :claimed(made) and made.is_exact and made.order == order
 }
@@ -67,6 +74,7 @@ pub fn Game.new(names: [Text], weights: Weights, orders: [Order]) -> Game {
   require balance.is_deal(weights)
   require not orders.is_empty()
   require Order.all.all(order => orders.count(each => each == order) <= 1)
+  claim not result.is_stuck()
 
   turn = Turn { round: 1, seat: 0 }
   merchants = names.map(name => Merchant { name })
@@ -119,6 +127,15 @@ pub fn Game.seen_from(self, seat: Seat) -> List<Event> {
     }
   }
 
+  // They see everything else, and a rival's weighing without its palm.
+  claim result.size == @history.size
+  claim every at, event in @history {
+    match event {
+      :weighed(weighing, _) if weighing.turn.seat != seat => result[at] == :watched(weighing)
+      else => result[at] == event
+    }
+  }
+
   // Nothing that they see is false.
   claim every event in result { fits(@weights, event) }
 
@@ -136,6 +153,12 @@ pub fn Game.play(edit self, seat: Seat, move: Move) {
 fn Game.weigh(edit self, seat: Seat, pans: Pans, palm: Palm) {
   claim succeeds == (old @phase == :weighing and seat == old @turn.seat)
   claim if fails { identical(self, old self) }
+  claim if succeeds {
+    @history.last() is some(:weighed(recorded, palmed))
+      and recorded.turn == @turn
+      and recorded.pans == pans
+      and palmed == palm
+  }
 
   @check_turn(seat, :weighing)
   weighing = Weighing { turn: @turn, pans, tip: balance.tip_of(@weights, pans, palm) }

@@ -1,3 +1,6 @@
+import sim
+import ./balance { Spice, Tip }
+
 const sample: Weights = [1, 2, 4, 5, 7, 9]
 const ginger_alone = Pans { left: [:ginger], right: [] }
 const four_right = Palm { brass: 4, side: :right }
@@ -110,4 +113,109 @@ test "the game ends when the last order is filled" {
   game.play_claim(:abbot, [:anise, :pepper, :saffron])
   expect game.phase == :over
   expect game.coins(0) == 8 and game.coins(1) == 7
+}
+
+// A plain model of a game with the sample weights, written from the rules that players are given.
+type Model {
+  present: List<Bool>,
+  coins: List<Int>,
+  orders: List<Order>,
+  turns_done: Int = 0,
+  palms: List<(Int, Palm)> = [],  // each with the number of turns that came before it
+  is_over: Bool = false,
+}
+
+fn Model.seat(self) -> Seat { @turns_done % @present.size }
+
+fn Model.end_turn(edit self) {
+  loop {
+    if @turns_done + 1 == 12 * @present.size { @is_over = true }
+    if @is_over { return }
+    @turns_done += 1
+    if @present[@seat()] { return }
+  }
+}
+
+fn Model.claim_order(edit self, order: Order, sacks: [Spice]) {
+  if pounds_of(sacks) == order.pounds {
+    @coins[@seat()] += order.coins
+    @orders.retain(each => each != order)
+    @is_over = @orders.is_empty()
+  } else {
+    @coins[@seat()] -= 2
+  }
+}
+
+fn Model.depart(edit self, seat: Seat) {
+  @present[seat] = false
+  @is_over = @present.count(is_present => is_present) < 2
+  if seat == @seat() { @end_turn() }
+}
+
+fn Model.revealed_palms(self) -> List<Palm> {
+  @palms.filter(((before, _)) => before + @present.size <= @turns_done).map(((_, palm)) => palm)
+}
+
+fn pounds_of(sacks: [Spice]) -> Int { sacks.sum(sack => Int(sample[Int(sack)])) }
+
+fn model_tip(pans: Pans, palm: Palm) -> Tip {
+  left = pounds_of(pans.left) + if palm.side == :left { palm.brass } else { 0 }
+  right = pounds_of(pans.right) + if palm.side == :right { palm.brass } else { 0 }
+  if left == right { :level } else if left > right { :left_sinks } else { :right_sinks }
+}
+
+fn drawn_sacks() -> List<Spice> { Spice.all.filter(_ => Sim.below(2) == 0) }
+
+// Half of the claims are made exact, since chance would seldom do that.
+fn drawn_offer(order: Order) -> List<Spice> {
+  if Sim.below(2) == 0 { return drawn_sacks() }
+  subsets = List.filled_by(64, bits => Spice.all.filter(sack => ((bits >> Int(sack)) & 1) == 1))
+  subsets.first_where(sacks => pounds_of(sacks) == order.pounds) else panic("it can be filled")
+}
+
+type MerchantCount = Int where 2 <= it <= 5
+type Rarity = Int where 1 <= it <= 12
+
+test "a whole game agrees with the model" (count: MerchantCount, claim_rarity: Rarity) {
+  orders = Order.all[..count + 3]
+  var game = Game.new(List.filled_by(count, seat => "m{seat}"), sample, orders)
+  var model = Model { present: List.filled(count, true), coins: List.filled(count, 0), orders }
+  while not model.is_over {
+    expect game.phase == :weighing and game.turn.seat == model.seat()
+    left = drawn_sacks()
+    pans = Pans { left, right: drawn_sacks().filter(sack => not left.has(sack)) }
+    palm = Palm { brass: 1 + Sim.below(5), side: if Sim.below(2) == 0 { :left } else { :right } }
+    game.play(model.seat(), :weigh(pans, palm))
+    model.palms.push((model.turns_done, palm))
+    expect game.seen_from((model.seat() + 1) % count).last()
+      == :watched(Weighing { turn: game.turn, pans, tip: model_tip(pans, palm) })
+
+    leaver = Sim.below(20 * count)
+    if leaver < count and model.present[leaver] {
+      was_their_turn = leaver == model.seat()
+      game.depart(leaver)
+      model.depart(leaver)
+      if was_their_turn or model.is_over { continue }
+    }
+
+    if Sim.below(claim_rarity) == 0 {
+      order = model.orders[Sim.below(min(3, model.orders.size))]
+      sacks = drawn_offer(order)
+      game.play(model.seat(), :claim_order(order, sacks))
+      model.claim_order(order, sacks)
+    } else {
+      game.play(model.seat(), :pass)
+    }
+
+    model.end_turn()
+    expect game.open_orders() == model.orders.first_items(3)
+    for seat in 0..count {
+      expect game.coins(seat) == model.coins[seat]
+      expect game.seen_from(seat)
+          .filter_map(event => if event is :revealed(_, shown) { shown } else { none })
+        == model.revealed_palms()
+    }
+  }
+
+  expect game.phase == :over and game.final_weights() == sample
 }
