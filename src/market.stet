@@ -11,7 +11,9 @@ import ./order { Order }
 import ./refusal { Refusal }
 import ./words
 
-const max_outbox_size = 256 << 10  // A client that falls further behind than this is disconnected.
+// A client that falls further behind than this is disconnected.
+pub const max_outbox_size = 64 << 10
+
 const output_added = tasks.Notify.new()
 
 pub shared port Shared = SharedState<Market>
@@ -194,8 +196,17 @@ fn Market.post(edit self, edit tx: Tx, id: ClientId, take message: Message) {
   if outbox.has_overflowed { return }
   if message is :lines(text) { outbox.text_size += text.size }
   outbox.has_overflowed = outbox.text_size > max_outbox_size
-  outbox.messages.push(message)
+  outbox.add(message)
   tx.wake_all(output_added_for(id))
+}
+
+// Every change to an outbox copies it, and one long text is far quicker to copy than many lines.
+fn Outbox.add(edit self, take message: Message) {
+  if message is :lines(text) and edit @messages.last() is some(:lines(earlier)) {
+    earlier.add("\n{text}")
+  } else {
+    @messages.push(message)
+  }
 }
 
 pub fn output_added_for(id: ClientId) -> tasks.Notify { output_added.derive(Int(id)) }

@@ -17,6 +17,7 @@ const unseated_timeout = 30m
 pub const options: listener.Options = listener.Options {
   idle_timeout: unseated_timeout,
   shutdown_timeout: 4s,
+  memory_per_connection: 2 * market.max_outbox_size,
   limits: tasks.Limits { cpu: :per_slice(10s), memory: 16 << 20 },
 }
 

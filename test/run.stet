@@ -1,0 +1,90 @@
+// Runs the built server on what a simulation can't show: many of the longest games over real
+// sockets, all ending at once, and a player who stops reading.
+import exec
+import net
+import settings
+import tasks
+
+const table_count = 4
+const seat_count = 5
+const round_count = 12
+
+type Player { name: Text, socket: net.Conn, unread: Text = "" }
+
+fn Player.say(self, line: Str) { @socket.add("{line}\n".bytes) }
+
+// Returns all that arrives before the marker.
+fn Player.hear(edit self, marker: Str) -> Text {
+  while not @unread.contains(marker) {
+    bytes = @socket.next() else panic("{@name} was disconnected before `{marker}`")
+    @unread.add(bytes.utf8_lossy())
+  }
+
+  text = replace(edit @unread, "")
+  (before, after) = text.cut_text(marker)
+  @unread = after else panic("the marker has arrived")
+  before
+}
+
+fn seat(port: net.Port, name: Str, table_name: Str) -> Player {
+  var player = Player { name, socket: net.connect("127.0.0.1", port) }
+  player.say("join {name} {table_name}")
+  _ = player.hear("{name} joins table")
+  player
+}
+
+// Every turn has a weighing and a claim that rule out no deal, so the reckoning has to try each
+// deal against every event.
+fn play_longest_game(port: net.Port, table_name: Str) {
+  var players = List<Player>()
+  for index in 0..seat_count { players.push(seat(port, "p{index}", table_name)) }
+  players[0].say("start")
+  _ = players[0].hear("Order of play: ")
+  names = players[0].hear(".").split_text(", ").map(name => Text(name))
+  _ = players[0].hear("New order: ")
+  pounds = players[0].hear(" lb")
+  for _ in 0..round_count {
+    for name in names {
+      edit player = players.first_where(each => each.name == name) else panic("{name} isn't seated")
+      _ = player.hear("your turn")
+      player.say("weigh anise cumin ginger mace pepper saffron vs 5\nclaim {pounds} mace")
+    }
+  }
+
+  for edit player in players {
+    _ = player.hear("== The reckoning ==")
+    report = player.hear("share the win.")
+    if report.count("Certain to fail from the start.") != seat_count * round_count {
+      panic("a wrong reckoning: {report}")
+    }
+  }
+}
+
+// The sleeper reads nothing, while a visitor comes and goes until the buffers between them fill.
+fn outlast_a_sleeper(port: net.Port) {
+  long_name = "z".repeat(20)
+  var sleeper = seat(port, "sleeper", long_name), visitor = seat(port, long_name, long_name)
+  for _ in 0..2000 {
+    visitor.say("leave\njoin {long_name} {long_name}\n".repeat(50) + "clues")
+    _ = visitor.hear("There's no game")
+  }
+
+  while sleeper.socket.next() is some(bytes) { sleeper.unread.add(bytes.utf8_lossy()) }
+  if not sleeper.unread.ends_with("You fell too far behind. Goodbye.\n") {
+    panic("the sleeper wasn't told why it was dropped")
+  }
+}
+
+fn main() {
+  program = Env.get("PROGRAM") else panic("PROGRAM isn't set")
+  port = settings.port("PORT") else panic("PORT isn't set")
+  command = exec.any_program(program, ["--listen", "127.0.0.1:{port}"])
+  :started(server) = exec.start(command, exec.Start { output: :pipe, error: :inherit })
+    else panic("the server didn't start")
+  if Exec.stream(server, :output)?.next() is none { panic("the server didn't start") }
+
+  _ = tasks.map_index(table_count, index => play_longest_game(port, "t{index}"))
+  outlast_a_sleeper(port)
+
+  if exec.stop(server, :term, 10s) is not :exited(0) { panic("the server didn't stop cleanly") }
+}
