@@ -20,3 +20,22 @@
 5. I win an order only with sacks of exactly its weight, and no order is paid twice.
 6. Every order can be filled.
 7. Nobody plays my turn, and a merchant who leaves doesn't hold up the game.
+
+## Other rules that a player would notice
+- The order of play is shuffled for each game.
+- A game has three more orders than merchants, and up to three are open at once. An order stays open
+  after a wrong claim.
+- Brass weights are never used up. A weighing needs at least one sack, and a pan may be empty.
+- Coins can go below zero. Merchants who tie share the win.
+- A wrong claim is judged too. It's "certain to fail" if no set of weights that fit the evidence
+  could have filled the order.
+- Palms that are still hidden when the game ends are shown in the reckoning.
+- Leaving or losing the connection is final for that game. That merchant can't win, and isn't sent
+  the reckoning. Their last palm is still revealed on time. The game ends if only one merchant is left.
+- Anyone may join a table that has a free seat and no game under way. The merchants stay seated
+  after a game, and may start another.
+- Case is ignored, and `+` counts as a space. A merchant's or a table's name is 1 to 20 letters or
+  digits, and a merchant's is unique at its table.
+- A refused line gets a reply that begins with `!`. It doesn't cost the turn or close the connection.
+- A line may have 1,024 bytes. A client is dropped if it falls 64 KB behind in reading, or is silent
+  for 30 minutes without a seat.
