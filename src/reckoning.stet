@@ -58,23 +58,25 @@ fn certainty_words(judgment: Judgment, seen: [Event], names: [Text]) -> Text {
 }
 
 fn moment_of(clue: Event, names: [Text]) -> Text {
-  match clue {
+  (round, source) = match clue {
     :weighed(weighing, palm) => {
-      "since round {weighing.turn.round}, from their own weighing: {words.equation(weighing, palm)}"
+      (weighing.turn.round, "their own weighing: {words.equation(weighing, palm)}")
     }
     :watched(weighing) => {
       weigher = names[weighing.turn.seat]
-      "since round {weighing.turn.round}, from watching {weigher} weigh {words.onlookers_view(weighing)}"
+      (weighing.turn.round, "watching {weigher} weigh {words.onlookers_view(weighing)}")
     }
     :revealed(weighing, palm) => {
       weigher = names[weighing.turn.seat]
-      "since round {weighing.turn.round + 1}, from {weigher}'s revealed palm: {words.equation(weighing, palm)}"
+      (weighing.turn.round + 1, "{weigher}'s revealed palm: {words.equation(weighing, palm)}")
     }
     :claimed(made) => {
-      "since round {made.turn.round}, from {names[made.turn.seat]}'s claim: {words.claim_fact(made)}"
+      (made.turn.round, "{names[made.turn.seat]}'s claim: {words.claim_fact(made)}")
     }
     :turn_began(_) | :ordered(_) | :departed(_) => panic("this event rules out no weights")
   }
+
+  "since round {round}, from {source}"
 }
 
 fn winners_line(game: Game) -> Text {
