@@ -35,6 +35,9 @@ pub type Game {
   // A sack's weight never changes.
   claim every method { @weights == old @weights }
 
+  // The history only grows. The evidence and the news both count events from its start.
+  claim every method { (old @history).is_prefix_of(@history) }
+
   // All that has happened is true of the real weights.
   claim every event in @history { fits(@weights, event) }
 
@@ -143,10 +146,53 @@ pub fn Game.seen_from(self, seat: Seat) -> List<Event> {
 }
 
 pub fn Game.play(edit self, seat: Seat, move: Move) {
+  // A legal move is always accepted, and any other changes nothing.
+  claim succeeds == (old self).is_legal(seat, move)
+  claim if fails { identical(self, old self) }
+
+  // The move is recorded as it was made, with the true tip or verdict. Nothing else that's added is
+  // a move, so nobody is charged with one that they didn't make.
+  claim if succeeds { @moves() == (old self).moves() + (old self).record_of(move) }
+
+  // An order is taken off the list only for sacks of exactly its weight.
+  claim if succeeds {
+    if move is :claim_order(order, sacks) and balance.total(@weights, sacks) == order.pounds {
+      @orders == (old @orders).filter(each => each != order)
+    } else {
+      @orders == old @orders
+    }
+  }
+
   match move {
     :weigh(pans, palm) => @weigh(seat, pans, palm)
     :claim_order(order, sacks) => @claim_order(seat, order, sacks)
     :pass => @pass(seat)
+  }
+}
+
+spec fn Game.is_legal(self, seat: Seat, move: Move) -> Bool {
+  seat == @turn.seat and match move {
+    :weigh(_, _) => @phase == :weighing
+    :claim_order(order, _) => @phase == :claiming and @open_orders().has(order)
+    :pass => @phase == :claiming
+  }
+}
+
+// The weighings and claims so far.
+spec fn Game.moves(self) -> [Event] { @history.filter(event => is_move(event)) }
+
+spec fn is_move(event: Event) -> Bool { event is :weighed(_, _) | :watched(_) | :claimed(_) }
+
+spec fn Game.record_of(self, move: Move) -> [Event] {
+  match move {
+    :weigh(pans, palm) => {
+      [:weighed(Weighing { turn: @turn, pans, tip: balance.tip_of(@weights, pans, palm) }, palm)]
+    }
+    :claim_order(order, sacks) => {
+      is_exact = balance.total(@weights, sacks) == order.pounds
+      [:claimed(Claim { turn: @turn, order, sacks, is_exact })]
+    }
+    :pass => []
   }
 }
 
@@ -170,6 +216,9 @@ fn Game.claim_order(edit self, seat: Seat, order: Order, sacks: Sacks) {
   claim succeeds
     == (old @phase == :claiming and seat == old @turn.seat and (old self).open_orders().has(order))
   claim if fails { identical(self, old self) }
+  claim if succeeds {
+    @moves() == (old self).moves() + (old self).record_of(:claim_order(order, sacks))
+  }
 
   @check_turn(seat, :claiming)
   at = @open_orders().find(order) else fail Refusal.no_such_order
@@ -200,6 +249,7 @@ fn Game.check_turn(self, seat: Seat, phase: Phase) {
 // The merchant's turns are skipped from now on. A game can't go on with only one merchant.
 pub fn Game.depart(edit self, seat: Seat) {
   require seat < @merchants.size
+  claim @moves() == (old self).moves() and @orders == old @orders
 
   if @phase == :over { return }
   @merchants[seat].is_present = false
@@ -212,6 +262,8 @@ pub fn Game.depart(edit self, seat: Seat) {
 }
 
 fn Game.end_turn(edit self) {
+  claim @moves() == (old self).moves()
+
   while next_turn(@turn, @merchants.size) is some(turn) {
     @move_to(turn)
     if @merchants[turn.seat].is_present {
@@ -235,6 +287,7 @@ fn next_turn(turn: Turn, merchant_count: Int) -> Turn? {
 // Reveals what this seat palmed in the round before, even if its merchant has left since.
 fn Game.move_to(edit self, turn: Turn) {
   proved require next_turn(@turn, @merchants.size) == turn
+  claim @moves() == (old self).moves()
 
   @history.append(@history.filter_map(event => reveal_at(turn, event)))
   @turn = turn
