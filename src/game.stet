@@ -57,7 +57,16 @@ pub type Game {
     }
   }
 
+  // What's revealed is the palm that was really used.
+  claim every event in @history {
+    if event is :revealed(weighing, palm) { @history.has(:weighed(weighing, palm)) }
+  }
+
 spec fn Game.is_stuck(self) -> Bool { @phase != :over and not @merchants[@turn.seat].is_present }
+
+spec fn Game.is_present(self, seat: Seat) -> Bool {
+  @merchants.get(seat) is some(merchant) and merchant.is_present
+}
 
 spec fn fills(event: Event, order: Order) -> Bool {
   event is :claimed(made) and made.is_exact and made.order == order
@@ -66,6 +75,20 @@ spec fn fills(event: Event, order: Order) -> Bool {
 // Whether play has come back to the seat that had the `earlier` turn.
 spec fn is_a_round_later(now: Turn, earlier: Turn) -> Bool {
   now.round > earlier.round + 1 or (now.round == earlier.round + 1 and now.seat >= earlier.seat)
+}
+
+spec fn is_before(earlier: Turn, later: Turn) -> Bool {
+  earlier.round < later.round or (earlier.round == later.round and earlier.seat < later.seat)
+}
+
+// Whether the turn after `ended` has gone to the next merchant who is present. The game is only
+// over instead if there's no such turn in its last round or before.
+spec fn Game.has_moved_on(self, ended: Turn) -> Bool {
+  (@phase == :over or (@phase == :weighing and is_before(ended, @turn))) and every turn: Turn {
+    if @is_present(turn.seat) and is_before(ended, turn) {
+      @phase != :over and not is_before(turn, @turn)
+    }
+  }
 }
 
 // How many orders a game is dealt.
@@ -78,6 +101,8 @@ pub fn Game.new(names: [Text], weights: Weights, orders: [Order]) -> Game {
   require not orders.is_empty()
   require Order.all.all(order => orders.count(each => each == order) <= 1)
   claim not result.is_stuck()
+  claim result.weights == weights and result.orders == orders and result.moves().is_empty()
+  claim result.turn == Turn { round: 1, seat: 0 } and result.phase == :weighing
 
   turn = Turn { round: 1, seat: 0 }
   merchants = names.map(name => Merchant { name })
@@ -93,6 +118,8 @@ pub fn Game.open_orders(self) -> [Order] { @orders.first_items(max_open_orders) 
 pub fn Game.unfilled_count(self) -> Size { @orders.size }
 
 pub fn Game.coins(self, seat: Seat) -> Int {
+  claim result == @history.sum(event => earnings(@weights, event, seat))
+
   @history.sum(event => if event is :claimed(made) and made.turn.seat == seat {
     made.coins()
   } else {
@@ -100,10 +127,27 @@ pub fn Game.coins(self, seat: Seat) -> Int {
   })
 }
 
+// A merchant is paid only for their own sacks of exactly an order's weight, and fined for others.
+spec fn earnings(weights: Weights, event: Event, seat: Seat) -> Int {
+  :claimed(made) = event else return 0
+  if made.turn.seat != seat { return 0 }
+  if balance.total(weights, made.sacks) == made.order.pounds { made.order.coins } else { -2 }
+}
+
 // The richest of the merchants who stayed to the end.
 pub fn Game.winners(self) -> List<Seat> {
+  claim every seat in result { @is_present(seat) }
+  claim every seat: Seat {
+    if @is_present(seat) {
+      result.has(seat)
+        == every rival: Seat { not @is_present(rival) or @coins(rival) <= @coins(seat) }
+    }
+  }
+
   var present = List<Seat>()
   for seat, merchant in @merchants {
+    invariant every each: Seat { present.has(each) == (each < seat and @is_present(each)) }
+
     if merchant.is_present { present.push(seat) }
   }
 
@@ -160,6 +204,16 @@ pub fn Game.play(edit self, seat: Seat, move: Move) {
       @orders == (old @orders).filter(each => each != order)
     } else {
       @orders == old @orders
+    }
+  }
+
+  // A weighing keeps the turn. A claim or a pass ends it, and filling the last order ends the game.
+  claim @merchants == old @merchants
+  claim if succeeds {
+    match move {
+      :weigh(_, _) => @turn == old @turn and @phase == :claiming
+      :claim_order(_, _) if @orders.is_empty() => @phase == :over
+      else => @has_moved_on(old @turn)
     }
   }
 
@@ -251,6 +305,21 @@ pub fn Game.depart(edit self, seat: Seat) {
   require seat < @merchants.size
   claim @moves() == (old self).moves() and @orders == old @orders
 
+  // Leaving costs nobody else their turn, and ends the game only if it can't go on.
+  claim if old @phase != :over {
+    @merchants == (old @merchants).with_item_at(seat, Merchant {
+      ..old @merchants[seat],
+      is_present: false,
+    })
+      and if @merchants.count(merchant => merchant.is_present) < 2 {
+        @phase == :over
+      } else if seat == old @turn.seat {
+        @has_moved_on(old @turn)
+      } else {
+        @turn == old @turn and @phase == old @phase
+      }
+  }
+
   if @phase == :over { return }
   @merchants[seat].is_present = false
   @history.push(:departed(seat))
@@ -263,6 +332,7 @@ pub fn Game.depart(edit self, seat: Seat) {
 
 fn Game.end_turn(edit self) {
   claim @moves() == (old self).moves()
+  claim @has_moved_on(old @turn)
 
   while next_turn(@turn, @merchants.size) is some(turn) {
     @move_to(turn)
