@@ -65,6 +65,7 @@ pub proof fn favors_neither_pan(weights: Weights, pans: Pans, brass: Brass) {
 // All 60,480 ways in which the sacks can be dealt.
 pub fn all_deals() -> List<Weights> {
   claim every weights: Weights { result.has(weights) == is_deal(weights) }
+  claim every weights: Weights { result.count(each => each == weights) <= 1 }
 
   var found = List<Weights>()
   for number in 0..weights_count {

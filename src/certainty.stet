@@ -37,9 +37,21 @@ pub spec fn is_fair(judgment: Judgment, seen: [Event]) -> Bool {
   }
 }
 
+// Whether a gamble's odds count the deals that were still possible just before the claim.
+pub spec fn has_true_odds(judgment: Judgment, seen: [Event], deals: [Weights]) -> Bool {
+  :gamble(exact, possible) = judgment.certainty else return true
+  made = judgment.made
+  possible == deals.count(weights => is_possible(weights, seen, judgment.at))
+    and exact == deals.count(
+      weights => is_possible(weights, seen, judgment.at)
+        and balance.total(weights, made.sacks) == made.order.pounds
+    )
+}
+
 // Judges the claims of the merchant in `seat`, who has seen these events.
 pub fn judge_claims(seen: [Event], seat: Seat) -> List<Judgment> {
   claim every judgment in result { is_fair(judgment, seen) }
+  claim every judgment in result { has_true_odds(judgment, seen, balance.all_deals()) }
 
   // That's all of this merchant's claims, and nothing else.
   claim every judgment in result {
@@ -82,8 +94,13 @@ spec fn covers_all_deals(candidates: [Candidate], seen: [Event]) -> Bool {
   }
 }
 
+spec fn deals_of(candidates: [Candidate]) -> [Weights] {
+  candidates.map(candidate => candidate.weights)
+}
+
 fn candidates_for(seen: [Event]) -> List<Candidate> {
   claim covers_all_deals(result, seen)
+  claim deals_of(result) == balance.all_deals()
 
   balance.all_deals().map(weights => Candidate {
     weights,
@@ -95,6 +112,7 @@ fn judge(made: Claim, at: Size, seen: [Event], candidates: [Candidate]) -> Judgm
   proved require at < seen.size and covers_all_deals(candidates, seen)
   claim result.at == at and result.made == made
   claim is_fair(result, seen)
+  claim has_true_odds(result, seen, deals_of(candidates))
 
   // The verdict is settled by the event that rules out the last deal to disagree with it.
   var since: Size = 0
