@@ -37,6 +37,17 @@ pub fn Event.seen_from(self, seat: Seat) -> Event {
   }
 }
 
+// The round in which this happened. Orders and departures aren't dated.
+pub fn Event.round(self) -> Int? {
+  match self {
+    :turn_began(turn) => turn.round
+    :weighed(weighing, _) | :watched(weighing) => weighing.turn.round
+    :revealed(weighing, _) => weighing.turn.round + 1
+    :claimed(made) => made.turn.round
+    :ordered(_) | :departed(_) => none
+  }
+}
+
 // Whether this could have happened if the sacks had these weights.
 pub spec fn fits(weights: Weights, event: Event) -> Bool {
   match event {

@@ -57,6 +57,14 @@ pub type Game {
     }
   }
 
+  // No event is dated to a round that has yet to come, or to an earlier one than a previous event.
+  claim every event in @history { (event.round() else 0) <= @turn.round }
+  claim every at, event in @history {
+    if event.round() is some(round) {
+      every earlier in @history[..at] { (earlier.round() else 0) <= round }
+    }
+  }
+
   // What's revealed is the palm that was really used.
   claim every event in @history {
     if event is :revealed(weighing, palm) { @history.has(:weighed(weighing, palm)) }
@@ -335,6 +343,13 @@ fn Game.end_turn(edit self) {
   claim @has_moved_on(old @turn)
 
   while next_turn(@turn, @merchants.size) is some(turn) {
+    // Only the turns of merchants who have left are skipped.
+    invariant not is_before(@turn, old @turn) and every skipped: Turn {
+      if is_before(old @turn, skipped) and not is_before(@turn, skipped) {
+        not @is_present(skipped.seat)
+      }
+    }
+
     @move_to(turn)
     if @merchants[turn.seat].is_present {
       @history.push(:turn_began(turn))
@@ -358,6 +373,7 @@ fn next_turn(turn: Turn, merchant_count: Int) -> Turn? {
 fn Game.move_to(edit self, turn: Turn) {
   proved require next_turn(@turn, @merchants.size) == turn
   claim @moves() == (old self).moves()
+  claim every event in @history[(old @history).size..] { event.round() == turn.round }
 
   @history.append(@history.filter_map(event => reveal_at(turn, event)))
   @turn = turn

@@ -16,6 +16,13 @@ pub fn report(game: Game) -> Text {
 }
 
 fn account_of(game: Game, seat: Seat) -> List<Text> {
+  // A merchant's claims are judged on their own evidence, and nobody else's.
+  claim before certainty.judge_claims(evidence, judged) {
+    judged == seat and evidence == game.seen_from(seat)
+  }
+
+  claim certainty.judge_claims called
+
   names = game.names()
   seen = game.seen_from(seat)
   absence = if game.merchants[seat].is_present { "" } else { ", but left" }
@@ -58,25 +65,22 @@ fn certainty_words(judgment: Judgment, seen: [Event], names: [Text]) -> Text {
 }
 
 fn moment_of(clue: Event, names: [Text]) -> Text {
-  (round, source) = match clue {
-    :weighed(weighing, palm) => {
-      (weighing.turn.round, "their own weighing: {words.equation(weighing, palm)}")
-    }
+  round = clue.round() else panic("this event rules out no weights")
+  "since round {round}, from {source_of(clue, names)}"
+}
+
+fn source_of(clue: Event, names: [Text]) -> Text {
+  match clue {
+    :weighed(weighing, palm) => "their own weighing: {words.equation(weighing, palm)}"
     :watched(weighing) => {
-      weigher = names[weighing.turn.seat]
-      (weighing.turn.round, "watching {weigher} weigh {words.onlookers_view(weighing)}")
+      "watching {names[weighing.turn.seat]} weigh {words.onlookers_view(weighing)}"
     }
     :revealed(weighing, palm) => {
-      weigher = names[weighing.turn.seat]
-      (weighing.turn.round + 1, "{weigher}'s revealed palm: {words.equation(weighing, palm)}")
+      "{names[weighing.turn.seat]}'s revealed palm: {words.equation(weighing, palm)}"
     }
-    :claimed(made) => {
-      (made.turn.round, "{names[made.turn.seat]}'s claim: {words.claim_fact(made)}")
-    }
+    :claimed(made) => "{names[made.turn.seat]}'s claim: {words.claim_fact(made)}"
     :turn_began(_) | :ordered(_) | :departed(_) => panic("this event rules out no weights")
   }
-
-  "since round {round}, from {source}"
 }
 
 fn winners_line(game: Game) -> Text {
