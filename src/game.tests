@@ -1,5 +1,6 @@
 import sim
-import ./balance { Spice, Tip }
+import ./balance { Spice }
+import ./plain { MerchantCount }
 
 const sample: Weights = [1, 2, 4, 5, 7, 9]
 const ginger_alone = Pans { left: [:ginger], right: [] }
@@ -137,7 +138,7 @@ fn Model.end_turn(edit self) {
 }
 
 fn Model.claim_order(edit self, order: Order, sacks: [Spice]) {
-  if pounds_of(sacks) == order.pounds {
+  if plain.pounds_of(sample, sacks) == order.pounds {
     @coins[@seat()] += order.coins
     @orders.retain(each => each != order)
     @is_over = @orders.is_empty()
@@ -156,24 +157,6 @@ fn Model.revealed_palms(self) -> List<Palm> {
   @palms.filter(((before, _)) => before + @present.size <= @turns_done).map(((_, palm)) => palm)
 }
 
-fn pounds_of(sacks: [Spice]) -> Int { sacks.sum(sack => Int(sample[Int(sack)])) }
-
-fn model_tip(pans: Pans, palm: Palm) -> Tip {
-  left = pounds_of(pans.left) + if palm.side == :left { palm.brass } else { 0 }
-  right = pounds_of(pans.right) + if palm.side == :right { palm.brass } else { 0 }
-  if left == right { :level } else if left > right { :left_sinks } else { :right_sinks }
-}
-
-fn drawn_sacks() -> List<Spice> { Spice.all.filter(_ => Sim.below(2) == 0) }
-
-// Half of the claims are made exact, since chance would seldom do that.
-fn drawn_offer(order: Order) -> List<Spice> {
-  if Sim.below(2) == 0 { return drawn_sacks() }
-  subsets = List.filled_by(64, bits => Spice.all.filter(sack => ((bits >> Int(sack)) & 1) == 1))
-  subsets.first_where(sacks => pounds_of(sacks) == order.pounds) else panic("it can be filled")
-}
-
-type MerchantCount = Int where 2 <= it <= 5
 type Rarity = Int where 1 <= it <= 12
 
 test "a whole game agrees with the model" (count: MerchantCount, claim_rarity: Rarity) {
@@ -182,13 +165,11 @@ test "a whole game agrees with the model" (count: MerchantCount, claim_rarity: R
   var model = Model { present: List.filled(count, true), coins: List.filled(count, 0), orders }
   while not model.is_over {
     expect game.phase == :weighing and game.turn.seat == model.seat()
-    left = drawn_sacks()
-    pans = Pans { left, right: drawn_sacks().filter(sack => not left.has(sack)) }
-    palm = Palm { brass: 1 + Sim.below(5), side: if Sim.below(2) == 0 { :left } else { :right } }
+    (pans, palm) = (plain.drawn_pans(), plain.drawn_palm())
     game.play(model.seat(), :weigh(pans, palm))
     model.palms.push((model.turns_done, palm))
     expect game.seen_from((model.seat() + 1) % count).last()
-      == :watched(Weighing { turn: game.turn, pans, tip: model_tip(pans, palm) })
+      == :watched(Weighing { turn: game.turn, pans, tip: plain.tip_for(sample, pans, palm) })
 
     leaver = Sim.below(20 * count)
     if leaver < count and model.present[leaver] {
@@ -200,7 +181,7 @@ test "a whole game agrees with the model" (count: MerchantCount, claim_rarity: R
 
     if Sim.below(claim_rarity) == 0 {
       order = model.orders[Sim.below(min(3, model.orders.size))]
-      sacks = drawn_offer(order)
+      sacks = plain.drawn_offer(sample, order)
       game.play(model.seat(), :claim_order(order, sacks))
       model.claim_order(order, sacks)
     } else {

@@ -1,5 +1,8 @@
-import ./balance { Weights }
+import sim
+import ./balance { Palm, Pans, Weights }
 import ./command
+import ./order { Order }
+import ./plain { MerchantCount }
 
 const sample: Weights = [1, 2, 4, 5, 7, 9]
 
@@ -80,4 +83,108 @@ test "a merchant who left can't win, and a tie is shared" {
   idle_turns = "weigh mace vs 1\npass\n".repeat(36)
   expect report(played(["ann", "bob", "cy"], idle_turns))
     .ends_with("\nann and bob and cy share the win.")
+}
+
+// A plain model of one merchant's reasoning. They cross deals off as each clue arrives.
+type Notebook { pages: List<Page>, findings: List<Text> = [] }
+
+// The deals that were left after a clue, and how the reckoning should begin to name that clue.
+data Page { moment: Text, deals: List<Weights> }
+
+fn Notebook.deals(self) -> [Weights] { @pages[@pages.size - 1].deals }
+
+fn Notebook.learn(edit self, round: Int, source: Str, is_left: fn(Weights) -> Bool) {
+  @pages.push(Page {
+    moment: "since round {round}, from {source}",
+    deals: @deals().filter(is_left),
+  })
+}
+
+fn Notebook.judge(edit self, was_exact: Bool, is_exact: fn(Weights) -> Bool) {
+  if @pages.first_where(page => page.deals.all(deal => is_exact(deal) == was_exact)) is some(page) {
+    @findings.push("{if was_exact { "Certain" } else { "Certain to fail" }} {page.moment}")
+  } else {
+    (exact, possible) = (@deals().count(is_exact), @deals().size)
+    @findings.push("A gamble until the verdict: {exact.with_commas()} of {possible.with_commas()} ")
+  }
+}
+
+// A game in which every merchant keeps a notebook. It counts the rounds for itself.
+type StudiedGame {
+  state: Game,
+  weights: Weights,
+  notebooks: List<Notebook>,
+  hidden: Map<Seat, (Pans, Palm)> = Map(),
+}
+
+fn StudiedGame.reveal_palm(edit self, round: Int, seat: Seat) {
+  (pans, palm) = @hidden.swap_remove(seat) else return
+  tip = plain.tip_for(@weights, pans, palm)
+  for edit notebook in @notebooks {
+    notebook.learn(round, "m{seat}'s revealed palm", deal => plain.tip_for(deal, pans, palm) == tip)
+  }
+}
+
+fn StudiedGame.weigh(edit self, round: Int, seat: Seat) {
+  (pans, palm) = (plain.drawn_pans(), plain.drawn_palm())
+  @state.play(seat, :weigh(pans, palm))
+  @hidden[seat] = (pans, palm)
+  tip = plain.tip_for(@weights, pans, palm)
+  for owner, edit notebook in @notebooks {
+    source = if owner == seat { "their own weighing" } else { "watching m{seat} weigh" }
+    guesses: List<Palm> = if owner == seat { [palm] } else { plain.palms }
+    notebook.learn(
+      round,
+      source,
+      deal => guesses.any(guess => plain.tip_for(deal, pans, guess) == tip),
+    )
+  }
+}
+
+fn StudiedGame.claim_order(edit self, round: Int, seat: Seat) {
+  order = sim.one_of(@state.open_orders())
+  sacks = plain.drawn_offer(@weights, order)
+  @state.play(seat, :claim_order(order, sacks))
+  was_exact = plain.pounds_of(@weights, sacks) == order.pounds
+  @notebooks[seat].judge(was_exact, deal => plain.pounds_of(deal, sacks) == order.pounds)
+  for edit notebook in @notebooks {
+    notebook.learn(
+      round,
+      "m{seat}'s claim",
+      deal => (plain.pounds_of(deal, sacks) == order.pounds) == was_exact,
+    )
+  }
+}
+
+fn StudiedGame.take_turn(edit self, round: Int, seat: Seat) {
+  @reveal_palm(round, seat)
+  if not @state.merchants[seat].is_present { return }
+  @weigh(round, seat)
+  match Sim.below(20) {
+    0..=9 => @claim_order(round, seat)
+    10..=18 => @state.play(seat, :pass)
+    else => @state.depart(seat)
+  }
+}
+
+test "each merchant's dates and odds agree with their notebook" (count: MerchantCount) {
+  weights = plain.drawn_deal()
+  blank = Notebook { pages: [Page { moment: "from the start.", deals: balance.all_deals() }] }
+  var studied = StudiedGame {
+    state: Game.new(List.filled_by(count, seat => "m{seat}"), weights, Order.all),
+    weights,
+    notebooks: List.filled(count, blank),
+  }
+
+  for turn in 0..12 * count {
+    if studied.state.phase != :over { studied.take_turn(1 + turn / count, turn % count) }
+  }
+
+  // Each merchant's account begins with their name, and only its findings are indented twice.
+  accounts = report(studied.state).split_text("\nm").map(text => Text(text))[1..]
+  for seat, notebook in studied.notebooks {
+    findings = accounts[seat].lines().filter_map(line => line.strip_prefix("    "))
+    expect findings.size == notebook.findings.size
+    for at, finding in findings { expect finding.starts_with(notebook.findings[at]) }
+  }
 }
