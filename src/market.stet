@@ -106,12 +106,17 @@ pub fn Market.start(edit self, edit tx: Tx, id: ClientId) {
 }
 
 fn deal() -> Weights {
+  claim balance.is_deal(result)
+
   weights = shuffled<Weight>([1, 2, 3, 4, 5, 6, 7, 8, 9])
+  proof permutation_distinct<Weight, Weight>(weights, [1, 2, 3, 4, 5, 6, 7, 8, 9], weight => weight)
   [weights[0], weights[1], weights[2], weights[3], weights[4], weights[5]]
 }
 
 // Each shuffle has a seed of its own, so that one which players see says nothing about another.
 fn shuffled<T>(take items: List<T>) -> List<T> {
+  claim is_permutation(result, old items)
+
   var rng = random.new(Random.below(Int.max_value()))
   rng.shuffle(edit items)
   items

@@ -1,0 +1,61 @@
+import ./balance
+
+// Seats clients 0, 1 and so on at one table, as m0, m1 and so on, and starts their game.
+fn market_of(count: Size) -> Market {
+  var state = Market {}, tx = Tx.for_test()
+  for index in 0..count {
+    id = state.connect()
+    state.join(edit tx, id, "m{index}", "bazaar")
+  }
+
+  state.start(edit tx, ClientId(0))
+  state
+}
+
+fn Market.game(self) -> Game { @rooms.at("bazaar").game else panic("the game is over") }
+
+// A game only shows its weights once it's over.
+fn weights_of(take state: Game) -> Weights {
+  for seat in 0..state.merchants.size { state.depart(seat) }
+  state.final_weights() else panic("everyone has left")
+}
+
+// Whether `kinds` different values came up, and about equally often. This is a chi-squared test,
+// which fair draws fail less than once in a million times.
+fn is_even<T: Key + Copy>(draws: [T], kinds: Size) -> Bool {
+  var tally = Map<T, Int>()
+  for draw in draws { tally.increment(draw) }
+  mean = F64(draws.size) / F64(kinds)
+  unevenness = tally.values().sum(times => (F64(times) - mean).powi(2) / mean)
+  tally.size == kinds and unevenness < F64(kinds + 10 * kinds.isqrt() + 20)
+}
+
+expect is_even(List.filled_by(1000, at => at % 2), 2)
+expect not is_even(List.filled_by(1000, at => at % 2), 3)
+expect not is_even(List.filled_by(1000, at => at % 5 % 2), 2)
+
+test "each of the 60,480 deals comes up, and about equally often" {
+  expect is_even(List.filled_by(26 * 60_480, _ => deal()), 60_480)
+}
+
+test "a game's weights, orders and order of play are drawn evenly, and apart from each other" {
+  (count, play_orders) = each((2, 2), (3, 6), (4, 24), (5, 120))
+  games = List.filled_by(4000, _ => market_of(count).game())
+  expect games.all(each => each.unfilled_count() == count + 3)
+  expect is_even(games.map(each => each.names()), play_orders)
+  expect is_even(games.map(each => copy each.open_orders()[..2]), 12 * 11)
+
+  // The reckoning assumes that what everyone sees at the start says nothing about any sack.
+  deals = games.map(each => weights_of(each))
+  for sack in 0..6 {
+    for at in 0..3 {
+      pairs = List.filled_by(games.size, i => (deals[i][sack], games[i].open_orders()[at]))
+      expect is_even(pairs, 9 * 12)
+    }
+
+    for seat in 0..count {
+      pairs = List.filled_by(games.size, i => (deals[i][sack], games[i].merchants[seat].name))
+      expect is_even(pairs, 9 * count)
+    }
+  }
+}
