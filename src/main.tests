@@ -87,6 +87,89 @@ test "a rival is told the palm a round later, and not before" with scenarios {
   })
 }
 
+// In the next test, each turn has a different palm from the four before it.
+fn brass_on(turn: Int) -> Int { 1 + turn % 5 }
+
+fn equation_on(turn: Int) -> Text { "anise + cumin + ginger > {brass_on(turn)}" }
+
+const watched = "anise + cumin + ginger vs nothing, with a hidden palm. The left pan sinks."
+const prompt = "Now pass, or claim an order, as in: claim 14 cumin mace"
+
+// What `player` should be told by `clues`, just after the weighing of turn `now`.
+fn clues_for(player: Str, players: [Text], now: Int) -> Text {
+  lines = List.filled_by(now + 1, turn => {
+    weigher = players[turn % players.size]
+    if turn + players.size <= now {
+      "{equation_on(turn)}\n"
+    } else if weigher == player {
+      "{equation_on(turn)}  (only you know this)\n"
+    } else {
+      "{weigher} weighed {watched}\n"
+    }
+  })
+
+  lines.join("")
+}
+
+test "every seat is told its own palm at once, and each rival's a round later" with scenarios {
+  count = each(2..6)
+  with_server(() => {
+    players = start_game(["ann", "bob", "cy", "di", "ed"][..count])
+    for turn in 0..2 * count {
+      (weigher, next) = (players[turn % count], players[(turn + 1) % count])
+      expect say(weigher, "weigh anise cumin ginger vs {brass_on(turn)}")
+        == "You weigh. The left pan sinks: {equation_on(turn)}\n{prompt}\n"
+      for player in players {
+        is_weigher = player == weigher
+        expect hear(player) == if is_weigher { "" } else { "{weigher} weighs {watched}\n" }
+        expect say(player, "clues") == clues_for(player, players, turn)
+        expect say(player, "look")
+          .ends_with(if is_weigher { "{prompt}\n" } else { "{weigher}'s turn.\n" })
+        if not is_weigher { expect say(player, "pass") == refused(:not_your_turn) }
+      }
+
+      round = 1 + (turn + 1) / count
+      revealed = if round == 1 {
+        ""
+      } else {
+        "{next}'s palm from round {round - 1} is revealed: {equation_on(turn + 1 - count)}\n"
+      }
+
+      reply = say(weigher, "pass")
+      for player in players {
+        heard = if player == weigher { copy reply } else { hear(player) }
+        whose = if player == next {
+          "your turn. Weigh, as in: weigh cumin mace vs pepper 3"
+        } else {
+          "{next}'s turn."
+        }
+
+        expect heard == "{revealed}-- Round {round} of 12: {whose}\n"
+      }
+    }
+  })
+}
+
+test "when a merchant leaves, the others keep their own seats' secrets" with scenarios {
+  leaver = each(0..5)
+  with_server(() => {
+    var players = start_game(["ann", "bob", "cy", "di", "ed"])
+    gone = players.remove(leaver)
+    _ = say(gone, "leave")
+    for weigher in players {
+      _ = hear(weigher)
+      expect say(weigher, lopsided).starts_with("You weigh.")
+      for rival in players.filter(player => player != weigher) {
+        expect hear(rival).ends_with("{weigher} weighs {watched}\n")
+      }
+
+      _ = say(weigher, "pass")
+    }
+
+    expect hear(gone) == ""
+  })
+}
+
 test "everyone hears a claim and its verdict" with scenarios {
   with_server(() => {
     _ = say("ann", "join ann")
