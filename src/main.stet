@@ -6,8 +6,13 @@ import cli
 import net
 import tasks
 import server/listener
+import ./game
+import ./reckoning
 import ./market { Shared }
 import ./talk
+
+// A view of a game only leaves by a briefing for its own merchant, or by the reckoning at the end.
+claim never uses game.Game.seen_from except [market.Market.brief, reckoning.report]
 
 data Options is cli.Cli {
   listen: net.Address,  // where players connect

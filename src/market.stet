@@ -9,7 +9,7 @@ import ./event { Seat, max_merchants, min_merchants }
 import ./game { Game, Move }
 import ./order { Order }
 import ./refusal { Refusal }
-import ./words
+import ./words { Topic }
 
 // A client that falls further behind than this is disconnected.
 pub const max_outbox_size = 64 << 10
@@ -123,6 +123,13 @@ fn shuffled<T>(take items: List<T>) -> List<T> {
 }
 
 pub fn Market.play(edit self, edit tx: Tx, id: ClientId, move: Move) {
+  // A client only plays for the merchant who has their name.
+  claim before Game.play(played, mover, made) {
+    made == move
+      and (old self).clients.get(id)?.table_name is some(at)
+      and (old self).is_seat_of(id, at, played, mover)
+  }
+
   table_name = @table_of(id)
   edit room = @rooms.at_to_edit(table_name)
   name = room.name_of(id)
@@ -136,39 +143,50 @@ pub fn Market.play(edit self, edit tx: Tx, id: ClientId, move: Move) {
 pub fn Market.look(edit self, edit tx: Tx, id: ClientId) {
   table_name = @table_of(id)
   room = @rooms.at(table_name)
-  text = if room.game is some(game) {
-    words.overview(game, seat_of(game, room.name_of(id)))
-  } else {
-    "Table {table_name} is waiting for someone to say start. Seated: {room.names().join(", ")}."
-  }
-
-  @tell(edit tx, id, text)
+  if room.game is not none { return @brief(edit tx, table_name, id, :overview) }
+  names = room.names().join(", ")
+  @tell(edit tx, id, "Table {table_name} is waiting for someone to say start. Seated: {names}.")
 }
 
 pub fn Market.list_clues(edit self, edit tx: Tx, id: ClientId) {
-  room = @rooms.at(@table_of(id))
-  game = room.game else fail Refusal.no_game
-  text = words.clues(game.seen_from(seat_of(game, room.name_of(id))), game.names())
-  @tell(edit tx, id, text)
+  table_name = @table_of(id)
+  if @rooms.at(table_name).game is none { fail Refusal.no_game }
+  @brief(edit tx, table_name, id, :clues)
+}
+
+// A client only hears about a game under way through this.
+fn Market.brief(edit self, edit tx: Tx, table_name: Name, id: ClientId, topic: Topic) {
+  // They're given the view from the seat that has their name, and it goes to nobody else.
+  claim before words.briefing(viewed, seat, _) {
+    (old self).is_seat_of(id, table_name, viewed, seat)
+  }
+
+  claim before Market.tell(_, _, listener, _) { listener == id }
+
+  room = @rooms.at(table_name)
+  game = room.game else panic("a briefing is about a game")
+  lines = words.briefing(game, seat_of(game, room.name_of(id)), topic)
+  for line in lines { @tell(edit tx, id, line) }
 }
 
 // Tells each merchant what they saw after the first `told` events, and clears a finished game away.
 fn Market.tell_news(edit self, edit tx: Tx, table_name: Name, told: Size) {
   room = copy @rooms.at(table_name)
   game = room.game else panic("news comes from a game")
-  names = game.names()
-  for member in room.members {
-    seat = seat_of(game, member.name)
-    for event in game.seen_from(seat)[told..] {
-      @tell(edit tx, member.id, words.narrate(event, names, seat))
-    }
-  }
-
+  for member in room.members { @brief(edit tx, table_name, member.id, :news(told)) }
   if game.phase == :over {
     @rooms.at_to_edit(table_name).game = none
     for member in room.members { @post(edit tx, member.id, :reckoning(game)) }
     @tell_table(edit tx, table_name, "To play again, say: start")
   }
+}
+
+// Whether this is the table's game, and the merchant in that seat has the client's name.
+spec fn Market.is_seat_of(self, id: ClientId, table_name: Name, game: Game, seat: Seat) -> Bool {
+  room = @rooms.get(table_name) else return false
+  merchant = game.merchants.get(seat) else return false
+  room.game == game
+    and any member in room.members { member.id == id and member.name == merchant.name }
 }
 
 fn seat_of(game: Game, name: Str) -> Seat {

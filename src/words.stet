@@ -40,8 +40,24 @@ pub fn opening(names: [Text], order_count: Int) -> Text {
     """
 }
 
+// `news` is what has happened after the first `told` events.
+pub type Topic = news(told: Size) | overview | clues
+
+// All that the merchant in `listener`'s seat is told about a game before its reckoning.
+pub fn briefing(game: Game, listener: Seat, topic: Topic) -> List<Text> {
+  match topic {
+    :news(told) => news(game.seen_from(listener)[told..], game.names(), listener)
+    :overview => [overview(game, listener)]
+    :clues => [clues(game.seen_from(listener), game.names())]
+  }
+}
+
+fn news(seen: [Event], names: [Text], listener: Seat) -> List<Text> {
+  seen.map(event => narrate(event, names, listener))
+}
+
 // Tells an event to the merchant in `listener`'s seat, who has to be one that saw it.
-pub fn narrate(event: Event, names: [Text], listener: Seat) -> Text {
+fn narrate(event: Event, names: [Text], listener: Seat) -> Text {
   match event {
     :turn_began(turn) => turn_line(turn, names, listener)
     :weighed(weighing, palm) => {
@@ -61,7 +77,7 @@ pub fn narrate(event: Event, names: [Text], listener: Seat) -> Text {
   }
 }
 
-pub fn overview(game: Game, listener: Seat) -> Text {
+fn overview(game: Game, listener: Seat) -> Text {
   var lines = game.open_orders().map(order => "Order: {order_words(order)}.")
   purses =
     List.filled_by(game.merchants.size, seat => "{game.merchants[seat].name} {game.coins(seat)}")
@@ -72,7 +88,7 @@ pub fn overview(game: Game, listener: Seat) -> Text {
 }
 
 // Lists what a merchant has seen of the weights, and leaves the deductions to them.
-pub fn clues(seen: [Event], names: [Text]) -> Text {
+fn clues(seen: [Event], names: [Text]) -> Text {
   lines = seen.filter_map(event => clue_words(event, seen, names))
   if lines.is_empty() { "You have no clues yet." } else { lines.join("\n") }
 }
