@@ -1,4 +1,6 @@
 // The rules of one game. They use no ports: the caller supplies the deal, and tells the players.
+part secrecy
+
 import ./balance { Palm, Pans, Sacks, Weights }
 import ./event {
   Claim, Event, Seat, Turn, Weighing, fits, max_merchants, max_rounds, min_merchants,
@@ -195,6 +197,33 @@ pub fn Game.seen_from(self, seat: Seat) -> List<Event> {
   claim every event in result { fits(@weights, event) }
 
   @history.map(event => event.seen_from(seat))
+}
+
+// All that one merchant may know about a game that's under way.
+pub data View {
+  seat: Seat,
+  seen: List<Event>,
+  names: List<Text>,
+  coins: List<Int>,
+  open_orders: List<Order>,
+  unfilled_count: Size,
+  turn: Turn,
+  phase: Phase,
+}
+
+pub fn Game.view_from(self, seat: Seat) -> View {
+  claim result.seat == seat and result.seen == @seen_from(seat)
+
+  View {
+    seat,
+    seen: @seen_from(seat),
+    names: @names(),
+    coins: List.filled_by(@merchants.size, merchant => @coins(merchant)),
+    open_orders: @open_orders(),
+    unfilled_count: @unfilled_count(),
+    turn: @turn,
+    phase: @phase,
+  }
 }
 
 pub fn Game.play(edit self, seat: Seat, move: Move) {

@@ -12,7 +12,8 @@ import ./market { Shared }
 import ./talk
 
 // A view of a game only leaves by a briefing for its own merchant, or by the reckoning at the end.
-claim never uses game.Game.seen_from except [market.Market.brief, reckoning.report]
+claim never uses game.Game.seen_from except [game.Game.view_from, reckoning.report]
+claim never uses game.Game.view_from except [market.Market.brief]
 
 data Options is cli.Cli {
   listen: net.Address,  // where players connect

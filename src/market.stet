@@ -157,16 +157,16 @@ pub fn Market.list_clues(edit self, edit tx: Tx, id: ClientId) {
 // A client only hears about a game under way through this.
 fn Market.brief(edit self, edit tx: Tx, table_name: Name, id: ClientId, topic: Topic) {
   // They're given the view from the seat that has their name, and it goes to nobody else.
-  claim before words.briefing(viewed, seat, _) {
-    (old self).is_seat_of(id, table_name, viewed, seat)
-  }
+  claim before Game.view_from(viewed, seat) { (old self).is_seat_of(id, table_name, viewed, seat) }
 
-  claim before Market.tell(_, _, listener, _) { listener == id }
+  claim before Market.tell(_, _, listener, text) {
+    listener == id and last words.briefing returned lines and lines.has(text)
+  }
 
   room = @rooms.at(table_name)
   game = room.game else panic("a briefing is about a game")
-  lines = words.briefing(game, seat_of(game, room.name_of(id)), topic)
-  for line in lines { @tell(edit tx, id, line) }
+  view = game.view_from(seat_of(game, room.name_of(id)))
+  for line in words.briefing(view, topic) { @tell(edit tx, id, line) }
 }
 
 // Tells each merchant what they saw after the first `told` events, and clears a finished game away.

@@ -1,7 +1,7 @@
 // What the server says to players.
 import ./balance { Palm, Sacks, Side, Tip }
 import ./event { Claim, Event, Seat, Turn, Weighing, max_rounds }
-import ./game { Game }
+import ./game { View }
 import ./order { Order }
 
 pub const welcome = """
@@ -43,17 +43,13 @@ pub fn opening(names: [Text], order_count: Int) -> Text {
 // `news` is what has happened after the first `told` events.
 pub type Topic = news(told: Size) | overview | clues
 
-// All that the merchant in `listener`'s seat is told about a game before its reckoning.
-pub fn briefing(game: Game, listener: Seat, topic: Topic) -> List<Text> {
+// All that a merchant is told about a game before its reckoning.
+pub fn briefing(view: View, topic: Topic) -> List<Text> {
   match topic {
-    :news(told) => news(game.seen_from(listener)[told..], game.names(), listener)
-    :overview => [overview(game, listener)]
-    :clues => [clues(game.seen_from(listener), game.names())]
+    :news(told) => view.seen[told..].map(event => narrate(event, view.names, view.seat))
+    :overview => [overview(view)]
+    :clues => [clues(view.seen, view.names)]
   }
-}
-
-fn news(seen: [Event], names: [Text], listener: Seat) -> List<Text> {
-  seen.map(event => narrate(event, names, listener))
 }
 
 // Tells an event to the merchant in `listener`'s seat, who has to be one that saw it.
@@ -77,13 +73,12 @@ fn narrate(event: Event, names: [Text], listener: Seat) -> Text {
   }
 }
 
-fn overview(game: Game, listener: Seat) -> Text {
-  var lines = game.open_orders().map(order => "Order: {order_words(order)}.")
-  purses =
-    List.filled_by(game.merchants.size, seat => "{game.merchants[seat].name} {game.coins(seat)}")
-  lines.push("Orders left to fill: {game.unfilled_count()}. Coins: {purses.join(", ")}.")
-  is_claiming = game.phase == :claiming and game.turn.seat == listener
-  lines.push(if is_claiming { claim_prompt } else { turn_line(game.turn, game.names(), listener) })
+fn overview(view: View) -> Text {
+  var lines = view.open_orders.map(order => "Order: {order_words(order)}.")
+  purses = List.filled_by(view.names.size, seat => "{view.names[seat]} {view.coins[seat]}")
+  lines.push("Orders left to fill: {view.unfilled_count}. Coins: {purses.join(", ")}.")
+  is_claiming = view.phase == :claiming and view.turn.seat == view.seat
+  lines.push(if is_claiming { claim_prompt } else { turn_line(view.turn, view.names, view.seat) })
   lines.join("\n")
 }
 
