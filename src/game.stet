@@ -101,6 +101,33 @@ spec fn Game.has_moved_on(self, ended: Turn) -> Bool {
   }
 }
 
+// Whether all that follows `history` is the palms that have come due since the turn that `ended`,
+// and then the new turn. A game that has run out of rounds has passed through every seat.
+spec fn Game.has_told_turn(self, history: [Event], ended: Turn) -> Bool {
+  told = with_reveals(history, ended, @turn, @merchants.size)
+  if @phase == :over {
+    @history == told and @turn.round == max_rounds and @turn.seat == @merchants.size - 1
+  } else {
+    @history == told + [:turn_began(@turn)] and @is_present(@turn.seat)
+  }
+}
+
+// Adds the palms that come due as play goes from one turn to another, at a table of `count`.
+spec fn with_reveals(history: [Event], from: Turn, to: Turn, count: Int) -> [Event] {
+  decreases (to.round, to.seat)
+
+  if not is_before(from, to) { return history }
+  previous = previous_turn(to, count) else return history
+  earlier = with_reveals(history, from, previous, count)
+  earlier + earlier.filter_map(event => reveal_at(to, event))
+}
+
+spec fn previous_turn(turn: Turn, count: Int) -> Turn? {
+  if turn.seat > 0 { return Turn { ..turn, seat: turn.seat - 1 } }
+  if turn.round == 1 or not (1 <= count <= max_merchants) { return none }
+  Turn { round: turn.round - 1, seat: count - 1 }
+}
+
 // How many orders a game is dealt.
 pub fn order_count(merchant_count: Size) -> Size { merchant_count + 3 }
 
@@ -254,6 +281,9 @@ pub fn Game.play(edit self, seat: Seat, move: Move) {
     }
   }
 
+  // Nothing else is told but the next customer, the palms that come due, and whose turn it is.
+  claim if succeeds { @has_told(old self, move) }
+
   match move {
     :weigh(pans, palm) => @weigh(seat, pans, palm)
     :claim_order(order, sacks) => @claim_order(seat, order, sacks)
@@ -287,6 +317,24 @@ spec fn Game.record_of(self, move: Move) -> [Event] {
   }
 }
 
+// The history with this move, and with the next customer if it has left fewer `orders`.
+spec fn Game.history_with(self, move: Move, orders: [Order]) -> [Event] {
+  if orders.size < @orders.size and @orders.get(max_open_orders) is some(next) {
+    @history + @record_of(move) + [:ordered(next)]
+  } else {
+    @history + @record_of(move)
+  }
+}
+
+spec fn Game.has_told(self, was: Game, move: Move) -> Bool {
+  history = was.history_with(move, @orders)
+  if move is :weigh(_, _) or (move is :claim_order(_, _) and @orders.is_empty()) {
+    @history == history and @turn == was.turn
+  } else {
+    @has_told_turn(history, was.turn)
+  }
+}
+
 fn Game.weigh(edit self, seat: Seat, pans: Pans, palm: Palm) {
   claim succeeds == (old @phase == :weighing and seat == old @turn.seat)
   claim if fails { identical(self, old self) }
@@ -310,6 +358,8 @@ fn Game.claim_order(edit self, seat: Seat, order: Order, sacks: Sacks) {
   claim if succeeds {
     @moves() == (old self).moves() + (old self).record_of(:claim_order(order, sacks))
   }
+
+  claim if succeeds { @has_told(old self, :claim_order(order, sacks)) }
 
   @check_turn(seat, :claiming)
   at = @open_orders().find(order) else fail Refusal.no_such_order
@@ -357,6 +407,15 @@ pub fn Game.depart(edit self, seat: Seat) {
       }
   }
 
+  // Nothing is told but the departure, and the next turn if it was theirs.
+  claim if old @phase == :over {
+    identical(self, old self)
+  } else if seat == old @turn.seat and @merchants.count(merchant => merchant.is_present) >= 2 {
+    @has_told_turn(old @history + [:departed(seat)], old @turn)
+  } else {
+    @history == old @history + [:departed(seat)] and @turn == old @turn
+  }
+
   if @phase == :over { return }
   @merchants[seat].is_present = false
   @history.push(:departed(seat))
@@ -370,8 +429,11 @@ pub fn Game.depart(edit self, seat: Seat) {
 fn Game.end_turn(edit self) {
   claim @moves() == (old self).moves()
   claim @has_moved_on(old @turn)
+  claim @has_told_turn(old @history, old @turn)
 
   while next_turn(@turn, @merchants.size) is some(turn) {
+    invariant @history == with_reveals(old @history, old @turn, @turn, @merchants.size)
+
     // Only the turns of merchants who have left are skipped.
     invariant not is_before(@turn, old @turn) and every skipped: Turn {
       if is_before(old @turn, skipped) and not is_before(@turn, skipped) {
@@ -403,6 +465,7 @@ fn Game.move_to(edit self, turn: Turn) {
   proved require next_turn(@turn, @merchants.size) == turn
   claim @moves() == (old self).moves()
   claim every event in @history[(old @history).size..] { event.round() == turn.round }
+  claim @history == old @history + (old @history).filter_map(event => reveal_at(turn, event))
 
   @history.append(@history.filter_map(event => reveal_at(turn, event)))
   @turn = turn
