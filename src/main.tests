@@ -2,18 +2,8 @@
 import tasks
 import server/scenarios { checkpoint, close, send_sigterm, wait, write_bytes }
 import ./refusal { Refusal }
+import ./scene { between, hear, say, with_server }
 import ./words
-
-fn with_server(scenario: fn()) {
-  scenarios.run(main, settings: ["--listen", "127.0.0.1:8090"], scenario)
-}
-
-// Sends a line on the named connection, and returns what has arrived there, without the welcome.
-fn say(player: Str, line: Str) -> Text {
-  write_bytes(player, "{line}\n", 1s).bytes().utf8_lossy().trim_prefix("{words.welcome}\n")
-}
-
-fn hear(player: Str) -> Text { write_bytes(player, "", 1s).bytes().utf8_lossy() }
 
 fn refused(refusal: Refusal) -> Text { "! {refusal.advice}\n" }
 
@@ -54,10 +44,6 @@ fn start_game(players: [Str]) -> List<Text> {
   opening = say(players[0], "start")
   for player in players { _ = hear(player) }
   between(opening, "Order of play: ", ".").split_text(", ").map(name => Text(name))
-}
-
-fn between(text: Str, before: Str, after: Str) -> Text {
-  (text.cut_text(before).1 else panic("no `{before}` in: {text}")).cut_text(after).0
 }
 
 // No deal can make this go any other way.

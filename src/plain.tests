@@ -18,6 +18,10 @@ pub fn tip_for(weights: Weights, pans: Pans, palm: Palm) -> Tip {
 pub const palms: List<Palm> =
   List.filled_by(10, at => Palm { brass: 1 + at % 5, side: if at < 5 { :left } else { :right } })
 
+// Every choice of sacks, of which the first is empty.
+pub const subsets: List<List<Spice>> =
+  List.filled_by(64, bits => Spice.all.filter(sack => ((bits >> Int(sack)) & 1) == 1))
+
 pub fn drawn_palm() -> Palm { sim.one_of(palms) }
 
 pub fn drawn_deal() -> Weights {
@@ -36,7 +40,6 @@ pub fn drawn_pans() -> Pans {
 // Half of the claims are made exact, since chance would seldom do that.
 pub fn drawn_offer(weights: Weights, order: Order) -> List<Spice> {
   if Sim.below(2) == 0 { return drawn_sacks() }
-  subsets = List.filled_by(64, bits => Spice.all.filter(sack => ((bits >> Int(sack)) & 1) == 1))
   subsets.first_where(sacks => pounds_of(weights, sacks) == order.pounds)
     else panic("it can be filled")
 }

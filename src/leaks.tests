@@ -1,0 +1,160 @@
+// Plays one game in two worlds, as two tables of the real server. They have different weights and
+// different hidden palms, but the same tips and verdicts. All that one merchant is sent has to be
+// the same in both, byte for byte.
+import sim
+import server/scenarios
+import ./balance { Palm, Pans, Spice, Weight, Weights }
+import ./plain { MerchantCount }
+import ./scene { between, hear, say, with_server }
+
+// A merchant's connection is named after their world and then themselves.
+data World { name: Text, weights: Weights }
+
+// These seed the order of play, the orders and the deal.
+fn start_with(player: Str, seeds: [Int]) -> Text {
+  for seed in seeds { Random.below.answer_next(seed) }
+  say(player, "start")
+}
+
+// Learns what these seeds deal, from the reckoning of a game that's abandoned at once.
+fn rehearse(seeds: [Int]) -> Weights {
+  for player in ["x", "y"] { _ = say(player, "join {player} rehearsal") }
+  _ = start_with("x", seeds)
+  _ = say("y", "leave")
+  listed = between(say("x", "leave"), "The sacks weighed: ", ".")
+  var weights: Weights = [1; 6]
+  for at, entry in listed.split_text(", ").list() {
+    weights[at] = Weight.of(entry.last_bytes(1).to_int() else 0) else panic("not a weight: {entry}")
+  }
+
+  weights
+}
+
+type Twins { worlds: List<World>, players: List<Text>, watcher: Text }
+
+fn Twins.new(count: Size) -> Twins {
+  (play_seed, order_seed) = (Sim.below(1000), Sim.below(1000))
+  var worlds = List<World>(), openings = List<Text>()
+  for index, name in ["a", "b"] {
+    seeds = [play_seed, order_seed, 1000 * index + Sim.below(1000)]
+    worlds.push(World { name, weights: rehearse(seeds) })
+    for seat in 0..count { _ = say("{name}m{seat}", "join m{seat} {name}") }
+    for seat in 0..count { _ = hear("{name}m{seat}") }
+    openings.push(start_with("{name}m0", seeds))
+  }
+
+  expect openings[0] == openings[1]
+  players = between(openings[0], "Order of play: ", ".").split_text(", ").map(name => Text(name))
+  for player in players { expect hear("a{player}") == hear("b{player}") }
+  Twins { worlds, watcher: sim.one_of(players), players }
+}
+
+fn Twins.act(self, player: Str, line: Str, other_line: Str) {
+  (reply, other_reply) = (say("a{player}", line), say("b{player}", other_line))
+  if player == @watcher { expect reply == other_reply }
+  expect hear("a{@watcher}") == hear("b{@watcher}")
+}
+
+// The watcher says all that they can without making a move, and so does someone without a seat.
+fn Twins.pry(self, may_weigh: Bool, may_claim: Bool) {
+  var lines: List<Text> = ["look", "clues", "help", "start", "join spy", "weigh salt vs 1"]
+  if not may_weigh { lines.push(weighing_line(drawn_pans(), plain.drawn_palm())) }
+  if not may_claim { lines.push("pass") }
+  open = @open_orders()
+  for pounds in 10..=21 {
+    if not may_claim or not open.has(pounds) {
+      lines.push("claim {pounds} {names_of(sim.one_of(plain.subsets[1..]))}")
+    }
+  }
+
+  @act(@watcher, lines.join("\n"), lines.join("\n"))
+  expect say("spy", "join spy a\nlook\nclues") == say("spy", "join spy b\nlook\nclues")
+}
+
+fn Twins.open_orders(self) -> List<Int> {
+  look = say("a{@watcher}", "look")
+  look.lines().filter_map(line => line.strip_prefix("Order: ")?.first_bytes(2).to_int())
+}
+
+fn Twins.weigh(self, player: Str, is_hidden: Bool) {
+  loop {
+    (pans, palm) = (drawn_pans(), plain.drawn_palm())
+    other_palm = if is_hidden { plain.drawn_palm() } else { palm }
+    if plain.tip_for(@worlds[0].weights, pans, palm)
+        == plain.tip_for(@worlds[1].weights, pans, other_palm) {
+      return @act(player, weighing_line(pans, palm), weighing_line(pans, other_palm))
+    }
+  }
+}
+
+// Fills an order if the same sacks do that in both worlds. The last is left, since the reckoning
+// would then tell the secrets.
+fn Twins.claim_order(self, player: Str) {
+  open = @open_orders()
+  pounds = sim.one_of(open)
+  exact = plain.subsets.filter(
+    sacks => @worlds.all(world => plain.pounds_of(world.weights, sacks) == pounds)
+  )
+  wrong = plain.subsets[1..].filter(
+    sacks => @worlds.all(world => plain.pounds_of(world.weights, sacks) != pounds)
+  )
+  sacks = sim.one_of(if open.size > 1 and not exact.is_empty() { exact } else { wrong })
+  line = "claim {pounds} {names_of(sacks)}"
+  @act(player, line, line)
+}
+
+fn names_of(sacks: [Spice]) -> Text { sacks.map(sack => sack.name).join(" ") }
+
+// A weighing needs at least one sack.
+fn drawn_pans() -> Pans {
+  loop {
+    pans = plain.drawn_pans()
+    if pans.left.size + pans.right.size > 0 { return pans }
+  }
+}
+
+fn weighing_line(pans: Pans, palm: Palm) -> Text {
+  middle = if palm.side == :left { "{palm.brass} vs" } else { "vs {palm.brass}" }
+  "weigh {names_of(pans.left)} {middle} {names_of(pans.right)}"
+}
+
+test "nothing that a merchant is sent depends on the weights or a hidden palm" (
+  count: MerchantCount,
+) with scenarios {
+  with_server(() => {
+    twins = Twins(count)
+
+    // Play stops on this turn, before any palm from its last round is revealed.
+    last_turn = Sim.below(12 * count)
+    var present = copy twins.players, turn = 0
+    while turn <= last_turn {
+      player = twins.players[turn % count]
+      is_watcher = player == twins.watcher
+      twins.pry(may_weigh: is_watcher, may_claim: false)
+      twins.weigh(player, is_hidden: not is_watcher and turn + count > last_turn)
+      twins.pry(may_weigh: false, may_claim: is_watcher)
+
+      turn += 1
+      while not present.has(twins.players[turn % count]) { turn += 1 }
+      if turn > last_turn { break }
+      match Sim.below(10) {
+        0 if not is_watcher and present.size > 2 => {
+          twins.act(player, "leave", "leave")
+          present.retain(name => name != player)
+        }
+        1..=5 => twins.claim_order(player)
+        else => twins.act(player, "pass", "pass")
+      }
+    }
+
+    // This shows that the worlds had the weights that the moves were chosen for.
+    for world in twins.worlds {
+      for player in present.filter(name => name != twins.watcher) {
+        _ = say("{world.name}{player}", "leave")
+      }
+
+      sacks = Spice.all.map(spice => "{spice.name} {world.weights[Int(spice)]}")
+      expect hear("{world.name}{twins.watcher}").contains("The sacks weighed: {sacks.join(", ")}.")
+    }
+  })
+}
