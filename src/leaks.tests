@@ -3,32 +3,12 @@
 // the same in both, byte for byte.
 import sim
 import server/scenarios
-import ./balance { Palm, Pans, Spice, Weight, Weights }
+import ./balance { Palm, Pans, Spice, Weights }
 import ./plain { MerchantCount }
-import ./scene { between, hear, say, with_server }
+import ./scene { between, hear, names_of, rehearse, say, start_with, with_server }
 
 // A merchant's connection is named after their world and then themselves.
 data World { name: Text, weights: Weights }
-
-// These seed the order of play, the orders and the deal.
-fn start_with(player: Str, seeds: [Int]) -> Text {
-  for seed in seeds { Random.below.answer_next(seed) }
-  say(player, "start")
-}
-
-// Learns what these seeds deal, from the reckoning of a game that's abandoned at once.
-fn rehearse(seeds: [Int]) -> Weights {
-  for player in ["x", "y"] { _ = say(player, "join {player} rehearsal") }
-  _ = start_with("x", seeds)
-  _ = say("y", "leave")
-  listed = between(say("x", "leave"), "The sacks weighed: ", ".")
-  var weights: Weights = [1; 6]
-  for at, entry in listed.split_text(", ").list() {
-    weights[at] = Weight.of(entry.last_bytes(1).to_int() else 0) else panic("not a weight: {entry}")
-  }
-
-  weights
-}
 
 type Twins { worlds: List<World>, players: List<Text>, watcher: Text }
 
@@ -102,8 +82,6 @@ fn Twins.claim_order(self, player: Str) {
   line = "claim {pounds} {names_of(sacks)}"
   @act(player, line, line)
 }
-
-fn names_of(sacks: [Spice]) -> Text { sacks.map(sack => sack.name).join(" ") }
 
 // A weighing needs at least one sack.
 fn drawn_pans() -> Pans {

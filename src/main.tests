@@ -1,8 +1,10 @@
 // These tests run the real main on a simulated network and clock.
 import tasks
 import server/scenarios { checkpoint, close, send_sigterm, wait, write_bytes }
+import ./order { Order }
+import ./plain
 import ./refusal { Refusal }
-import ./scene { between, hear, say, with_server }
+import ./scene { between, hear, names_of, rehearse, say, start_with, with_server }
 import ./words
 
 fn refused(refusal: Refusal) -> Text { "! {refusal.advice}\n" }
@@ -73,7 +75,7 @@ test "a rival is told the palm a round later, and not before" with scenarios {
   })
 }
 
-// In the next test, each turn has a different palm from the four before it.
+// Each turn has a different palm from the four before it.
 fn brass_on(turn: Int) -> Int { 1 + turn % 5 }
 
 fn equation_on(turn: Int) -> Text { "anise + cumin + ginger > {brass_on(turn)}" }
@@ -219,6 +221,60 @@ test "after the last round everyone gets the same reckoning, and they can play a
     expect report.ends_with("{players[1]} wins!\n")
     expect hear(players[0]).ends_with("{report}To play again, say: start\n")
     expect say("ann", "start").starts_with("The game begins.")
+  })
+}
+
+test "five merchants fill every order, and each hears every verdict and the reckoning"
+    with scenarios {
+  with_server(() => {
+    seeds = [1, 2, 3]
+    weights = rehearse(seeds)
+    for index in 0..5 { _ = say("m{index}", "join m{index}") }
+    players = between(start_with("m0", seeds), "Order of play: ", ".")
+      .split_text(", ")
+      .map(name => Text(name))
+    var coins = [0; 5], heard = List<Text>()
+
+    // There are eight orders, and the fourth merchant's claim is wrong.
+    for turn in 0..9 {
+      (seat, is_exact) = (turn % 5, turn != 3)
+      look = say(players[seat], "look")
+      purses = List.filled_by(5, at => "{players[at]} {coins[at]}")
+      expect look.contains("Coins: {purses.join(", ")}.\n")
+
+      order = Order.from_name(between(look.cut_text("Order: ").1 else "", " for the ", ","))
+        else panic("no order in: {look}")
+      sacks = plain.subsets[1..].first_where(
+        each => (plain.pounds_of(weights, each) == order.pounds) == is_exact
+      ) else panic("it can be filled")
+      reply = say(
+        players[seat],
+        "weigh anise cumin ginger vs {brass_on(turn)}\nclaim {order.pounds} {names_of(sacks)}",
+      )
+      coins[seat] += if is_exact { order.coins } else { -2 }
+
+      offer = "{players[seat]} offers {names_of(sacks).replace(" ", " + ")} as {order.pounds} lb."
+      verdict = if is_exact {
+        "Exact! The {order.name} pays {order.coins} coins."
+      } else {
+        "Wrong! The {order.name} fines them 2 coins."
+      }
+
+      heard = players.map(player => if player == players[seat] { copy reply } else { hear(player) })
+      expect heard.all(text => text.contains("{offer} {verdict}\n"))
+    }
+
+    report = between(heard[0], "== The reckoning ==", "To play again")
+    expect heard.all(text => text.ends_with("{report}To play again, say: start\n"))
+
+    // Each account ends with that merchant's last palm, which the others had yet to see.
+    accounts = report.split_text("\nm").map(text => "m{text}")[1..]
+    for seat, player in players {
+      last_turn = if seat == 4 { 4 } else { seat + 5 }
+      expect accounts[seat].starts_with("{player} has {coins[seat]} coin")
+      expect accounts[seat].count("Still palmed") == 1
+      expect accounts[seat].ends_with("from round {1 + last_turn / 5}: {equation_on(last_turn)}")
+    }
   })
 }
 

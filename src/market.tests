@@ -59,3 +59,13 @@ test "a game's weights, orders and order of play are drawn evenly, and apart fro
     }
   }
 }
+
+test "an outbox stops growing once its client has fallen too far behind" {
+  var state = Market {}, tx = Tx.for_test()
+  id = state.connect()
+  state.tell(edit tx, id, "x".repeat(65_536))
+  expect not state.clients.at(id).outbox.has_overflowed
+  for line in ["last", "dropped"] { state.tell(edit tx, id, line) }
+  outbox = state.take_outbox(id)
+  expect outbox.has_overflowed and outbox.messages == [:lines("{"x".repeat(65_536)}\nlast")]
+}

@@ -1,5 +1,6 @@
 // Helpers for the tests that run the real main on a simulated network and clock.
 import server/scenarios { write_bytes }
+import ./balance { Spice, Weight, Weights }
 import ./main
 import ./words
 
@@ -17,3 +18,25 @@ pub fn hear(player: Str) -> Text { write_bytes(player, "", 1s).bytes().utf8_loss
 pub fn between(text: Str, before: Str, after: Str) -> Text {
   (text.cut_text(before).1 else panic("no `{before}` in: {text}")).cut_text(after).0
 }
+
+// These seed the order of play, the orders and the deal.
+pub fn start_with(player: Str, seeds: [Int]) -> Text {
+  for seed in seeds { Random.below.answer_next(seed) }
+  say(player, "start")
+}
+
+// Learns what these seeds deal, from the reckoning of a game that's abandoned at once.
+pub fn rehearse(seeds: [Int]) -> Weights {
+  for player in ["x", "y"] { _ = say(player, "join {player} rehearsal") }
+  _ = start_with("x", seeds)
+  _ = say("y", "leave")
+  listed = between(say("x", "leave"), "The sacks weighed: ", ".")
+  var weights: Weights = [1; 6]
+  for at, entry in listed.split_text(", ").list() {
+    weights[at] = Weight.of(entry.last_bytes(1).to_int() else 0) else panic("not a weight: {entry}")
+  }
+
+  weights
+}
+
+pub fn names_of(sacks: [Spice]) -> Text { sacks.map(sack => sack.name).join(" ") }
