@@ -121,6 +121,7 @@ fn judge(made: Claim, at: Size, seen: [Event], candidates: [Candidate]) -> Judgm
       if is_exact(done.weights, made) != made.is_exact { done.outlasted < since }
     }
 
+    // No earlier event settled it, since a deal that disagrees was still possible then.
     invariant since == 0 or not is_settled(made, seen, since - 1)
 
     if is_exact(candidate.weights, made) != made.is_exact {
