@@ -20,9 +20,13 @@
 5. I win an order only with sacks of exactly its weight, and no order is paid twice.
 6. Every order can be filled.
 7. Nobody plays my turn, and a merchant who leaves doesn't hold up the game.
+8. Until the reckoning, nothing that I'm sent depends on the weights or on a rival's hidden palm,
+   except through the tips and verdicts. That includes refusals.
+9. The weights, the orders and the order of play are drawn by chance, and apart from each other. Any
+   of the 60,480 deals is as likely as another.
+10. My move is recorded as I made it, and what has happened is never changed or forgotten.
 
 ## Other rules that a player would notice
-- The order of play is shuffled for each game.
 - A game has three more orders than merchants, and up to three are open at once. An order stays open
   after a wrong claim.
 - Brass weights are never used up. A weighing needs at least one sack, and a pan may be empty.

@@ -43,21 +43,49 @@ seen, and says when each claim became certain:
         Certain since round 3, from ann's revealed palm: anise = 1
 
 ## What's proved
-These are proved of the game's rules, in src/balance.stet, src/game.stet and src/certainty.stet:
+`stet prove --list-claims` lists the claims. They cover calls that return, and say nothing of timing.
+
+**The balance and the moves** (src/balance.stet, src/game.stet)
 - The balance tips by the true totals, including the palm, and a customer's verdict is always true.
-- No move changes a sack's weight.
+- No two sacks are dealt the same weight, and no move changes a sack's weight.
+- A legal move is accepted and recorded as it was made. Any other is refused and changes nothing.
+  Nothing in a game's history is ever changed or removed.
+- An order is paid only for sacks of exactly its weight, and only once. A wrong claim costs 2 coins.
+  The winners are the richest of those who stayed.
+- The turn goes to the next merchant who hasn't left. The game ends when the orders or the rounds
+  run out, or one merchant is left, and never sooner.
+- These start from a move that has been read. Reading it is only tested, and so are the limits of
+  three open orders and 12 rounds.
+
+**Secrets** (src/secrecy.stet, src/market.stet)
+- A merchant's view has no rival's palm until a round later, and has the true one from then on.
+- Until the reckoning, a merchant's view is the same whatever the weights and their rivals' hidden
+  palms are, so long as the tips and verdicts are the same. So is the game's reason for refusing a
+  move. The news, `look` and `clues` are worded from that view alone.
+- A client is given the view of the seat that has their name, and can only move for that seat. The
+  compiler refuses any other use of a view, except in the reckoning.
+- This stops where the text is handed to a client's outbox. Delivering it, the refusals that come
+  from seating, and that names at a table differ are only tested.
+
+**The reckoning** (src/certainty.stet, src/reckoning.stet)
+- Each merchant's claims are judged on what that merchant saw, and none goes unjudged.
 - A claim is judged certain exactly when all the weights that fit the events seen before it agree on
-  its verdict, and it's dated to the first event after which they did. No claim goes unjudged.
-- A merchant's view of the game has no rival's palm until a round later, and has it from then on.
-- No order is filled twice.
-- A move out of turn is refused and changes nothing, a legal one is accepted, and the turn never
-  rests with a merchant who has left.
+  its verdict. It's dated to the first event after which they did, and that event carries the round
+  in which it happened.
+- A gamble's odds count each set of weights that was still possible, once.
+- This stops at the judgments. Putting them into words is only tested.
 
 ## What's only tested
-- That each connection, and each merchant's part of the reckoning, is given that merchant's view.
-- Reading commands, and all the wording, including the round that the reckoning names.
-- The coins, the winner, the odds shown for a gamble, and the end of the game.
+- That a game is drawn by chance. All 60,480 deals come up about equally often, and so do the first
+  orders and the orders of play. No sack's weight goes with an opening order or with who sits where.
+- That the whole server keeps the secrets. src/leaks.tests plays a game with two sets of weights and
+  hidden palms, and compares every byte that one merchant is sent, refusals included.
+- What each seat is told, at tables of two to five, and all the wording. The rounds and the odds in
+  the reckoning are compared with a plain model, for every seat of drawn games.
 - That every order can be filled, which is tried for every choice of six weights.
-- Seating, races between players, dropped connections and players who stop reading.
+- Reading commands, seating and leaving, races between players, dropped connections and players who
+  stop reading.
 
-That no two sacks weigh the same is checked as each game is dealt.
+## What's checked as it runs
+- A game begins with two to five merchants, and with no order listed twice.
+- A reckoning, which shows the weights, is only written for a game that's over.
