@@ -1,12 +1,11 @@
 // Runs the built server on what a simulation can't show: many of the longest games over real
-// sockets, all ending at once, and a player who stops reading.
+// sockets, all ending at once, a visitor during a slow reckoning, and a player who stops reading.
 import exec
 import net
 import settings
 import tasks
 
 const table_count = 4
-const seat_count = 5
 const round_count = 12
 
 type Player { name: Text, socket: net.Conn, unread: Text = "" }
@@ -35,7 +34,7 @@ fn seat(port: net.Port, name: Str, table_name: Str) -> Player {
 
 // Every turn has a weighing and a claim that rule out no deal, so the reckoning has to try each
 // deal against every event.
-fn play_longest_game(port: net.Port, table_name: Str) {
+fn play_longest_game(port: net.Port, table_name: Str, seat_count: Size) -> List<Player> {
   var players = List<Player>()
   for index in 0..seat_count { players.push(seat(port, "p{index}", table_name)) }
   players[0].say("start")
@@ -48,15 +47,34 @@ fn play_longest_game(port: net.Port, table_name: Str) {
       edit player = players.first_where(each => each.name == name) else panic("{name} isn't seated")
       _ = player.hear("your turn")
       player.say("weigh anise cumin ginger mace pepper saffron vs 5\nclaim {pounds} mace")
+      _ = player.hear("Wrong!")
     }
   }
 
+  players
+}
+
+fn hear_reckoning(edit players: [Player]) {
+  seat_count = players.size
   for edit player in players {
     _ = player.hear("== The reckoning ==")
     report = player.hear("share the win.")
     if report.count("Certain to fail from the start.") != seat_count * round_count {
       panic("a wrong reckoning: {report}")
     }
+  }
+}
+
+// While the reckoning is being worked out, a visitor comes and goes enough to overflow an outbox.
+fn outlast_a_visitor(port: net.Port) {
+  long_name = "y".repeat(20)
+  var visitor = seat(port, long_name, "elsewhere"), players = play_longest_game(port, long_name, 4)
+  visitor.say("leave\njoin {long_name} {long_name}\n".repeat(700) + "dance")
+  _ = visitor.hear("That isn't a command")
+  hear_reckoning(edit players)
+  for edit player in players {
+    player.say("clues")
+    _ = player.hear("There's no game")
   }
 }
 
@@ -83,7 +101,12 @@ fn main() {
     else panic("the server didn't start")
   if Exec.stream(server, :output)?.next() is none { panic("the server didn't start") }
 
-  _ = tasks.map_index(table_count, index => play_longest_game(port, "t{index}"))
+  _ = tasks.map_index(table_count, index => {
+    var players = play_longest_game(port, "t{index}", 5)
+    hear_reckoning(edit players)
+  })
+
+  outlast_a_visitor(port)
   outlast_a_sleeper(port)
 
   if exec.stop(server, :term, 10s) is not :exited(0) { panic("the server didn't stop cleanly") }
