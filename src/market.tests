@@ -1,4 +1,6 @@
+import sim
 import ./balance
+import ./plain { MerchantCount }
 
 // Seats clients 0, 1 and so on at one table, as m0, m1 and so on, and starts their game.
 fn market_of(count: Size) -> Market {
@@ -68,4 +70,54 @@ test "an outbox stops growing once its client has fallen too far behind" {
   for line in ["last", "dropped"] { state.tell(edit tx, id, line) }
   outbox = state.take_outbox(id)
   expect outbox.has_overflowed and outbox.messages == [:lines("{"x".repeat(65_536)}\nlast")]
+}
+
+// Plays every round without a claim, so that all of the merchants are still seated at the end.
+fn Market.play_to_the_end(edit self, edit tx: Tx) {
+  (names, members) = (@game().names(), copy @rooms.at("bazaar").members)
+  for turn in 0..12 * names.size {
+    mover = members.first_where(member => member.name == names[turn % names.size])
+      else panic("nobody has left")
+    @play(edit tx, mover.id, :weigh(plain.drawn_pans(), plain.drawn_palm()))
+    @play(edit tx, mover.id, :pass)
+  }
+}
+
+fn Market.do_anything(edit self, edit tx: Tx, id: ClientId) {
+  match Sim.below(7) {
+    0 => @join(edit tx, id, sim.one_of<Name>(["x", "y"]), "bazaar")
+    1 => @start(edit tx, id)
+    2 => @play(edit tx, id, :weigh(plain.drawn_pans(), plain.drawn_palm()))
+    3 => @play(edit tx, id, :pass)
+    4 => @look(edit tx, id)
+    5 => @list_clues(edit tx, id)
+    else => @leave(edit tx, id)
+  }
+}
+
+// A connection sends nothing while it works out a reckoning, however well its client reads.
+test "whatever others do before a reckoning is ready, a merchant only hears who has left" (
+  count: MerchantCount,
+) {
+  var state = market_of(count), tx = Tx.for_test()
+  state.play_to_the_end(edit tx)
+  var others = List.filled_by(count, index => ClientId(index))
+  merchant = others.remove(Sim.below(count))
+  _ = state.take_outbox(merchant)
+  for _ in 0..2 { others.push(state.connect()) }
+
+  for _ in 0..100 {
+    edit other = others[Sim.below(others.size)]
+    if Sim.below(10) == 0 {
+      state.disconnect(edit tx, other)
+      other = state.connect()
+    } else {
+      // As in the server, a refusal changes nothing.
+      var draft = copy state
+      draft.do_anything(edit tx, other) catch _ { continue }
+      state = draft
+    }
+  }
+
+  expect state.take_outbox(merchant).text_size <= (count - 1) * "m0 leaves the table.\n".size
 }
