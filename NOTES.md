@@ -25,6 +25,7 @@
 9. The weights, the orders and the order of play are drawn by chance, and apart from each other. Any
    of the 60,480 deals is as likely as another.
 10. My move is recorded as I made it, and what has happened is never changed or forgotten.
+11. Time that the server spends on a reckoning never gets me dropped for falling behind.
 
 ## Other rules that a player would notice
 - A game has three more orders than merchants, and up to three are open at once. An order stays open
@@ -36,8 +37,8 @@
 - Palms that are still hidden when the game ends are shown in the reckoning.
 - Leaving or losing the connection is final for that game. That merchant can't win, and isn't sent
   the reckoning. Their last palm is still revealed on time. The game ends if only one merchant is left.
-- Anyone may join a table that has a free seat and no game under way. The merchants stay seated
-  after a game, and may start another.
+- Anyone may join a table that has a free seat and no game under way. A game lasts until its
+  reckoning is sent. The merchants stay seated after that, and may start another.
 - Case is ignored, and `+` counts as a space. A merchant's or a table's name is 1 to 20 letters or
   digits, and a merchant's is unique at its table.
 - A refused line gets a reply that begins with `!`. It doesn't cost the turn or close the connection.

@@ -224,6 +224,21 @@ test "after the last round everyone gets the same reckoning, and they can play a
   })
 }
 
+test "a line that's typed ahead of the reckoning is answered after it" with scenarios {
+  (line, reply) = each(("start", "The game begins."), ("quit", "Goodbye."), ("leave", "You leave"))
+  with_server(() => {
+    players = start_game(["ann", "bob", "cy"])
+    for turn in 0..35 { _ = say(players[turn % 3], "{lopsided}\npass") }
+    heard = simulate(only: [], () => tasks.map_index(3, seat => {
+      say(players[seat], if seat == 2 { "{lopsided}\npass\n{line}" } else { "" })
+        + hear(players[seat])
+    }))
+
+    expect heard.all(text => text.count("== The reckoning ==") == 1)
+    expect heard[2].contains("share the win.\nTo play again, say: start\n{reply}")
+  })
+}
+
 test "five merchants fill every order, and each hears every verdict and the reckoning"
     with scenarios {
   with_server(() => {

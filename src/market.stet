@@ -20,17 +20,19 @@ pub shared port Shared = SharedState<Market>
 
 pub type ClientId = distinct Int
 
-// A reckoning takes too long to work out in a change, so each connection is given the game instead.
-pub type Message = lines(Text) | reckoning(Game)
-
 // What a client has yet to be sent. If it has overflowed, the connection ends after that.
-pub data Outbox { messages: List<Message> = [], text_size: Size = 0, has_overflowed: Bool = false }
+pub data Outbox { text: Text = "", has_overflowed: Bool = false }
 
 data Client { table_name: Name? = none, outbox: Outbox = Outbox {} }
 data Member { id: ClientId, name: Name }
 
 // One of the game's tables. It lasts while anyone sits at it.
-data Room { members: List<Member> = [], game: Game? = none }
+data Room {
+  members: List<Member> = [],
+  // It stays until its reckoning is told, so nobody joins or starts before then.
+  game: Game? = none,
+  reckoner: ClientId? = none,  // whose connection is working out the reckoning
+}
 
 pub type Market {
   clients: Table<ClientId, Client> = Table(),
@@ -84,7 +86,8 @@ fn Market.vacate(edit self, edit tx: Tx, id: ClientId, table_name: Name) {
   name = room.name_of(id)
   room.members.retain(member => member.id != id)
   if room.members.is_empty() { return @rooms.remove(table_name) }
-  if edit room.game is some(game) {
+  if room.reckoner == id { room.reckoner = none }
+  if edit room.game is some(game) and game.phase != :over {
     told = game.event_count()
     game.depart(seat_of(game, name))
     @tell_news(edit tx, table_name, told)
@@ -169,16 +172,32 @@ fn Market.brief(edit self, edit tx: Tx, table_name: Name, id: ClientId, topic: T
   for line in words.briefing(view, topic) { @tell(edit tx, id, line) }
 }
 
-// Tells each merchant what they saw after the first `told` events, and clears a finished game away.
+// Tells each merchant what they saw after the first `told` events.
 fn Market.tell_news(edit self, edit tx: Tx, table_name: Name, told: Size) {
-  room = copy @rooms.at(table_name)
-  game = room.game else panic("news comes from a game")
-  for member in room.members { @brief(edit tx, table_name, member.id, :news(told)) }
-  if game.phase == :over {
-    @rooms.at_to_edit(table_name).game = none
-    for member in room.members { @post(edit tx, member.id, :reckoning(game)) }
-    @tell_table(edit tx, table_name, "To play again, say: start")
-  }
+  for id in @rooms.at(table_name).ids() { @brief(edit tx, table_name, id, :news(told)) }
+}
+
+pub fn Market.awaits_reckoning(self, id: ClientId) -> Bool {
+  table_name = @clients.at(id).table_name else return false
+  @rooms.at(table_name).game?.phase == :over
+}
+
+// A reckoning takes too long to work out in a change, so the first member to ask is given the game.
+// They pass the result to `tell_reckoning`. If they leave first, the others hear, and ask again.
+pub fn Market.take_finished_game(edit self, id: ClientId) -> Game? {
+  edit room = @rooms.at_to_edit(try @clients.at(id).table_name)
+  if room.game?.phase != :over or room.reckoner is not none { return none }
+  room.reckoner = id
+  room.game
+}
+
+pub fn Market.tell_reckoning(edit self, edit tx: Tx, reckoner: ClientId, report: Str) {
+  table_name = @clients.at(reckoner).table_name else panic("a reckoner is seated")
+  edit room = @rooms.at_to_edit(table_name)
+  if room.reckoner != reckoner { panic("only the reckoner has the report") }
+  room.game = none
+  room.reckoner = none
+  @tell_table(edit tx, table_name, "{report}\nTo play again, say: start")
 }
 
 // Whether this is the table's game, and the merchant in that seat has the client's name.
@@ -200,43 +219,28 @@ fn Market.table_of(self, id: ClientId) -> Name {
 
 fn Room.names(self) -> List<Text> { @members.map(member => Text(member.name)) }
 
+fn Room.ids(self) -> List<ClientId> { @members.map(member => member.id) }
+
 fn Room.name_of(self, id: ClientId) -> Name {
   @members.first_where(member => member.id == id)?.name else panic("a seated client is a member")
 }
 
 fn Market.tell_table(edit self, edit tx: Tx, table_name: Name, text: Str) {
-  for id in @rooms.at(table_name).members.map(member => member.id) { @tell(edit tx, id, text) }
+  for id in @rooms.at(table_name).ids() { @tell(edit tx, id, text) }
 }
 
 // Queues one or more lines for a client.
 pub fn Market.tell(edit self, edit tx: Tx, id: ClientId, text: Str) {
-  @post(edit tx, id, :lines(text))
-}
-
-// A finished game isn't counted toward the limit, since the lines that told it were.
-fn Market.post(edit self, edit tx: Tx, id: ClientId, take message: Message) {
   edit outbox = @clients.at_to_edit(id).outbox
   if outbox.has_overflowed { return }
-  if message is :lines(text) { outbox.text_size += text.size }
-  outbox.has_overflowed = outbox.text_size > max_outbox_size
-  outbox.add(message)
+  outbox.text.add("{text}\n")
+  outbox.has_overflowed = outbox.text.size > max_outbox_size
   tx.wake_all(output_added_for(id))
-}
-
-// Every change to an outbox copies it, and one long text is far quicker to copy than many lines.
-fn Outbox.add(edit self, take message: Message) {
-  if message is :lines(text) and edit @messages.last() is some(:lines(earlier)) {
-    earlier.add("\n{text}")
-  } else {
-    @messages.push(message)
-  }
 }
 
 pub fn output_added_for(id: ClientId) -> tasks.Notify { output_added.derive(Int(id)) }
 
-pub fn Market.has_output(self, id: ClientId) -> Bool {
-  not @clients.at(id).outbox.messages.is_empty()
-}
+pub fn Market.has_output(self, id: ClientId) -> Bool { not @clients.at(id).outbox.text.is_empty() }
 
 pub fn Market.take_outbox(edit self, id: ClientId) -> Outbox {
   replace(edit @clients.at_to_edit(id).outbox, Outbox {})

@@ -65,11 +65,11 @@ test "a game's weights, orders and order of play are drawn evenly, and apart fro
 test "an outbox stops growing once its client has fallen too far behind" {
   var state = Market {}, tx = Tx.for_test()
   id = state.connect()
-  state.tell(edit tx, id, "x".repeat(65_536))
+  state.tell(edit tx, id, "x".repeat(65_535))
   expect not state.clients.at(id).outbox.has_overflowed
   for line in ["last", "dropped"] { state.tell(edit tx, id, line) }
   outbox = state.take_outbox(id)
-  expect outbox.has_overflowed and outbox.messages == [:lines("{"x".repeat(65_536)}\nlast")]
+  expect outbox.has_overflowed and outbox.text == "{"x".repeat(65_535)}\nlast\n"
 }
 
 // Plays every round without a claim, so that all of the merchants are still seated at the end.
@@ -119,5 +119,29 @@ test "whatever others do before a reckoning is ready, a merchant only hears who 
     }
   }
 
-  expect state.take_outbox(merchant).text_size <= (count - 1) * "m0 leaves the table.\n".size
+  expect state.take_outbox(merchant).text.size <= (count - 1) * "m0 leaves the table.\n".size
+}
+
+test "one member works out the reckoning, and another takes over if they're lost" {
+  var state = market_of(3), tx = Tx.for_test()
+  (lost, heir, third) = (ClientId(0), ClientId(1), ClientId(2))
+  expect state.take_finished_game(lost) is none
+  state.play_to_the_end(edit tx)
+  expect state.take_finished_game(lost) is not none
+  expect state.take_finished_game(heir) is none
+  for id in [heir, third] { _ = state.take_outbox(id) }
+
+  state.disconnect(edit tx, lost)
+  expect state.take_finished_game(heir) is not none
+  expect state.awaits_reckoning(third)
+  state.tell_reckoning(edit tx, heir, "The report.")
+  for id in [heir, third] {
+    expect not state.awaits_reckoning(id)
+    expect state.take_outbox(id).text
+      == "m0 leaves the table.\nThe report.\nTo play again, say: start\n"
+  }
+
+  state.start(edit tx, third)
+  state.play_to_the_end(edit tx)
+  expect state.take_finished_game(third) is not none
 }

@@ -6,7 +6,7 @@ import shared_state { Tx }
 import tasks
 import server/listener
 import ./command { Command }
-import ./market { ClientId, Market, Message, Shared }
+import ./market { ClientId, Market, Shared }
 import ./reckoning
 import ./refusal { Refusal }
 import ./words
@@ -32,10 +32,20 @@ pub fn handle_connection(edit connection: listener.Connection) {
   guest = Guest { id: shared_state.change(Shared, (state, _) => state.connect()) }
   connection.send("{words.welcome}\n")
   loop {
-    outbox = shared_state.change(Shared, (state, _) => state.take_outbox(guest.id))
-    for message in outbox.messages { deliver(edit connection, message) }
+    (outbox, awaits_reckoning) = shared_state.change(
+      Shared,
+      (state, _) => (state.take_outbox(guest.id), state.awaits_reckoning(guest.id)),
+    )
+    if not outbox.text.is_empty() { connection.send(outbox.text) }
     if outbox.has_overflowed {
       return connection.send("You fell too far behind. Goodbye.\n")
+    }
+
+    // The next line waits, so that a `start` or a `quit` that was typed ahead follows the
+    // reckoning.
+    if awaits_reckoning {
+      reckon_or_wait(edit connection, guest.id)
+      continue
     }
 
     // People make typing mistakes, so a bad line doesn't end the connection.
@@ -59,18 +69,20 @@ pub fn handle_connection(edit connection: listener.Connection) {
   }
 }
 
-fn deliver(edit connection: listener.Connection, message: Message) {
-  match message {
-    :lines(text) => connection.send("{text}\n")
-    :reckoning(game) => {
-      connection.flush()
-
-      // This only comes to nothing if the listener has canceled the connection.
-      text = cores.compute(() => reckoning.report(game)) else fail listener.EndReason.aborted
-      connection.send("{text}\n")
-    }
+// Works out the table's reckoning, or waits for news if another member's connection is doing that.
+fn reckon_or_wait(edit connection: listener.Connection, id: ClientId) {
+  // This comes first, so that a client who isn't reading can't hold up the rest.
+  connection.flush()
+  if shared_state.change(Shared, (state, _) => state.take_finished_game(id)) is some(game) {
+    // This only comes to nothing if the listener has canceled the connection.
+    report = cores.compute(() => reckoning.report(game)) else fail listener.EndReason.aborted
+    shared_state.change(Shared, (state, tx) => state.tell_reckoning(edit tx, id, report))
+  } else {
+    _ = connection.wait_for(market.output_added_for(id), forever, () => has_output(id))
   }
 }
+
+fn has_output(id: ClientId) -> Bool { shared_state.read(Shared, state => state.has_output(id)) }
 
 // Returns none for a blank line, or if there's something to send before a line arrives.
 fn next_command(edit connection: listener.Connection, id: ClientId) -> Command? {
@@ -81,7 +93,7 @@ fn next_command(edit connection: listener.Connection, id: ClientId) -> Command? 
   line = connection.read_line_or(
     max_line_size,
     market.output_added_for(id),
-    () => shared_state.read(Shared, state => state.has_output(id)),
+    () => has_output(id),
   ) catch :too_long {
     connection.skip_line()
     fail Refusal.line_too_long
