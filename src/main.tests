@@ -1,8 +1,9 @@
 // These tests run the real main on a simulated network and clock.
+import sim
 import tasks
 import server/scenarios { checkpoint, close, send_sigterm, wait, write_bytes }
 import ./order { Order }
-import ./plain
+import ./plain { MerchantCount }
 import ./refusal { Refusal }
 import ./scene { between, hear, names_of, rehearse, say, start_with, with_server }
 import ./words
@@ -379,5 +380,33 @@ test "a shutdown doesn't hand the game to a merchant who is still typing" with s
       The server is shutting down. Goodbye.
 
       """
+  })
+}
+
+test "whatever merchants are doing, a shutdown puts none of them out and ends no game" (
+  count: MerchantCount,
+) with scenarios {
+  with_server(() => {
+    players = start_game(["ann", "bob", "cy", "di", "ed"][..count])
+
+    // Each merchant sends some of this before the shutdown, and more in two pieces during it.
+    typed = "look\n{lopsided}\npass\nclues\n"
+    cuts = players.map(_ => List.filled_by(3, _ => Sim.below(typed.size + 1)).sorted())
+    for seat, player in players { _ = write_bytes(player, typed[..cuts[seat][0]], 1s) }
+    (_, heard) = tasks.all(send_sigterm, () => tasks.map_index(count, seat => {
+      var text = ""
+      for piece in 0..2 {
+        wait(sim.one_of([10ms, 100ms, 500ms]))
+        reply = write_bytes(players[seat], typed[cuts[seat][piece]..cuts[seat][piece + 1]], 500ms)
+        text.add(reply.bytes().utf8_lossy())
+        if reply.is_closed() { return text }
+      }
+
+      text + write_bytes(players[seat], "", 10s).bytes().utf8_lossy()
+    }))
+
+    for text in heard {
+      expect not text.contains("is out of the game") and not text.contains("The reckoning")
+    }
   })
 }
