@@ -26,6 +26,7 @@
    of the 60,480 deals is as likely as another.
 10. My move is recorded as I made it, and what has happened is never changed or forgotten.
 11. Time that the server spends on a reckoning never gets me dropped for falling behind.
+12. A shutdown abandons the games under way. It puts nobody out, and names no winner.
 
 ## Other rules that a player would notice
 - A game has three more orders than merchants, and up to three are open at once. An order stays open

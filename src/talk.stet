@@ -25,6 +25,8 @@ pub const options: listener.Options = listener.Options {
 unique type Guest { id: ClientId } cleanup disconnect(id)
 
 fn disconnect(id: ClientId) {
+  // A merchant whom a shutdown cuts off hasn't left, and the last to be cut off hasn't won.
+  if listener.is_draining() { return }
   shared_state.change(Shared, (state, tx) => state.disconnect(edit tx, id))
 }
 
