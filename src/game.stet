@@ -140,6 +140,7 @@ pub fn Game.new(names: [Text], weights: Weights, orders: [Order]) -> Game {
   claim not result.is_stuck()
   claim result.weights == weights and result.orders == orders and result.moves().is_empty()
   claim result.turn == Turn { round: 1, seat: 0 } and result.phase == :weighing
+  claim result.merchants == names.map(name => Merchant { name, is_present: true })
 
   turn = Turn { round: 1, seat: 0 }
   merchants = names.map(name => Merchant { name })
@@ -194,6 +195,7 @@ pub fn Game.winners(self) -> List<Seat> {
 // The weights stay secret until the game is over.
 pub fn Game.final_weights(self) -> Weights? {
   claim (result is not none) == (@phase == :over)
+  claim result is none or result == @weights
 
   if @phase == :over { @weights } else { none }
 }
@@ -240,6 +242,11 @@ pub data View {
 
 pub fn Game.view_from(self, seat: Seat) -> View {
   claim result.seat == seat and result.seen == @seen_from(seat)
+  claim result.turn == @turn and result.phase == @phase and result.open_orders == @open_orders()
+  claim result.coins.size == @merchants.size
+  claim every owner: Seat {
+    owner >= @merchants.size or result.coins[owner] == @coins(owner)
+  }
 
   View {
     seat,

@@ -15,6 +15,10 @@ import ./talk
 claim never uses game.Game.seen_from except [game.Game.view_from, reckoning.report]
 claim never uses game.Game.view_from except [market.Market.brief]
 
+// Nothing moves or leaves for a merchant, except where it's proved to be their own client.
+claim never uses game.Game.play except [market.Market.play]
+claim never uses game.Game.depart except [market.Market.vacate]
+
 data Options is cli.Cli {
   listen: net.Address,  // where players connect
 }

@@ -81,6 +81,9 @@ pub fn Market.leave(edit self, edit tx: Tx, id: ClientId) {
 }
 
 fn Market.vacate(edit self, edit tx: Tx, id: ClientId, table_name: Name) {
+  // A client only takes the merchant who has their name out of the game.
+  claim before Game.depart(left, leaver) { (old self).is_seat_of(id, table_name, left, leaver) }
+
   @clients.at_to_edit(id).table_name = none
   edit room = @rooms.at_to_edit(table_name)
   name = room.name_of(id)

@@ -7,6 +7,9 @@ import ./words
 
 // This tries every deal against each merchant's evidence, so keep it out of the shared state.
 pub fn report(game: Game) -> Text {
+  // No merchant is left out.
+  claim every seat: Seat { seat >= game.merchants.size or account_of(seat: seat) called }
+
   weights = game.final_weights() else panic("only a finished game has a reckoning")
   sacks = Spice.all.map(spice => "{spice.name} {weights[Int(spice)]}")
   var lines: List<Text> = ["== The reckoning ==", "The sacks weighed: {sacks.join(", ")}."]
