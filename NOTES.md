@@ -9,7 +9,16 @@
 - **May a player claim without being certain?** Decided: yes. A wrong claim costs coins, and the end
   of the game calls it a gamble, even if it was right.
 - **Should a turn have a time limit?** The spec gives none, so there is none. A merchant who stays
-  connected and never moves holds up that table, and the others can only leave.
+  connected and never moves holds up that table, and the others can only leave. That makes the
+  staller the winner, even with the fewest coins. A limit could pass the turn or put them out.
+- **Should a merchant who leaves, or is cut off, get the reckoning or their seat back?** Decided:
+  no. So a brief loss of the connection loses the game, and they never learn what was certain.
+- **Will strangers be able to reach the server?** The spec doesn't say, so nobody has a quota. Anyone
+  may join any waiting table and start its game, or come and go until a slow reader there is
+  dropped. Seated clients never time out, so enough of them fill the server. Reckonings wait their
+  turn, and the longest takes about half a second of a core. The alternative is private tables, and
+  limits on a client's pace and on idle seats.
+- **Should names such as `you` be refused?** They're allowed, so everyone may be told "you wins!"
 
 ## Rules that must always hold
 1. The balance tips by the true totals, including the palmed weight.
@@ -43,5 +52,6 @@
 - Case is ignored, and `+` counts as a space. A merchant's or a table's name is 1 to 20 letters or
   digits, and a merchant's is unique at its table.
 - A refused line gets a reply that begins with `!`. It doesn't cost the turn or close the connection.
-- A line may have 1,024 bytes. A client is dropped if it falls 64 KB behind in reading, or is silent
-  for 30 minutes without a seat.
+- A line may have 1,024 bytes. A client is sent nothing more until it ends a longer one.
+- A client is dropped if it falls 64 KB behind in reading, or is silent for 30 minutes without a
+  seat.

@@ -54,18 +54,18 @@ seen, and says when each claim became certain:
   The winners are the richest of those who stayed.
 - The turn goes to the next merchant who hasn't left. The game ends when the orders or the rounds
   run out, or one merchant is left, and never sooner.
-- These start from a move that has been read. Reading it is only tested, and so are the limits of
-  three open orders and 12 rounds.
+- These start from a move that has reached the game. Reading it and passing it on are only tested.
+  So are the limits of three open orders and 12 rounds, and that `start` can't replace a game.
 
 **Secrets** (src/secrecy.stet, src/market.stet)
 - A merchant's view has no rival's palm until a round later, and has the true one from then on.
 - Until the reckoning, a merchant's view is the same whatever the weights and their rivals' hidden
   palms are, so long as the tips and verdicts are the same. So is the game's reason for refusing a
   move. The news, `look` and `clues` are worded from that view alone.
-- A client is given the view of the seat that has their name, and can only move for that seat. The
-  compiler refuses any other use of a view, except in the reckoning.
-- This stops where the text is handed to a client's outbox. Delivering it, the refusals that come
-  from seating, and that names at a table differ are only tested.
+- A client is given the view of the seat that has their name, and can only move or leave for that
+  seat. The compiler refuses any other use of a view, except in the reckoning.
+- This limits what a merchant may be told. That all their news reaches them is only tested. So are
+  the refusals that come from seating, and that names at a table differ.
 
 **The reckoning** (src/certainty.stet, src/reckoning.stet)
 - Each merchant's claims are judged on what that merchant saw, and none goes unjudged.
@@ -73,7 +73,7 @@ seen, and says when each claim became certain:
   its verdict. It's dated to the first event after which they did, and that event carries the round
   in which it happened.
 - A gamble's odds count each set of weights that was still possible, once.
-- This stops at the judgments. Putting them into words is only tested.
+- This stops at the judgments. Putting them into words and sending them to the table are only tested.
 
 ## What's only tested
 - That a game is drawn by chance. All 60,480 deals come up about equally often, and so do the first
@@ -85,6 +85,7 @@ seen, and says when each claim became certain:
 - That every order can be filled, which is tried for every choice of six weights.
 - Reading commands, seating and leaving, races between players, dropped connections and players who
   stop reading.
+- That nobody is dropped for the time a reckoning takes, and that a shutdown names no winner.
 
 ## What's checked as it runs
 - A game begins with two to five merchants, and with no order listed twice.
