@@ -13,8 +13,8 @@
   staller the winner, even with the fewest coins. A limit could pass the turn or put them out.
 - **Should a merchant who leaves, or is cut off, get the reckoning or their seat back?** Decided:
   no. So a brief loss of the connection loses the game, and they never learn what was certain.
-- **Will strangers be able to reach the server?** The spec doesn't say, so nobody has a quota. Anyone
-  may join any waiting table and start its game, or come and go until a slow reader there is
+- **Will strangers be able to reach the server?** The spec doesn't say, so nobody has a quota.
+  Anyone may join any waiting table and start its game, or come and go until a slow reader there is
   dropped. Seated clients never time out, so enough of them fill the server. Reckonings wait their
   turn, and the longest takes about half a second of a core. The alternative is private tables, and
   limits on a client's pace and on idle seats.

@@ -73,7 +73,8 @@ seen, and says when each claim became certain:
   its verdict. It's dated to the first event after which they did, and that event carries the round
   in which it happened.
 - A gamble's odds count each set of weights that was still possible, once.
-- This stops at the judgments. Putting them into words and sending them to the table are only tested.
+- This stops at the judgments. Putting them into words and sending them to the table are only
+  tested.
 
 ## What's only tested
 - That a game is drawn by chance. All 60,480 deals come up about equally often, and so do the first
