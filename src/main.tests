@@ -4,11 +4,10 @@ import tasks
 import server/scenarios { checkpoint, close, send_sigterm, wait, write_bytes }
 import ./order { Order }
 import ./plain { MerchantCount }
-import ./refusal { Refusal }
-import ./scene { between, hear, names_of, rehearse, say, start_with, with_server }
+import ./scene {
+  between, hear, lopsided, names_of, refused, rehearse, say, start_game, start_with, with_server,
+}
 import ./words
-
-fn refused(refusal: Refusal) -> Text { "! {refusal.advice}\n" }
 
 test "merchants hear who comes and goes at their own table" with scenarios {
   with_server(() => {
@@ -39,18 +38,6 @@ test "of seven who join at once, five get a seat" with scenarios {
     expect replies.count(reply => reply.contains("joins table bazaar")) == 5
   })
 }
-
-// Seats players who are named after their connections, starts a game, and returns the order of
-// play.
-fn start_game(players: [Str]) -> List<Text> {
-  for player in players { _ = say(player, "join {player}") }
-  opening = say(players[0], "start")
-  for player in players { _ = hear(player) }
-  between(opening, "Order of play: ", ".").split_text(", ").map(name => Text(name))
-}
-
-// No deal can make this go any other way.
-const lopsided = "weigh anise cumin ginger vs 2"
 
 test "a rival is told the palm a round later, and not before" with scenarios {
   with_server(() => {

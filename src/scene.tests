@@ -2,6 +2,7 @@
 import server/scenarios { write_bytes }
 import ./balance { Spice, Weight, Weights }
 import ./main
+import ./refusal { Refusal }
 import ./words
 
 pub fn with_server(scenario: fn()) {
@@ -18,6 +19,20 @@ pub fn hear(player: Str) -> Text { write_bytes(player, "", 1s).bytes().utf8_loss
 pub fn between(text: Str, before: Str, after: Str) -> Text {
   (text.cut_text(before).1 else panic("no `{before}` in: {text}")).cut_text(after).0
 }
+
+pub fn refused(refusal: Refusal) -> Text { "! {refusal.advice}\n" }
+
+// Seats players who are named after their connections, starts a game, and returns the order of
+// play.
+pub fn start_game(players: [Str]) -> List<Text> {
+  for player in players { _ = say(player, "join {player}") }
+  opening = say(players[0], "start")
+  for player in players { _ = hear(player) }
+  between(opening, "Order of play: ", ".").split_text(", ").map(name => Text(name))
+}
+
+// No deal can make this go any other way.
+pub const lopsided = "weigh anise cumin ginger vs 2"
 
 // These seed the order of play, the orders and the deal.
 pub fn start_with(player: Str, seeds: [Int]) -> Text {
