@@ -151,7 +151,7 @@ fn allows(event: Event, weights: Weights) -> Bool {
       balance.tip_of(weights, weighing.pans, likeliest_palm(weighing, weights)) == weighing.tip
     }
     :claimed(made) => is_exact(weights, made) == made.is_exact
-    :turn_began(_) | :ordered(_) | :departed(_) => true
+    :turn_began(_) | :ordered(_) | :timed_out(_) | :departed(_) => true
   }
 }
 

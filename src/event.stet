@@ -27,6 +27,7 @@ pub type Event =
   | revealed(Weighing, Palm)
   | ordered(Order)
   | claimed(Claim)
+  | timed_out(Turn)
   | departed(Seat)
 
 pub fn Event.seen_from(self, seat: Seat) -> Event {
@@ -40,7 +41,7 @@ pub fn Event.seen_from(self, seat: Seat) -> Event {
 // The round in which this happened. Orders and departures aren't dated.
 pub fn Event.round(self) -> Int? {
   match self {
-    :turn_began(turn) => turn.round
+    :turn_began(turn) | :timed_out(turn) => turn.round
     :weighed(weighing, _) | :watched(weighing) => weighing.turn.round
     :revealed(weighing, _) => weighing.turn.round + 1
     :claimed(made) => made.turn.round
@@ -58,6 +59,6 @@ pub spec fn fits(weights: Weights, event: Event) -> Bool {
       any palm: Palm { balance.tip_of(weights, weighing.pans, palm) == weighing.tip }
     }
     :claimed(made) => made.is_exact == (balance.total(weights, made.sacks) == made.order.pounds)
-    :turn_began(_) | :ordered(_) | :departed(_) => true
+    :turn_began(_) | :ordered(_) | :timed_out(_) | :departed(_) => true
   }
 }

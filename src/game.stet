@@ -394,6 +394,32 @@ fn Game.check_turn(self, seat: Seat, phase: Phase) {
   if @phase == :claiming and phase != :claiming { fail Refusal.already_weighed }
 }
 
+// Ends the turn because its time is up. But if that merchant's previous turn ran out too, this
+// returns true instead, and the caller ends the turn by putting them out.
+pub fn Game.time_out(edit self) -> Bool {
+  require @phase != :over
+
+  // There's no fine, and a weighing that was made stands.
+  claim @moves() == (old self).moves() and @orders == old @orders and @merchants == old @merchants
+  claim every seat: Seat { @coins(seat) == (old self).coins(seat) }
+
+  claim result == any event in old @history {
+    event is :timed_out(lost) and lost.seat == old @turn.seat and lost.round + 1 == old @turn.round
+  }
+
+  // Nothing is told but that the time is up, and then the next turn as after a pass.
+  claim if result {
+    @history == old @history + [:timed_out(@turn)] and @turn == old @turn and @phase == old @phase
+  } else {
+    @has_moved_on(old @turn) and @has_told_turn(old @history + [:timed_out(old @turn)], old @turn)
+  }
+
+  is_second = @turn.round > 1 and @history.has(:timed_out(Turn { ..@turn, round: @turn.round - 1 }))
+  @history.push(:timed_out(@turn))
+  if not is_second { @end_turn() }
+  is_second
+}
+
 // The merchant's turns are skipped from now on. A game can't go on with only one merchant.
 pub fn Game.depart(edit self, seat: Seat) {
   require seat < @merchants.size

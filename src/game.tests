@@ -70,6 +70,28 @@ test "leaving passes the turn on, or ends a game that has one merchant left" {
   expect game.phase == :over
 }
 
+test "a turn that runs out costs nothing, and its palm is revealed on time" {
+  var game = game_of(2)
+  game.weigh(0, ginger_alone, four_right)
+  expect not game.time_out()
+  expect game.coins(0) == 0 and game.turn.seat == 1 and game.phase == :weighing
+  expect not game.time_out()
+  expect game.seen_from(1).last_items(3) == [
+    :timed_out(Turn { round: 1, seat: 1 }),
+    :revealed(first_weighing, four_right),
+    :turn_began(Turn { round: 2, seat: 0 }),
+  ]
+}
+
+test "only a merchant's second lost turn in a row is their last" {
+  var game = game_of(2)
+  expect not game.time_out()
+  for _ in 0..3 { game.play_turn() }
+  expect not game.time_out()
+  game.play_turn()
+  expect game.time_out()
+}
+
 test "a game lasts twelve rounds at most" {
   var game = game_of(2)
   expect game.weigh(1, ginger_alone, four_right) fails :not_your_turn
@@ -120,6 +142,7 @@ test "the game ends when the last order is filled" {
 type Model {
   present: List<Bool>,
   coins: List<Int>,
+  late: Set<Seat> = Set(),  // whose latest turn ran out
   orders: List<Order>,
   turns_done: Int = 0,
   palms: List<(Int, Palm)> = [],  // each with the number of turns that came before it
@@ -179,7 +202,17 @@ test "a whole game agrees with the model" (count: MerchantCount, claim_rarity: R
       if was_their_turn or model.is_over { continue }
     }
 
-    if Sim.below(claim_rarity) == 0 {
+    has_run_out = Sim.below(8) == 0
+    if not has_run_out { model.late.swap_remove(model.seat()) }
+    if has_run_out {
+      is_out = not model.late.add(model.seat())
+      expect game.time_out() == is_out
+      if is_out {
+        game.depart(model.seat())
+        model.depart(model.seat())
+        continue
+      }
+    } else if Sim.below(claim_rarity) == 0 {
       order = model.orders[Sim.below(min(3, model.orders.size))]
       sacks = plain.drawn_offer(sample, order)
       game.play(model.seat(), :claim_order(order, sacks))

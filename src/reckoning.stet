@@ -82,7 +82,8 @@ fn source_of(clue: Event, names: [Text]) -> Text {
       "{names[weighing.turn.seat]}'s revealed palm: {words.equation(weighing, palm)}"
     }
     :claimed(made) => "{names[made.turn.seat]}'s claim: {words.claim_fact(made)}"
-    :turn_began(_) | :ordered(_) | :departed(_) => panic("this event rules out no weights")
+    :turn_began(_) | :ordered(_) | :timed_out(_) | :departed(_) =>
+      panic("this event rules out no weights")
   }
 }
 

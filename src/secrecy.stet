@@ -99,6 +99,17 @@ pub fn departures_keep_secrets(edit a: Game, edit b: Game, seat: Seat, until: Tu
   proof turns_end_alike(a, b, told_a, told_b, seat, until, ended)
 }
 
+pub fn timeouts_keep_secrets(edit a: Game, edit b: Game, seat: Seat, until: Turn) -> Bool {
+  proved require look_alike(a, b, seat, until) and a.phase != :over
+  claim result and (is_before(until, a.turn) or look_alike(a, b, seat, until))
+
+  spec ended = a.turn
+  spec (told_a, told_b) = (a.history + [:timed_out(ended)], b.history + [:timed_out(ended)])
+  is_same_outcome = a.time_out() == b.time_out()
+  proof turns_end_alike(a, b, told_a, told_b, seat, until, ended)
+  is_same_outcome
+}
+
 // The lemmas that follow only serve the proofs above.
 proof fn told_alike(
   was_a: Game,

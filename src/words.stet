@@ -69,6 +69,7 @@ fn narrate(event: Event, names: [Text], listener: Seat) -> Text {
     }
     :ordered(order) => "New order: {order_words(order)}."
     :claimed(made) => "{names[made.turn.seat]} offers {offer_words(made)}. {verdict_words(made)}"
+    :timed_out(turn) => "{names[turn.seat]}'s time is up."
     :departed(seat) => "{names[seat]} is out of the game."
   }
 }
@@ -100,7 +101,7 @@ fn clue_words(event: Event, seen: [Event], names: [Text]) -> Text? {
       none => "{names[weighing.turn.seat]} weighed {onlookers_view(weighing)}"
     }
     :claimed(made) => claim_fact(made)
-    :turn_began(_) | :revealed(_, _) | :ordered(_) | :departed(_) => none
+    :turn_began(_) | :revealed(_, _) | :ordered(_) | :timed_out(_) | :departed(_) => none
   }
 }
 
