@@ -8,9 +8,6 @@
   It leaves out guesses about why a rival acted as they did.
 - **May a player claim without being certain?** Decided: yes. A wrong claim costs coins, and the end
   of the game calls it a gamble, even if it was right.
-- **Should a turn have a time limit?** The spec gives none, so there is none. A merchant who stays
-  connected and never moves holds up that table, and the others can only leave. That makes the
-  staller the winner, even with the fewest coins. A limit could pass the turn or put them out.
 - **Should a merchant who leaves, or is cut off, get the reckoning or their seat back?** Decided:
   no. So a brief loss of the connection loses the game, and they never learn what was certain.
 - **Will strangers be able to reach the server?** The spec doesn't say, so nobody has a quota.
@@ -36,6 +33,7 @@
 10. My move is recorded as I made it, and what has happened is never changed or forgotten.
 11. Time that the server spends on a reckoning never gets me dropped for falling behind.
 12. A shutdown abandons the games under way. It puts nobody out, and names no winner.
+13. Nobody can hold up a turn beyond its time, and nobody's turn runs out early.
 
 ## Other rules that a player would notice
 - A game has three more orders than merchants, and up to three are open at once. An order stays open
@@ -44,6 +42,8 @@
 - Coins can go below zero. Merchants who tie share the win.
 - A wrong claim is judged too. It's "certain to fail" if no set of weights that fit the evidence
   could have filled the order.
+- A turn that runs out is a lost turn even if its merchant had weighed. The clocks stop at a
+  shutdown.
 - Palms that are still hidden when the game ends are shown in the reckoning.
 - Leaving or losing the connection is final for that game. That merchant can't win, and isn't sent
   the reckoning. Their last palm is still revealed on time. The game ends if only one merchant is left.

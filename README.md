@@ -11,6 +11,8 @@ the weigher knows everything that was on the pans.
 Each player connects with a line-by-line client, such as `nc 127.0.0.1 9000`, and says `join NAME`.
 When everyone is seated, anyone says `start`. Games are kept in memory, and there are no accounts.
 
+`--turn-seconds N` sets how long a turn may last, from 1 to 3600. It's 120 by default.
+
 ## Playing
 There are six sacks: anise, cumin, ginger, mace, pepper and saffron. Each weighs 1 to 9 lb, and no
 two weigh the same. Customers order exact weights, from 10 to 21 lb. On your turn:
@@ -21,6 +23,11 @@ two weigh the same. Customers order exact weights, from 10 to 21 lb. On your tur
    and if not, you're fined 2. Everyone sees the sacks and the verdict.
 
 The richest merchant wins when the orders run out, or after 12 rounds.
+
+Both steps have to fit in the turn's time, which runs from its announcement. If a turn is longer
+than 30 seconds, you're warned when 30 are left. When your time is up, the turn ends with no fine,
+and a weighing that you made stands. If that happens on two of your turns in a row, you're put out,
+as if you had said `leave`.
 
 | Say | To |
 |-|-|

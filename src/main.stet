@@ -1,4 +1,4 @@
-// spice-balance --listen HOST:PORT
+// spice-balance --listen HOST:PORT [--turn-seconds N]
 //
 // Serves The Spice Merchants' Balance to players who connect with a line-by-line client.
 
@@ -7,25 +7,30 @@ import net
 import tasks
 import server/listener
 import ./game
+import ./hourglass { TurnSeconds }
 import ./reckoning
 import ./market { Shared }
 import ./talk
+import ./timekeeper
 
 // A view of a game only leaves by a briefing for its own merchant, or by the reckoning at the end.
 claim never uses game.Game.seen_from except [game.Game.view_from, reckoning.report]
 claim never uses game.Game.view_from except [market.Market.brief]
 
-// Nothing moves or leaves for a merchant, except where it's proved to be their own client.
+// Nothing moves or leaves for a merchant, except their own client, or the clock once their time is
+// up.
 claim never uses game.Game.play except [market.Market.play]
 claim never uses game.Game.depart except [market.Market.vacate]
+claim never uses game.Game.time_out except [market.Market.ring]
 
 data Options is cli.Cli {
-  listen: net.Address,  // where players connect
+  listen: net.Address,                                    // where players connect
+  turn_seconds: TurnSeconds = hourglass.default_seconds,  // how long a turn may last
 }
 
 fn main() {
-  Options { listen: address } = cli.read<Options>("spice-balance")
-  with Shared = market.new() {
+  Options { listen: address, turn_seconds } = cli.read<Options>("spice-balance")
+  with Shared = market.new(turn_seconds) {
     has_listened = listener.serve(
       address.host,
       address.port,
@@ -33,6 +38,7 @@ fn main() {
       port => Console.line("listening on {address.line_with_port(port)}"),
       connection => talk.handle_connection(edit connection),
       talk.send_goodbye,
+      background: timekeeper.run,
     )
     if not has_listened { tasks.quit(1) }
   }

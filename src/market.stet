@@ -7,6 +7,7 @@ import ./balance { Weight, Weights }
 import ./command { Name }
 import ./event { Seat, max_merchants, min_merchants }
 import ./game { Game, Move }
+import ./hourglass { Hourglass, TurnSeconds }
 import ./order { Order }
 import ./refusal { Refusal }
 import ./words { Topic }
@@ -31,13 +32,15 @@ data Room {
   members: List<Member> = [],
   // It stays until its reckoning is told, so nobody joins or starts before then.
   game: Game? = none,
-  reckoner: ClientId? = none,  // whose connection is working out the reckoning
+  hourglass: Hourglass? = none,  // for the turn that's under way
+  reckoner: ClientId? = none,    // whose connection is working out the reckoning
 }
 
 pub type Market {
   clients: Table<ClientId, Client> = Table(),
-  rooms: Table<Text, Room> = Table(),
+  rooms: Table<Name, Room> = Table(),
   next_id: Int = 0,
+  turn_seconds: TurnSeconds = hourglass.default_seconds,
 }
 
 fn Market.visit_tables(edit self, edit visitor: Visitor) {
@@ -45,7 +48,9 @@ fn Market.visit_tables(edit self, edit visitor: Visitor) {
   @rooms.visit(edit visitor)
 }
 
-pub fn new() -> SharedState<Market> { shared_state.new(Market {}, Market.visit_tables) }
+pub fn new(turn_seconds: TurnSeconds) -> SharedState<Market> {
+  shared_state.new(Market { turn_seconds }, Market.visit_tables)
+}
 
 pub fn Market.connect(edit self) -> ClientId {
   id = ClientId(@next_id)
@@ -107,7 +112,11 @@ pub fn Market.start(edit self, edit tx: Tx, id: ClientId) {
   names = shuffled(room.names())
   orders = shuffled(copy Order.all)
   room.game = Game.new(names, deal(), orders[..game.order_count(names.size)])
-  @tell_table(edit tx, table_name, words.opening(names, game.order_count(names.size)))
+  @tell_table(
+    edit tx,
+    table_name,
+    words.opening(names, game.order_count(names.size), @turn_seconds),
+  )
   @tell_news(edit tx, table_name, 0)
 }
 
@@ -175,9 +184,73 @@ fn Market.brief(edit self, edit tx: Tx, table_name: Name, id: ClientId, topic: T
   for line in words.briefing(view, topic) { @tell(edit tx, id, line) }
 }
 
-// Tells each merchant what they saw after the first `told` events.
+// Tells each merchant what they saw after the first `told` events. A turn's time runs from here.
 fn Market.tell_news(edit self, edit tx: Tx, table_name: Name, told: Size) {
   for id in @rooms.at(table_name).ids() { @brief(edit tx, table_name, id, :news(told)) }
+  @rooms.at_to_edit(table_name).time_turn(Clock.monotonic(), @turn_seconds)
+}
+
+fn Room.time_turn(edit self, now: MonotonicTime, seconds: TurnSeconds) {
+  // A new turn gets its whole time, and one that's under way gets no more.
+  claim match @game_under_way() {
+    none => @hourglass is none
+    some(game) if (old @hourglass)?.turn == game.turn => @hourglass == old @hourglass
+    some(game) => {
+      @hourglass?.turn == game.turn and @hourglass?.ends == now + Duration.from_seconds(seconds)
+    }
+  }
+
+  turn = @game_under_way()?.turn
+  if @hourglass?.turn != turn {
+    @hourglass = turn.map(begun => Hourglass(begun, now, seconds))
+  }
+}
+
+fn Room.game_under_way(self) -> read Game? {
+  if @game is some(game) and game.phase != :over { game } else { none }
+}
+
+pub fn Market.tables_due(self, now: MonotonicTime) -> List<Name> {
+  @rooms.keys_where((_, room) => room.hourglass is some(glass) and glass.next_alarm <= now)
+}
+
+// No alarm is due before this, even for a turn that has yet to begin. So a move needn't wake the
+// timekeeper.
+pub fn Market.next_alarm(self, now: MonotonicTime) -> MonotonicTime {
+  var earliest = now + hourglass.time_to_first_alarm(@turn_seconds)
+  @rooms.each((_, room) => {
+    if room.hourglass is some(glass) { earliest = min(earliest, glass.next_alarm) }
+  })
+
+  earliest
+}
+
+// Gives the table's warning or ends its turn, if it's time to.
+pub fn Market.ring(edit self, edit tx: Tx, table_name: Name, now: MonotonicTime) {
+  // No turn runs out before its hourglass has.
+  claim before Game.time_out(_) {
+    (old self).rooms.get(table_name)?.hourglass is some(timed) and timed.ends <= now
+  }
+
+  edit room = @rooms.get_to_edit(table_name) else return
+  edit glass = room.hourglass else return
+  alarm = glass.ring(now) else return
+  edit game = room.game else panic("only a game has turns")
+  mover = room.members.first_where(member => member.name == game.merchants[game.turn.seat].name)?.id
+    else panic("play never waits for a merchant who has left")
+  match alarm {
+    :warning => @tell(edit tx, mover, words.warning)
+    :time_up => {
+      told = game.event_count()
+      is_out = game.time_out()
+      @tell_news(edit tx, table_name, told)
+      if is_out { @leave(edit tx, mover) }
+    }
+  }
+}
+
+pub fn Market.stop_clock(edit self, table_name: Name) {
+  if edit @rooms.get_to_edit(table_name) is some(room) { room.hourglass = none }
 }
 
 pub fn Market.awaits_reckoning(self, id: ClientId) -> Bool {

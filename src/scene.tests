@@ -9,12 +9,22 @@ pub fn with_server(scenario: fn()) {
   scenarios.run(main.main, settings: ["--listen", "127.0.0.1:8090"], scenario)
 }
 
+pub fn with_turns_of(seconds: Int, scenario: fn()) {
+  settings: List<Text> = ["--listen", "127.0.0.1:8090", "--turn-seconds", "{seconds}"]
+  scenarios.run(main.main, settings: settings.map(each => each[..]), scenario)
+}
+
 // Sends a line on the named connection, and returns what has arrived there, without the welcome.
 pub fn say(player: Str, line: Str) -> Text {
   write_bytes(player, "{line}\n", 1s).bytes().utf8_lossy().trim_prefix("{words.welcome}\n")
 }
 
 pub fn hear(player: Str) -> Text { write_bytes(player, "", 1s).bytes().utf8_lossy() }
+
+// Returns what has arrived already.
+pub fn glance(player: Str) -> Text { write_bytes(player, "", 1ms).bytes().utf8_lossy() }
+
+pub fn wait_until(ms: Int) { scenarios.wait(Duration.from_ms(ms - scenarios.now())) }
 
 pub fn between(text: Str, before: Str, after: Str) -> Text {
   (text.cut_text(before).1 else panic("no `{before}` in: {text}")).cut_text(after).0
@@ -24,15 +34,26 @@ pub fn refused(refusal: Refusal) -> Text { "! {refusal.advice}\n" }
 
 // Seats players who are named after their connections, starts a game, and returns the order of
 // play.
-pub fn start_game(players: [Str]) -> List<Text> {
+pub fn start_game(players: [Str]) -> List<Text> { open_game(players).players }
+
+// `began` is by the scene's clock, and `heard` is all that each player has been told since.
+pub data Opening { players: List<Text>, began: Int, heard: Map<Text, Text> }
+
+pub fn open_game(players: [Str]) -> Opening {
   for player in players { _ = say(player, "join {player}") }
+  for player in players { _ = glance(player) }
+  began = scenarios.now()
   opening = say(players[0], "start")
-  for player in players { _ = hear(player) }
-  between(opening, "Order of play: ", ".").split_text(", ").map(name => Text(name))
+  var heard = Map.of_pairs([(Text(players[0]), opening)])
+  for player in players[1..] { heard[player] = glance(player) }
+  order = between(opening, "Order of play: ", ".").split_text(", ").map(name => Text(name))
+  Opening { players: order, began, heard }
 }
 
 // No deal can make this go any other way.
 pub const lopsided = "weigh anise cumin ginger vs 2"
+
+pub const your_turn = "your turn. Weigh, as in: weigh cumin mace vs pepper 3"
 
 // These seed the order of play, the orders and the deal.
 pub fn start_with(player: Str, seeds: [Int]) -> Text {

@@ -1,8 +1,12 @@
 // Tests the clock on each turn, through the real main.
 import sim
-import server/scenarios { now, wait, write_bytes }
+import tasks
+import server/scenarios { now, run_command, send_sigterm, wait, write_bytes }
 import ./plain { MerchantCount }
-import ./scene { between, hear, lopsided, say, start_game, with_server }
+import ./scene {
+  Opening, between, glance, hear, lopsided, open_game, refused, say, start_game, wait_until,
+  with_server, with_turns_of, your_turn,
+}
 
 test "a merchant who is losing can't win by never moving" with scenarios {
   with_server(() => {
@@ -18,11 +22,6 @@ test "a merchant who is losing can't win by never moving" with scenarios {
     expect not hear(staller).contains("{staller} wins!")
   })
 }
-
-fn wait_until(ms: Int) { wait(Duration.from_ms(ms - now())) }
-
-// Returns what has arrived already.
-fn glance(player: Str) -> Text { write_bytes(player, "", 1ms).bytes().utf8_lossy() }
 
 // Does something that doesn't end a turn.
 fn fidget(player: Str) {
@@ -41,10 +40,9 @@ test "whatever anyone does, a turn lasts until its merchant ends it or its time 
 ) with scenarios {
   turn_ms = 120_000
   with_server(() => {
-    names = ["ann", "bob", "cy", "di", "ed"][..count]
-    for name in names { _ = say(name, "join {name}") }
-    var began = now()
-    players = between(say("ann", "start"), "Order of play: ", ".").split_text(", ").list()
+    opening = open_game(["ann", "bob", "cy", "di", "ed"][..count])
+    players = opening.players
+    var began = opening.began
     watcher = sim.one_of(players)
     var present = copy players, late = Set<Text>()
     for turn in 0..3 * count {
@@ -84,8 +82,159 @@ test "whatever anyone does, a turn lasts until its merchant ends it or its time 
 }
 
 // How the mover is told of the turn that follows this one.
-fn prompt_after(players: [Str], present: [Str], turn: Int) -> Text {
+fn prompt_after(players: [Text], present: [Text], turn: Int) -> Text {
   var next = turn + 1
   while not present.has(players[next % players.size]) { next += 1 }
   "-- Round {1 + next / players.size} of 12: {players[next % players.size]}'s turn.\n"
+}
+
+test "a merchant who lets two turns in a row run out is put out, as if they had left"
+    with scenarios {
+  with_turns_of(2, () => {
+    Opening { players, began, .. } = open_game(["ann", "bob"])
+    (a, b) = (players[0], players[1])
+    wait_until(began + 1950)
+    expect glance(a) == "" and glance(b) == ""
+    wait_until(began + 2050)
+    expect glance(a) == "{a}'s time is up.\n-- Round 1 of 12: {b}'s turn.\n"
+    expect glance(b) == "{a}'s time is up.\n-- Round 1 of 12: {your_turn}\n"
+    _ = say(b, "weigh a vs 1")
+    passed = now()
+    expect say(b, "pass") == "-- Round 2 of 12: {a}'s turn.\n"
+    wait_until(passed + 1800)
+    expect glance(a).ends_with("-- Round 2 of 12: {your_turn}\n")
+    wait_until(passed + 2050)
+    expect glance(a) == "{a}'s time is up.\nYou leave table bazaar.\n"
+    ending = glance(b)
+    expect ending.starts_with("{a}'s time is up.\n{a} is out of the game.\n== The reckoning ==\n")
+    expect ending.contains("{a} has 0 coins, but left.\n") and ending.contains("{b} wins!\n")
+    expect say(a, "look") == refused(:not_seated)
+  })
+}
+
+test "talking doesn't hold up a turn, its weighing stands, and a turn that's played is a new start"
+    with scenarios {
+  with_turns_of(2, () => {
+    Opening { players, began, .. } = open_game(["ann", "bob"])
+    (a, b) = (players[0], players[1])
+    wait_until(began + 1000)
+    _ = say(a, lopsided)
+    for quarter in 1..4 {
+      wait_until(began + 1000 + 250 * quarter)
+      expect not say(a, "look\nnonsense").contains("time is up")
+    }
+
+    wait_until(began + 2050)
+    expect say(a, "pass")
+      == "{a}'s time is up.\n-- Round 1 of 12: {b}'s turn.\n{refused(:not_your_turn)}"
+    expect say(b, "{lopsided}\npass").ends_with("""
+      {a}'s palm from round 1 is revealed: anise + cumin + ginger > 2
+      -- Round 2 of 12: {a}'s turn.
+
+      """)
+    for player in players { _ = say(player, "{lopsided}\npass") }
+    wait(2s)
+    expect say(a, "look").contains("{a}'s time is up.\n")
+    expect say(a, "look").ends_with("Coins: {a} 0, {b} 0.\n-- Round 3 of 12: {b}'s turn.\n")
+  })
+}
+
+test "an unfinished line doesn't hold up a turn" with scenarios {
+  with_turns_of(2, () => {
+    Opening { players, began, .. } = open_game(["ann", "bob"])
+    _ = write_bytes(players[0], "x".repeat(2000), 1ms)
+    wait_until(began + 2050)
+    expect glance(players[1]).starts_with("{players[0]}'s time is up.\n")
+  })
+}
+
+test "only the merchant whose turn it is gets a warning, and only in a turn of over 30 seconds"
+    with scenarios {
+  seconds = each(30, 31, 32)
+  with_turns_of(seconds, () => {
+    Opening { players, began, heard } = open_game(["ann", "bob"])
+    expect heard.all((_, text) => not text.contains("seconds left"))
+    for turn, mover in players {
+      ends = began + (turn + 1) * seconds * 1000
+      if seconds > 30 {
+        wait_until(ends - 30_050)
+        expect glance(mover) == ""
+        wait_until(ends - 29_950)
+        expect glance(mover) == "30 seconds left.\n"
+      }
+
+      wait_until(ends + 50)
+      for player in players { expect glance(player).starts_with("{mover}'s time is up.\n") }
+    }
+  })
+}
+
+test "the opening says how long a turn lasts" with scenarios {
+  (seconds, length) = each((1, "1 second"), (120, "120 seconds"), (3600, "3600 seconds"))
+  with_turns_of(seconds, () => {
+    expect open_game(["ann", "bob"]).heard
+      .all((_, text) => text.contains("will come today.\nA turn lasts up to {length}.\n"))
+  })
+}
+
+test "the server doesn't start with a time limit that isn't 1 to 3600 seconds" with scenarios {
+  seconds = each("0", "3601", "soon", "-1", "1.5", "''")
+  with_server(() => {
+    expect run_command("--listen 127.0.0.1:8091 --turn-seconds {seconds}").exit_code == 2
+  })
+}
+
+test "each table has its own clock, and a new game forgets the last one's lost turns"
+    with scenarios {
+  with_turns_of(5, () => {
+    _ = say("cy", "join cy docks")
+    _ = say("di", "join di docks")
+    Opening { began, .. } = open_game(["ann", "bob"])
+    wait_until(began + 3000)
+    _ = say("cy", "start")
+    wait_until(began + 7800)
+    expect glance("ann").count("time is up") == 1 and glance("cy") == ""
+    wait_until(began + 13_050)
+    expect glance("cy").count("time is up") == 2
+    _ = say("di", "leave\njoin di docks")
+    _ = say("di", "join di docks\nstart")
+    wait(10s)
+    heard = glance("di")
+    expect heard.count("time is up") == 2 and not heard.contains("is out of the game")
+  })
+}
+
+test "a move that races the clock either counts or is too late, and no turn is lost twice"
+    with scenarios {
+  with_turns_of(2, () => {
+    Opening { players, began, .. } = open_game(["ann", "bob"])
+    (a, b) = (players[0], players[1])
+    _ = say(a, lopsided)
+    reply = simulate(only: [], () => {
+      wait_until(began + 1998 + Sim.below(6))
+      say(a, "pass")
+    })
+
+    expect reply.contains("time is up") == reply.contains(refused(:not_your_turn))
+    expect reply.count("-- Round") == 1
+    expect say(b, "look").ends_with("-- Round 1 of 12: {your_turn}\n")
+  })
+}
+
+test "no time runs out during a shutdown" with scenarios {
+  with_turns_of(1, () => {
+    players = start_game(["ann", "bob"])
+    wait(2s)
+
+    // An unfinished line keeps each connection open past the first merchant's last moment.
+    for player in players { _ = write_bytes(player, "loo", 1ms) }
+    (_, heard) = tasks.all(send_sigterm, () => {
+      wait(2s)
+      players.map(player => say(player, "k"))
+    })
+
+    for text in heard {
+      expect text.contains("Orders left to fill") and not text.contains("time is up")
+    }
+  })
 }

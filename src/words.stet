@@ -2,6 +2,7 @@
 import ./balance { Palm, Sacks, Side, Tip }
 import ./event { Claim, Event, Seat, Turn, Weighing, max_rounds }
 import ./game { View }
+import ./hourglass { TurnSeconds }
 import ./order { Order }
 
 pub const welcome = """
@@ -19,6 +20,8 @@ pub const help = """
   revealed a round later.
   Then pass, or claim an order with sacks that add up to exactly its weight.
   A right claim earns the order's coins, and a wrong one costs {order.fine}.
+  A turn has a time limit, which is announced when the game begins. If your time
+  is up, the turn ends with no fine. If that happens twice in a row, you're out.
   The richest merchant wins when the orders run out, or after {max_rounds} rounds.
   Commands (a spice's first letter will do):
     join NAME [TABLE]            sit at a table
@@ -31,14 +34,17 @@ pub const help = """
     leave, quit                  leave the table, or the server
   """
 
-pub fn opening(names: [Text], order_count: Int) -> Text {
+pub fn opening(names: [Text], order_count: Int, turn_seconds: TurnSeconds) -> Text {
   """
     The game begins. Order of play: {names.join(", ")}.
     The sacks are anise, cumin, ginger, mace, pepper and saffron.
     Each weighs 1 to 9 lb, and no two weigh the same.
     {order_count} customers will come today.
+    A turn lasts up to {turn_seconds} {if turn_seconds == 1 { "second" } else { "seconds" }}.
     """
 }
+
+pub const warning = "{hourglass.warning_seconds} seconds left."
 
 // `news` is what has happened after the first `told` events.
 pub type Topic = news(told: Size) | overview | clues
