@@ -52,6 +52,6 @@
 - Case is ignored, and `+` counts as a space. A merchant's or a table's name is 1 to 20 letters or
   digits, and a merchant's is unique at its table.
 - A refused line gets a reply that begins with `!`. It doesn't cost the turn or close the connection.
-- A line may have 1,024 bytes. A client is sent nothing more until it ends a longer one.
+- A line may have 1,024 bytes. A longer one is refused when it ends.
 - A client is dropped if it falls 64 KB behind in reading, or is silent for 30 minutes without a
   seat.

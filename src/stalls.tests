@@ -238,3 +238,29 @@ test "no time runs out during a shutdown" with scenarios {
     }
   })
 }
+
+test "a merchant who is put out has half an hour to speak, like one who has left" with scenarios {
+  unfinished = each("", "loo", "x".repeat(2000))
+  with_turns_of(1200, () => {
+    Opening { players, began, .. } = open_game(["ann", "bob"])
+    _ = write_bytes(players[0], unfinished, 1ms)
+    for _ in 0..12 { wait(5m) }
+    wait_until(began + 3_601_000)
+    expect glance(players[0]).ends_with("You leave table bazaar.\n")
+    wait(29m)
+    expect glance(players[0]) == ""
+    wait(2m)
+    expect glance(players[0]) == "You've been silent for too long. Goodbye.\n"
+  })
+}
+
+test "a merchant who is partway through an over-long line is still warned" with scenarios {
+  with_turns_of(32, () => {
+    staller = start_game(["ann", "bob"])[0]
+    _ = write_bytes(staller, "x".repeat(each(1025, 1026, 2000, 2048, 2049, 100_000)), 1ms)
+    wait(2s)
+    expect glance(staller) == "30 seconds left.\n"
+    expect say(staller, "pass") == refused(:line_too_long)
+    expect say(staller, "pass") == refused(:weigh_first)
+  })
+}

@@ -33,6 +33,7 @@ fn disconnect(id: ClientId) {
 pub fn handle_connection(edit connection: listener.Connection) {
   guest = Guest { id: shared_state.change(Shared, (state, _) => state.connect()) }
   connection.send("{words.welcome}\n")
+  var typing = Typing {}
   loop {
     (outbox, awaits_reckoning) = shared_state.change(
       Shared,
@@ -51,7 +52,7 @@ pub fn handle_connection(edit connection: listener.Connection) {
     }
 
     // People make typing mistakes, so a bad line doesn't end the connection.
-    request = next_command(edit connection, guest.id) catch Refusal(refusal) {
+    request = next_command(edit connection, edit typing, guest.id) catch Refusal(refusal) {
       refuse(guest.id, refusal)
       continue
     }
@@ -86,22 +87,38 @@ fn reckon_or_wait(edit connection: listener.Connection, id: ClientId) {
 
 fn has_output(id: ClientId) -> Bool { shared_state.read(Shared, state => state.has_output(id)) }
 
-// Returns none for a blank line, or if there's something to send before a line arrives.
-fn next_command(edit connection: listener.Connection, id: ClientId) -> Command? {
+// How things stand with the line that a client has yet to finish.
+type Typing {
+  is_too_long: Bool = false,
+  seated_wait: Duration = 0s,  // how long it has been waited for while they had a seat
+}
+
+// Returns none for a blank line, or if there may be something to send before a line arrives.
+fn next_command(
+  edit connection: listener.Connection,
+  edit typing: Typing,
+  id: ClientId,
+) -> Command? {
   // A seated merchant may be thinking, or waiting for one who is. TCP keepalive drops a dead one.
+  // The timeout counts from their last input, which may be long before the clock put them out.
   is_seated = shared_state.read(Shared, state => state.is_seated(id))
-  connection.idle_timeout = if is_seated { forever } else { unseated_timeout }
+  connection.idle_timeout = if is_seated { forever } else { unseated_timeout + typing.seated_wait }
   connection.mark_idle()
+  began = Clock.monotonic()
   line = connection.read_line_or(
     max_line_size,
     market.output_added_for(id),
     () => has_output(id),
   ) catch :too_long {
-    connection.skip_line()
-    fail Refusal.line_too_long
+    // It's dropped in pieces, since `skip_line` would hold back the news until the line ended.
+    connection.skip(max_line_size)
+    typing.is_too_long = true
+    none
   }
 
+  if is_seated { typing.seated_wait += Clock.monotonic() - began }
   text = (try line).utf8_lossy()
+  if replace(edit typing, Typing {}).is_too_long { fail Refusal.line_too_long }
   if text.is_blank() { none } else { command.parse(text) }
 }
 
