@@ -30,6 +30,8 @@ pub fn between(text: Str, before: Str, after: Str) -> Text {
   (text.cut_text(before).1 else panic("no `{before}` in: {text}")).cut_text(after).0
 }
 
+pub fn key_in(opening: Str) -> Text { between(opening, "say: rejoin ", "\n") }
+
 pub fn refused(refusal: Refusal) -> Text { "! {refusal.advice}\n" }
 
 // Seats players who are named after their connections, starts a game, and returns the order of
