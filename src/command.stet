@@ -9,6 +9,7 @@ pub type Name = Text where 1 <= it.size <= 20 and it.bytes.all(b => b is 'a'..='
 
 pub type Command =
   | join(name: Name, table_name: Name)
+  | rejoin(key: Text)
   | start
   | play(Move)
   | look
@@ -26,6 +27,8 @@ pub fn parse(line: Str) -> Command {
     ["join", name] => :join(parse_name(name), parse_name(default_table))
     ["join", name, table_name] => :join(parse_name(name), parse_name(table_name))
     ["join", ..] => fail Refusal.bad_join
+    ["rejoin", key] => :rejoin(key)
+    ["rejoin", ..] => fail Refusal.bad_rejoin
     ["start"] => :start
     ["weigh", ..] => :play(parse_weighing(words[1..]))
     ["claim", ..] => :play(parse_claim(words[1..]))

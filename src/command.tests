@@ -4,6 +4,11 @@ test "a join names a merchant, and may name a table" {
   expect parse(each("join", "join a b c")) fails :bad_join
 }
 
+test "a rejoin has one word, in either case" {
+  expect parse(" REJOIN  Ab3? ") == :rejoin("ab3?")
+  expect parse(each("rejoin", "rejoin +", "rejoin a b")) fails :bad_rejoin
+}
+
 test "a name is short and plain" {
   expect parse("join {"a".repeat(20)}") is :join(_, _)
   name = each("a".repeat(21), "ann:", "zoë", "\u{1b}c")

@@ -1,16 +1,16 @@
 // Plays one game in two worlds, as two tables of the real server. They have different weights and
 // different hidden palms, but the same tips and verdicts. All that one merchant is sent has to be
-// the same in both, byte for byte.
+// the same in both, byte for byte, apart from their key.
 import sim
 import server/scenarios
 import ./balance { Palm, Pans, Spice, Weights }
 import ./plain { MerchantCount }
-import ./scene { between, hear, names_of, rehearse, say, start_with, with_server }
+import ./scene { between, hear, key_in, names_of, rehearse, say, start_with, with_server }
 
 // A merchant's connection is named after their world and then themselves.
 data World { name: Text, weights: Weights }
 
-type Twins { worlds: List<World>, players: List<Text>, watcher: Text }
+type Twins { worlds: List<World>, players: List<Text>, watcher: Text, keys: List<Text> }
 
 fn Twins.new(count: Size) -> Twins {
   (play_seed, order_seed) = (Sim.below(1000), Sim.below(1000))
@@ -23,11 +23,19 @@ fn Twins.new(count: Size) -> Twins {
     openings.push(start_with("{name}m0", seeds))
   }
 
-  expect openings[0] == openings[1]
+  expect without_key(openings[0]) == without_key(openings[1])
   players = between(openings[0], "Order of play: ", ".").split_text(", ").map(name => Text(name))
-  for player in players { expect hear("a{player}") == hear("b{player}") }
-  Twins { worlds, watcher: sim.one_of(players), players }
+  watcher = sim.one_of(players)
+  for player in players.filter(name => name != "m0") {
+    heard = worlds.map(world => hear("{world.name}{player}"))
+    expect without_key(heard[0]) == without_key(heard[1])
+    if player == watcher { openings = heard }
+  }
+
+  Twins { worlds, players, watcher, keys: openings.map(opening => key_in(opening)) }
 }
+
+fn without_key(opening: Str) -> Text { opening.replace(key_in(opening), "KEY") }
 
 fn Twins.act(self, player: Str, line: Str, other_line: Str) {
   (reply, other_reply) = (say("a{player}", line), say("b{player}", other_line))
@@ -37,7 +45,9 @@ fn Twins.act(self, player: Str, line: Str, other_line: Str) {
 
 // The watcher says all that they can without making a move, and so does someone without a seat.
 fn Twins.pry(self, may_weigh: Bool, may_claim: Bool) {
-  var lines: List<Text> = ["look", "clues", "help", "start", "join spy", "weigh salt vs 1"]
+  var lines: List<Text> = [
+    "look", "clues", "help", "start", "join spy", "rejoin x", "weigh salt vs 1",
+  ]
   if not may_weigh { lines.push(weighing_line(drawn_pans(), plain.drawn_palm())) }
   if not may_claim { lines.push("pass") }
   open = @open_orders()
@@ -48,7 +58,17 @@ fn Twins.pry(self, may_weigh: Bool, may_claim: Bool) {
   }
 
   @act(@watcher, lines.join("\n"), lines.join("\n"))
-  expect say("spy", "join spy a\nlook\nclues") == say("spy", "join spy b\nlook\nclues")
+  expect say("spy", "join spy a\nrejoin x\nlook\nclues")
+    == say("spy", "join spy b\nrejoin x\nlook\nclues")
+}
+
+// The watcher's seat moves to another connection, and then back to one with the usual name.
+fn Twins.rejoin(self) {
+  for (from, to) in [(@watcher[..], "spare"), ("spare", @watcher[..])] {
+    expect say("a{to}", "rejoin {@keys[0]}") == say("b{to}", "rejoin {@keys[1]}")
+    expect hear("a{from}") == hear("b{from}")
+    for world in @worlds { scenarios.close("{world.name}{from}") }
+  }
 }
 
 fn Twins.open_orders(self) -> List<Int> {
@@ -111,6 +131,7 @@ test "nothing that a merchant is sent depends on the weights or a hidden palm" (
       twins.pry(may_weigh: is_watcher, may_claim: false)
       twins.weigh(player, is_hidden: not is_watcher and turn + count > last_turn)
       twins.pry(may_weigh: false, may_claim: is_watcher)
+      if turn == last_turn or Sim.below(8) == 0 { twins.rejoin() }
 
       turn += 1
       while not present.has(twins.players[turn % count]) { turn += 1 }

@@ -10,6 +10,7 @@ import ./game
 import ./hourglass { TurnSeconds }
 import ./reckoning
 import ./market { Shared }
+import ./seat_key
 import ./talk
 import ./timekeeper
 
@@ -22,6 +23,9 @@ claim never uses game.Game.view_from except [market.Market.brief]
 claim never uses game.Game.play except [market.Market.play]
 claim never uses game.Game.depart except [market.Market.vacate]
 claim never uses game.Game.time_out except [market.Market.ring]
+
+// A key is only put into words for its own merchant.
+claim never uses seat_key.SeatKey.instructions except [market.Market.send_key]
 
 data Options is cli.Cli {
   listen: net.Address,                                    // where players connect

@@ -10,6 +10,7 @@ import ./game { Game, Move }
 import ./hourglass { Hourglass, TurnSeconds }
 import ./order { Order }
 import ./refusal { Refusal }
+import ./seat_key { SeatKey }
 import ./words { Topic }
 
 // A client that falls further behind than this is disconnected.
@@ -21,11 +22,17 @@ pub shared port Shared = SharedState<Market>
 
 pub type ClientId = distinct Int
 
-// What a client has yet to be sent. If it has overflowed, the connection ends after that.
-pub data Outbox { text: Text = "", has_overflowed: Bool = false }
+// What a client has yet to be sent. If it has overflowed, or their seat has moved to another
+// connection, this one ends after that.
+pub data Outbox { text: Text = "", has_overflowed: Bool = false, has_moved: Bool = false }
 
 data Client { table_name: Name? = none, outbox: Outbox = Outbox {} }
-data Member { id: ClientId, name: Name }
+
+data Member {
+  id: ClientId,
+  name: Name,
+  key: SeatKey? = none,  // from the latest game that they were in
+}
 
 // One of the game's tables. It lasts while anyone sits at it.
 data Room {
@@ -79,6 +86,44 @@ pub fn Market.join(edit self, edit tx: Tx, id: ClientId, name: Name, table_name:
   @tell_table(edit tx, table_name, "{name} joins table {table_name}. Seated: {names}.")
 }
 
+pub fn Market.rejoin(edit self, edit tx: Tx, id: ClientId, key: Str) {
+  if @is_seated(id) { fail Refusal.already_seated }
+  [table_name, ..] =
+    @rooms.keys_where((_, room) => room.find_key(key) is not none) else fail Refusal.no_such_key
+  was = @rooms.at_to_edit(table_name).hand_over(key, id)
+  edit previous = @clients.at_to_edit(was.id)
+  previous.table_name = none
+  previous.outbox.has_moved = true
+  tx.wake_all(output_added_for(was.id))
+
+  @clients.at_to_edit(id).table_name = table_name
+  @tell_table(edit tx, table_name, "{was.name} is back.")
+  @brief(edit tx, table_name, id, :overview)
+  @brief(edit tx, table_name, id, :clues)
+}
+
+fn Room.find_key(self, key: Str) -> Size? {
+  if @game_under_way() is none { return none }
+  @members.find_where(member => member.key?.matches(key) == true)
+}
+
+// Gives a seat to this client, and returns its member as they were.
+fn Room.hand_over(edit self, key: Str, id: ClientId) -> Member {
+  // Only a seat's own key takes it, and only while its game is under way.
+  claim result.key is some(own) and own.matches(key) and @game_under_way() is not none
+  claim any at, member in old @members {
+    member == result and @members == (old @members).with_item_at(at, Member { ..member, id })
+  }
+
+  // The game and its clock carry on.
+  claim identical(self, Room { ..old self, members: @members })
+
+  at = @find_key(key) else panic("the key was found at this table")
+  was = @members[at]
+  @members[at].id = id
+  was
+}
+
 pub fn Market.leave(edit self, edit tx: Tx, id: ClientId) {
   table_name = @table_of(id)
   @vacate(edit tx, id, table_name)
@@ -117,7 +162,16 @@ pub fn Market.start(edit self, edit tx: Tx, id: ClientId) {
     table_name,
     words.opening(names, game.order_count(names.size), @turn_seconds),
   )
+  for edit member in @rooms.at_to_edit(table_name).members { member.key = seat_key.draw() }
+  for member in copy @rooms.at(table_name).members { @send_key(edit tx, member) }
   @tell_news(edit tx, table_name, 0)
+}
+
+fn Market.send_key(edit self, edit tx: Tx, member: Member) {
+  claim before SeatKey.instructions(worded) { member.key == worded }
+  claim before Market.tell(_, _, listener, _) { member.id == listener }
+
+  if member.key is some(key) { @tell(edit tx, member.id, key.instructions()) }
 }
 
 fn deal() -> Weights {
@@ -316,7 +370,9 @@ pub fn Market.tell(edit self, edit tx: Tx, id: ClientId, text: Str) {
 
 pub fn output_added_for(id: ClientId) -> tasks.Notify { output_added.derive(Int(id)) }
 
-pub fn Market.has_output(self, id: ClientId) -> Bool { not @clients.at(id).outbox.text.is_empty() }
+pub fn Market.has_output(self, id: ClientId) -> Bool { @clients.at(id).outbox != Outbox {} }
+
+pub fn Market.has_moved(self, id: ClientId) -> Bool { @clients.at(id).outbox.has_moved }
 
 pub fn Market.take_outbox(edit self, id: ClientId) -> Outbox {
   replace(edit @clients.at_to_edit(id).outbox, Outbox {})

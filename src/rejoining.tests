@@ -1,8 +1,12 @@
 // Tests losing a connection during a game, and coming back, through the real main.
 import sim
-import server/scenarios { close, write_bytes }
+import tasks
+import server/scenarios { close, now, wait, write_bytes }
 import ./plain { MerchantCount }
-import ./scene { between, glance, hear, key_in, names_of, open_game, say, start_with, with_server }
+import ./scene {
+  Opening, between, glance, hear, key_in, lopsided, names_of, open_game, refused, say, start_with,
+  wait_until, with_server, with_turns_of,
+}
 
 test "a brief loss of the connection doesn't lose the game" with scenarios {
   with_server(() => {
@@ -94,5 +98,79 @@ test "however connections come and go, the game and its reckoning are as if ever
       expect roamer.heard.ends_with("{report}To play again, say: start\n")
       expect roamers.count(each => each.heard.contains(key_in(roamer.heard))) == 1
     }
+  })
+}
+
+const moved = "Your seat has moved to another connection. Goodbye.\n"
+
+test "each merchant is told their own key after the line about the clock" with scenarios {
+  with_server(() => {
+    heard = open_game(["ann", "bob", "cy"]).heard
+    expect Set.of(heard.map((_, text) => key_in(text))).size == 3
+    for _, text in heard {
+      expect text.count("rejoin") == 1
+        and text.contains(
+          "120 seconds.\nIf you're cut off, reconnect and say: rejoin {key_in(text)}\nNew order: "
+        )
+    }
+  })
+}
+
+test "a key takes the seat from a connection that's still open" with scenarios {
+  unfinished = each("", "qui", "x".repeat(2000))
+  with_server(() => {
+    Opening { players, heard, .. } = open_game(["ann", "bob", "cy"])
+    (a, b, c) = (players[0], players[1], players[2])
+    rejoin = "rejoin {key_in(heard[a])}"
+    _ = say(a, lopsided)
+    _ = write_bytes(a, unfinished, 1ms)
+    for rival in [b, c] { _ = hear(rival) }
+
+    expect say("new", rejoin).starts_with("{a} is back.\n")
+    last_words = write_bytes(a, "", 1s)
+    expect last_words.bytes().utf8_lossy() == moved
+    expect last_words.is_closed() or write_bytes(a, "", 5s).is_closed()
+    for rival in [b, c] { expect hear(rival) == "{a} is back.\n" }
+
+    expect say("new", lopsided) == refused(:already_weighed)
+    expect say("new", "pass") == "-- Round 1 of 12: {b}'s turn.\n"
+    _ = hear(b)
+    expect say(b, each(rejoin, "rejoin x")) == refused(:already_seated)
+    expect say("new", "quit") == "Goodbye.\n"
+    expect glance(b) == "{a} is out of the game.\n"
+    expect say("newer", rejoin) == refused(:no_such_key)
+  })
+}
+
+test "only the whole key will do, and only until its game is over" with scenarios {
+  with_server(() => {
+    heard = open_game(["ann", "bob"]).heard
+    key = key_in(heard["ann"])
+    for guess in [key[..11], key[1..], "{key}0", "ann", "0".repeat(12), "é"] {
+      expect say("thief", "rejoin {guess}") == refused(:no_such_key)
+    }
+
+    _ = say("bob", "leave\njoin bob")
+    expect say("thief", "rejoin {key}") == refused(:no_such_key)
+    _ = say("bob", "join bob")
+    expect key_in(say("ann", "start")) != key
+    for _, text in heard {
+      expect say("thief", "rejoin {key_in(text)}") == refused(:no_such_key)
+    }
+  })
+}
+
+test "of connections that race for one seat, one has it, and the rest are closed" with scenarios {
+  with_server(() => {
+    rejoin = "rejoin {key_in(open_game(["ann", "bob"]).heard["ann"])}"
+    racers = ["ann", "r1", "r2", "r3"]
+
+    // Each goes on asking, so that some of its lines are read after it has lost the seat.
+    heard = simulate(only: [], () => tasks.map(racers, racer => {
+      say(racer, "{rejoin}\n".repeat(5) + rejoin)
+    }))
+
+    expect heard.count(text => text.ends_with(moved)) == 3
+    expect hear("bob") == "ann is back.\n".repeat(3)
   })
 }

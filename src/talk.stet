@@ -40,6 +40,10 @@ pub fn handle_connection(edit connection: listener.Connection) {
       (state, _) => (state.take_outbox(guest.id), state.awaits_reckoning(guest.id)),
     )
     if not outbox.text.is_empty() { connection.send(outbox.text) }
+    if outbox.has_moved {
+      return connection.send("Your seat has moved to another connection. Goodbye.\n")
+    }
+
     if outbox.has_overflowed {
       return connection.send("You fell too far behind. Goodbye.\n")
     }
@@ -57,6 +61,8 @@ pub fn handle_connection(edit connection: listener.Connection) {
       continue
     }
 
+    // A line that was typed ahead on an old connection mustn't take the seat back.
+    if shared_state.read(Shared, state => state.has_moved(guest.id)) { continue }
     match request {
       none => {}
       some(:quit) => return connection.send("Goodbye.\n")
@@ -125,6 +131,7 @@ fn next_command(
 fn run(edit state: Market, edit tx: Tx, id: ClientId, given: Command) {
   match given {
     :join(name, table_name) => state.join(edit tx, id, name, table_name)
+    :rejoin(key) => state.rejoin(edit tx, id, key)
     :start => state.start(edit tx, id)
     :play(move) => state.play(edit tx, id, move)
     :look => state.look(edit tx, id)

@@ -25,6 +25,7 @@ pub const help = """
   The richest merchant wins when the orders run out, or after {max_rounds} rounds.
   Commands (a spice's first letter will do):
     join NAME [TABLE]            sit at a table
+    rejoin KEY                   take your seat back, with the key from this game
     start                        begin a game with the 2 to 5 who are seated
     weigh cumin mace vs pepper 3 weigh, and palm 3 lb onto the right pan
     claim 14 cumin mace          offer those sacks for the 14 lb order
