@@ -8,8 +8,6 @@
   It leaves out guesses about why a rival acted as they did.
 - **May a player claim without being certain?** Decided: yes. A wrong claim costs coins, and the end
   of the game calls it a gamble, even if it was right.
-- **Should a merchant who leaves, or is cut off, get the reckoning or their seat back?** Decided:
-  no. So a brief loss of the connection loses the game, and they never learn what was certain.
 - **Will strangers be able to reach the server?** The spec doesn't say, so nobody has a quota.
   Anyone may join any waiting table and start its game, or come and go until a slow reader there is
   dropped. Seated clients never time out, so enough of them fill the server. Reckonings wait their
@@ -34,6 +32,9 @@
 11. Time that the server spends on a reckoning never gets me dropped for falling behind.
 12. A shutdown abandons the games under way. It puts nobody out, and names no winner.
 13. Nobody can hold up a turn beyond its time, and nobody's turn runs out early.
+14. Only my key takes my seat, and nobody else is ever sent it.
+15. When I come back, I can learn just what I'd have known had I stayed, and the reckoning judges me
+    on that.
 
 ## Other rules that a player would notice
 - A game has three more orders than merchants, and up to three are open at once. An order stays open
@@ -45,8 +46,11 @@
 - A turn that runs out is a lost turn even if its merchant had weighed. The clocks stop at a
   shutdown.
 - Palms that are still hidden when the game ends are shown in the reckoning.
-- Leaving or losing the connection is final for that game. That merchant can't win, and isn't sent
+- Leaving, quitting or being put out is final for that game. That merchant can't win, and isn't sent
   the reckoning. Their last palm is still revealed on time. The game ends if only one merchant is left.
+- A merchant who comes back gets every clue, the orders, the coins and whose turn it is. Other news
+  that they missed isn't repeated, such as a warning, who made a claim, or who has left.
+- A connection that's lost when no game is under way, or once the last turn has ended, frees its seat.
 - Anyone may join a table that has a free seat and no game under way. A game lasts until its
   reckoning is sent. The merchants stay seated after that, and may start another.
 - Case is ignored, and `+` counts as a space. A merchant's or a table's name is 1 to 20 letters or

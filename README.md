@@ -29,9 +29,16 @@ than 30 seconds, you're warned when 30 are left. When your time is up, the turn 
 and a weighing that you made stands. If that happens on two of your turns in a row, you're put out,
 as if you had said `leave`.
 
+When a game begins, you're privately told a key. If you're cut off, you keep your seat, and your
+turns run on the clock. Reconnect and say `rejoin KEY`, and you're shown `look` and `clues`. That
+also works while your old connection seems open, and closes it. A key lasts until you're out or the
+game is over, and `leave` and `quit` are final. If you're still cut off at the end you can win, but
+you lose your seat and don't get the reckoning.
+
 | Say | To |
 |-|-|
 | `join ann`, `join ann docks` | sit at the default table, or at one that you name |
+| `rejoin KEY` | take your seat back from a new connection |
 | `start` | begin a game |
 | `weigh cumin mace vs pepper 3` | weigh, and palm 3 lb onto the right pan |
 | `weigh 4 vs g` | weigh ginger against brass alone (a spice's first letter will do) |

@@ -21,7 +21,7 @@ claim never uses game.Game.view_from except [market.Market.brief]
 // Nothing moves or leaves for a merchant, except their own client, or the clock once their time is
 // up.
 claim never uses game.Game.play except [market.Market.play]
-claim never uses game.Game.depart except [market.Market.vacate]
+claim never uses game.Game.depart except [market.Market.vacate, market.Market.ring]
 claim never uses game.Game.time_out except [market.Market.ring]
 
 // A key is only put into words for its own merchant.

@@ -304,12 +304,11 @@ test "when everyone says start at once, one game begins" with scenarios {
   })
 }
 
-test "a dropped connection passes the turn on, and the last merchant keeps the table"
-    with scenarios {
+test "quitting passes the turn on, and the last merchant keeps the table" with scenarios {
   with_server(() => {
     [first, second, third] = start_game(["ann", "bob", "cy"]) else panic("three play")
     expect say(second, lopsided) == refused(:not_your_turn)
-    close(first)
+    _ = say(first, "quit")
     expect hear(second).starts_with("{first} is out of the game.\n-- Round 1 of 12: your turn.")
     _ = say(second, "leave")
     expect hear(third).ends_with("To play again, say: start\n")
@@ -367,6 +366,18 @@ test "a shutdown doesn't hand the game to a merchant who is still typing" with s
       The server is shutting down. Goodbye.
 
       """
+  })
+}
+
+test "a merchant who quits during a shutdown doesn't hand the game to the other" with scenarios {
+  with_server(() => {
+    for player in start_game(["ann", "bob"]) { _ = write_bytes(player, "qui", 1ms) }
+    (_, heard) = tasks.all(send_sigterm, () => {
+      wait(100ms)
+      [say("ann", "t"), say("bob", "t")]
+    })
+
+    expect heard.all(text => text == "Goodbye.\n")
   })
 }
 

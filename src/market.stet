@@ -29,7 +29,7 @@ pub data Outbox { text: Text = "", has_overflowed: Bool = false, has_moved: Bool
 data Client { table_name: Name? = none, outbox: Outbox = Outbox {} }
 
 data Member {
-  id: ClientId,
+  id: ClientId?,  // none while they're cut off, which they can only be during a game
   name: Name,
   key: SeatKey? = none,  // from the latest game that they were in
 }
@@ -68,8 +68,28 @@ pub fn Market.connect(edit self) -> ClientId {
 
 // This is a cleanup, so it has to be safe to repeat.
 pub fn Market.disconnect(edit self, edit tx: Tx, id: ClientId) {
-  if @clients.get(id)?.table_name is some(table_name) { @vacate(edit tx, id, table_name) }
+  // Losing a connection puts nobody out.
+  claim Game.depart never called
+
+  if @clients.get(id)?.table_name is some(table_name) {
+    if @rooms.at(table_name).game_under_way() is none {
+      @vacate(edit tx, id, table_name)
+    } else {
+      @cut_off(edit tx, id, table_name)
+    }
+  }
+
   @clients.remove(id)
+}
+
+fn Market.cut_off(edit self, edit tx: Tx, id: ClientId, table_name: Name) {
+  edit room = @rooms.at_to_edit(table_name)
+  name = room.name_of(id)
+  for edit member in room.members {
+    if member.id == id { member.id = none }
+  }
+
+  @tell_table(edit tx, table_name, "{name} is cut off.")
 }
 
 pub fn Market.is_seated(self, id: ClientId) -> Bool { @clients.at(id).table_name is not none }
@@ -91,10 +111,12 @@ pub fn Market.rejoin(edit self, edit tx: Tx, id: ClientId, key: Str) {
   [table_name, ..] =
     @rooms.keys_where((_, room) => room.find_key(key) is not none) else fail Refusal.no_such_key
   was = @rooms.at_to_edit(table_name).hand_over(key, id)
-  edit previous = @clients.at_to_edit(was.id)
-  previous.table_name = none
-  previous.outbox.has_moved = true
-  tx.wake_all(output_added_for(was.id))
+  if was.id is some(old_id) {
+    edit previous = @clients.at_to_edit(old_id)
+    previous.table_name = none
+    previous.outbox.has_moved = true
+    tx.wake_all(output_added_for(old_id))
+  }
 
   @clients.at_to_edit(id).table_name = table_name
   @tell_table(edit tx, table_name, "{was.name} is back.")
@@ -127,19 +149,29 @@ fn Room.hand_over(edit self, key: Str, id: ClientId) -> Member {
 pub fn Market.leave(edit self, edit tx: Tx, id: ClientId) {
   table_name = @table_of(id)
   @vacate(edit tx, id, table_name)
-  @tell(edit tx, id, "You leave table {table_name}.")
+  @tell(edit tx, id, words.parting(table_name))
+}
+
+pub fn Market.quit(edit self, edit tx: Tx, id: ClientId) {
+  if @clients.at(id).table_name is some(table_name) { @vacate(edit tx, id, table_name) }
 }
 
 fn Market.vacate(edit self, edit tx: Tx, id: ClientId, table_name: Name) {
   // A client only takes the merchant who has their name out of the game.
   claim before Game.depart(left, leaver) { (old self).is_seat_of(id, table_name, left, leaver) }
 
-  @clients.at_to_edit(id).table_name = none
+  @unseat(edit tx, table_name, @rooms.at(table_name).name_of(id))
+}
+
+fn Market.unseat(edit self, edit tx: Tx, table_name: Name, name: Str) {
   edit room = @rooms.at_to_edit(table_name)
-  name = room.name_of(id)
-  room.members.retain(member => member.id != id)
+  if room.client_of(name) is some(id) {
+    @clients.at_to_edit(id).table_name = none
+    if room.reckoner == id { room.reckoner = none }
+  }
+
+  room.members.retain(member => member.name != name)
   if room.members.is_empty() { return @rooms.remove(table_name) }
-  if room.reckoner == id { room.reckoner = none }
   if edit room.game is some(game) and game.phase != :over {
     told = game.event_count()
     game.depart(seat_of(game, name))
@@ -171,7 +203,8 @@ fn Market.send_key(edit self, edit tx: Tx, member: Member) {
   claim before SeatKey.instructions(worded) { member.key == worded }
   claim before Market.tell(_, _, listener, _) { member.id == listener }
 
-  if member.key is some(key) { @tell(edit tx, member.id, key.instructions()) }
+  (some(id), some(key)) = (member.id, member.key) else panic("the game has just begun")
+  @tell(edit tx, id, key.instructions())
 }
 
 fn deal() -> Weights {
@@ -239,9 +272,13 @@ fn Market.brief(edit self, edit tx: Tx, table_name: Name, id: ClientId, topic: T
 }
 
 // Tells each merchant what they saw after the first `told` events. A turn's time runs from here.
+// If the news ends the game, those who are cut off lose their seats.
 fn Market.tell_news(edit self, edit tx: Tx, table_name: Name, told: Size) {
   for id in @rooms.at(table_name).ids() { @brief(edit tx, table_name, id, :news(told)) }
-  @rooms.at_to_edit(table_name).time_turn(Clock.monotonic(), @turn_seconds)
+  edit room = @rooms.at_to_edit(table_name)
+  room.time_turn(Clock.monotonic(), @turn_seconds)
+  if room.game_under_way() is none { room.members.retain(member => member.id is not none) }
+  if room.members.is_empty() { @rooms.remove(table_name) }
 }
 
 fn Room.time_turn(edit self, now: MonotonicTime, seconds: TurnSeconds) {
@@ -289,18 +326,26 @@ pub fn Market.ring(edit self, edit tx: Tx, table_name: Name, now: MonotonicTime)
   edit room = @rooms.get_to_edit(table_name) else return
   edit glass = room.hourglass else return
   alarm = glass.ring(now) else return
-  edit game = room.game else panic("only a game has turns")
-  mover = room.members.first_where(member => member.name == game.merchants[game.turn.seat].name)?.id
-    else panic("play never waits for a merchant who has left")
+  game = room.game else panic("only a game has turns")
+  name = copy game.merchants[game.turn.seat].name
+  mover = room.client_of(name)
   match alarm {
-    :warning => @tell(edit tx, mover, words.warning)
+    :warning => if mover is some(id) { @tell(edit tx, id, words.warning) }
     :time_up => {
-      told = game.event_count()
-      is_out = game.time_out()
-      @tell_news(edit tx, table_name, told)
-      if is_out { @leave(edit tx, mover) }
+      if not @time_out(edit tx, table_name) { return }
+      @unseat(edit tx, table_name, name)
+      if mover is some(id) { @tell(edit tx, id, words.parting(table_name)) }
     }
   }
+}
+
+// Returns whether the merchant has to be put out.
+fn Market.time_out(edit self, edit tx: Tx, table_name: Name) -> Bool {
+  edit game = @rooms.at_to_edit(table_name).game else panic("only a game has turns")
+  told = game.event_count()
+  is_out = game.time_out()
+  @tell_news(edit tx, table_name, told)
+  is_out
 }
 
 pub fn Market.stop_clock(edit self, table_name: Name) {
@@ -349,7 +394,12 @@ fn Market.table_of(self, id: ClientId) -> Name {
 
 fn Room.names(self) -> List<Text> { @members.map(member => Text(member.name)) }
 
-fn Room.ids(self) -> List<ClientId> { @members.map(member => member.id) }
+fn Room.ids(self) -> List<ClientId> { @members.filter_map(member => member.id) }
+
+// Returns none if that merchant is cut off.
+fn Room.client_of(self, name: Str) -> ClientId? {
+  (@members.first_where(member => member.name == name) else panic("{name} has no seat")).id
+}
 
 fn Room.name_of(self, id: ClientId) -> Name {
   @members.first_where(member => member.id == id)?.name else panic("a seated client is a member")

@@ -76,21 +76,22 @@ test "an outbox stops growing once its client has fallen too far behind" {
 fn Market.play_to_the_end(edit self, edit tx: Tx) {
   (names, members) = (@game().names(), copy @rooms.at("bazaar").members)
   for turn in 0..12 * names.size {
-    mover = members.first_where(member => member.name == names[turn % names.size])
+    mover = members.first_where(member => member.name == names[turn % names.size])?.id
       else panic("nobody has left")
-    @play(edit tx, mover.id, :weigh(plain.drawn_pans(), plain.drawn_palm()))
-    @play(edit tx, mover.id, :pass)
+    @play(edit tx, mover, :weigh(plain.drawn_pans(), plain.drawn_palm()))
+    @play(edit tx, mover, :pass)
   }
 }
 
 fn Market.do_anything(edit self, edit tx: Tx, id: ClientId) {
-  match Sim.below(7) {
+  match Sim.below(8) {
     0 => @join(edit tx, id, sim.one_of<Name>(["x", "y"]), "bazaar")
     1 => @start(edit tx, id)
     2 => @play(edit tx, id, :weigh(plain.drawn_pans(), plain.drawn_palm()))
     3 => @play(edit tx, id, :pass)
     4 => @look(edit tx, id)
     5 => @list_clues(edit tx, id)
+    6 => @rejoin(edit tx, id, "x")
     else => @leave(edit tx, id)
   }
 }
@@ -144,4 +145,15 @@ test "one member works out the reckoning, and another takes over if they're lost
   state.start(edit tx, third)
   state.play_to_the_end(edit tx)
   expect state.take_finished_game(third) is not none
+}
+
+test "nothing is kept of a game that everyone was cut off from" (count: MerchantCount) {
+  var state = market_of(count), tx = Tx.for_test()
+  for index in 0..count { state.disconnect(edit tx, ClientId(index)) }
+  for _ in 0..2 * count - 1 {
+    expect state.rooms.has("bazaar")
+    state.ring(edit tx, "bazaar", Clock.monotonic() + 120s)
+  }
+
+  expect state.rooms.is_empty() and state.clients.is_empty()
 }

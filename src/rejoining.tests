@@ -174,3 +174,98 @@ test "of connections that race for one seat, one has it, and the rest are closed
     expect hear("bob") == "ann is back.\n".repeat(3)
   })
 }
+
+test "a merchant who comes back learns what they missed, and no more" with scenarios {
+  with_server(() => {
+    Opening { players, heard, .. } = open_game(["ann", "bob", "cy"])
+    (a, b, c) = (players[0], players[1], players[2])
+    own = "anise{between(say(a, "weigh 1 a vs c\npass"), ": anise", "\n")}"
+    for rival in [b, c] { _ = hear(rival) }
+    close(a)
+    for rival in [b, c] { expect hear(rival) == "{a} is cut off.\n" }
+    _ = say(b, "weigh g vs 5\npass")
+    watched = between(hear(c), "{b} weighs ", "\n")
+    expect watched.starts_with("ginger vs nothing, with a hidden palm.")
+    expect say("stranger", "join {a}") == refused(:table_busy)
+
+    reply = say("new", "rejoin {key_in(heard[a]).upper_ascii()}")
+    for rival in [b, c] { expect hear(rival) == "{a} is back.\n" }
+    expect reply.starts_with("{a} is back.\nOrder: ") and reply.count("Order: ") == 3
+    expect reply.ends_with("""
+      Coins: {a} 0, {b} 0, {c} 0.
+      -- Round 1 of 12: {c}'s turn.
+      {own}  (only you know this)
+      {b} weighed {watched}
+
+      """)
+
+    for turn in 2..36 { _ = say(["new", b, c][turn % 3], "{lopsided}\npass") }
+    expect hear("new").ends_with("share the win.\nTo play again, say: start\n")
+  })
+}
+
+test "a game goes on with everyone cut off, and then frees its table" with scenarios {
+  with_turns_of(2, () => {
+    Opening { players, began, heard } = open_game(["ann", "bob"])
+    for player in players { close(player) }
+    wait_until(began + 5800)
+    expect say("cy", "join cy") == refused(:table_busy)
+    wait_until(began + each(6050, 8000))
+    for _, text in heard {
+      expect say("cy", "rejoin {key_in(text)}") == refused(:no_such_key)
+    }
+
+    expect say("cy", "join cy") == "cy joins table bazaar. Seated: cy.\n"
+  })
+}
+
+test "coming back doesn't forgive a lost turn, and a key ends when its merchant is put out"
+    with scenarios {
+  comes_back = each(true, false)
+  with_turns_of(5, () => {
+    Opening { players, heard, .. } = open_game(["ann", "bob", "cy"])
+    (a, rejoin) = (players[0], "rejoin {key_in(heard[players[0]])}")
+    close(a)
+    wait(5s)
+    for rival in players[1..] { _ = say(rival, "{lopsided}\npass") }
+    if comes_back { _ = say(a, rejoin) }
+    wait(5s)
+    if comes_back {
+      expect glance(a) == "{a}'s time is up.\nYou leave table bazaar.\n"
+    }
+
+    expect glance(players[2]).ends_with("""
+      {a}'s time is up.
+      {a} is out of the game.
+      {players[1]}'s palm from round 1 is revealed: anise + cumin + ginger > 2
+      -- Round 2 of 12: {players[1]}'s turn.
+
+      """)
+    expect say(a, rejoin) == refused(:no_such_key)
+  })
+}
+
+test "a merchant who is cut off can win, and then loses their seat without a word" with scenarios {
+  with_server(() => {
+    Opening { players, heard, .. } = open_game(["ann", "bob"])
+    (a, b) = (players[0], players[1])
+    for turn in 0..23 { _ = say(players[turn % 2], "{lopsided}\npass") }
+    close(a)
+    pounds = between(say(b, "look"), "Order: ", " lb")
+    ending = say(b, "{lopsided}\nclaim {pounds} mace")
+    expect ending.contains("2 coins.\n== The reckoning ==")
+      and ending.contains("{a} has 0 coins.\n")
+    expect ending.ends_with("{a} wins!\nTo play again, say: start\n")
+    expect say(a, "rejoin {key_in(heard[a])}") == refused(:no_such_key)
+    expect say(a, "join {a}") == "{a} joins table bazaar. Seated: {b}, {a}.\n"
+  })
+}
+
+test "a table is freed if the last merchant who isn't cut off leaves" with scenarios {
+  with_server(() => {
+    _ = open_game(["ann", "bob"])
+    close("ann")
+    _ = say("bob", each("leave", "quit"))
+    expect say("cy", "join cy") == "cy joins table bazaar. Seated: cy.\n"
+  })
+}

@@ -1,10 +1,10 @@
 // Tests the clock on each turn, through the real main.
 import sim
 import tasks
-import server/scenarios { now, run_command, send_sigterm, wait, write_bytes }
+import server/scenarios { close, now, run_command, send_sigterm, wait, write_bytes }
 import ./plain { MerchantCount }
 import ./scene {
-  Opening, between, glance, hear, lopsided, open_game, refused, say, start_game, wait_until,
+  Opening, between, glance, hear, key_in, lopsided, open_game, refused, say, start_game, wait_until,
   with_server, with_turns_of, your_turn,
 }
 
@@ -34,7 +34,8 @@ fn fidget(player: Str) {
   _ = write_bytes(player, typed, 1ms)
 }
 
-// One merchant always moves in time, and watches. The rest fidget, and may move at the last moment.
+// One merchant always moves in time, and watches. The rest fidget or reconnect, and may move at the
+// last moment.
 test "whatever anyone does, a turn lasts until its merchant ends it or its time is up" (
   count: MerchantCount,
 ) with scenarios {
@@ -51,7 +52,13 @@ test "whatever anyone does, a turn lasts until its merchant ends it or its time 
       rivals = present.filter(player => player != watcher)
       for _ in 0..Sim.below(4) {
         wait(Duration.from_ms(Sim.below(turn_ms / 5)))
-        fidget(sim.one_of(rivals + ["stranger"]))
+        fidgeter = sim.one_of(rivals + ["stranger"])
+        fidget(fidgeter)
+        if fidgeter != "stranger" and Sim.below(3) == 0 {
+          close(fidgeter)
+          wait(sim.one_of([1ms, 3s]))
+          expect say(fidgeter, "rejoin {key_in(opening.heard[fidgeter])}").contains("is back.")
+        }
       }
 
       if present.size > 2 and Sim.below(6) == 0 {

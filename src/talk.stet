@@ -21,13 +21,20 @@ pub const options: listener.Options = listener.Options {
   limits: tasks.Limits { cpu: :per_slice(10s), memory: 16 << 20 },
 }
 
-// However the connection ends, its Guest is dropped, and that frees the seat.
+// However the connection ends, its Guest is dropped, and that frees the seat or, during a game,
+// leaves it to be rejoined.
 unique type Guest { id: ClientId } cleanup disconnect(id)
 
 fn disconnect(id: ClientId) {
-  // A merchant whom a shutdown cuts off hasn't left, and the last to be cut off hasn't won.
+  // A shutdown abandons the games, so nobody is told who it has cut off.
   if listener.is_draining() { return }
   shared_state.change(Shared, (state, tx) => state.disconnect(edit tx, id))
+}
+
+fn quit(id: ClientId) {
+  // A merchant who quits because of a shutdown hasn't handed the game to the last one left.
+  if listener.is_draining() { return }
+  shared_state.change(Shared, (state, tx) => state.quit(edit tx, id))
 }
 
 pub fn handle_connection(edit connection: listener.Connection) {
@@ -65,7 +72,10 @@ pub fn handle_connection(edit connection: listener.Connection) {
     if shared_state.read(Shared, state => state.has_moved(guest.id)) { continue }
     match request {
       none => {}
-      some(:quit) => return connection.send("Goodbye.\n")
+      some(:quit) => {
+        quit(guest.id)
+        return connection.send("Goodbye.\n")
+      }
       some(given) => {
         shared_state.change(
           Shared,

@@ -23,9 +23,11 @@ pub const help = """
   A turn has a time limit, which is announced when the game begins. If your time
   is up, the turn ends with no fine. If that happens twice in a row, you're out.
   The richest merchant wins when the orders run out, or after {max_rounds} rounds.
+  If you're cut off, you keep your seat, and your turns run on the clock. To come
+  back, reconnect and rejoin with the key that you're told when the game begins.
   Commands (a spice's first letter will do):
     join NAME [TABLE]            sit at a table
-    rejoin KEY                   take your seat back, with the key from this game
+    rejoin KEY                   take your seat back from a new connection
     start                        begin a game with the 2 to 5 who are seated
     weigh cumin mace vs pepper 3 weigh, and palm 3 lb onto the right pan
     claim 14 cumin mace          offer those sacks for the 14 lb order
@@ -46,6 +48,8 @@ pub fn opening(names: [Text], order_count: Int, turn_seconds: TurnSeconds) -> Te
 }
 
 pub const warning = "{hourglass.warning_seconds} seconds left."
+
+pub fn parting(table_name: Str) -> Text { "You leave table {table_name}." }
 
 // `news` is what has happened after the first `told` events.
 pub type Topic = news(told: Size) | overview | clues
