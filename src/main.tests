@@ -31,6 +31,14 @@ test "a name is held until its connection ends" with scenarios {
   })
 }
 
+test "a merchant can't be named you, though a table can" with scenarios {
+  with_server(() => {
+    expect say("ann", each("join you", "join YOU docks")) == "! Please choose another name.\n"
+    expect say("ann", "join ann you") == "ann joins table you. Seated: ann.\n"
+    expect say("bob", "join you2") == "you2 joins table bazaar. Seated: you2.\n"
+  })
+}
+
 test "of seven who join at once, five get a seat" with scenarios {
   with_server(() => {
     replies = simulate(only: [], () => tasks.map_index(7, i => say("p{i}", "join p{i}")))
