@@ -4,8 +4,10 @@ import tasks
 import server/scenarios { checkpoint, close, send_sigterm, wait, write_bytes }
 import ./order { Order }
 import ./plain { MerchantCount }
+import ./refusal { Refusal }
 import ./scene {
-  between, hear, lopsided, names_of, refused, rehearse, say, start_game, start_with, with_server,
+  between, glance, hear, lopsided, names_of, refused, rehearse, say, start_game, start_with,
+  with_server,
 }
 import ./words
 
@@ -36,6 +38,25 @@ test "a merchant can't be named you, though a table can" with scenarios {
     expect say("ann", each("join you", "join YOU docks")) == "! Please choose another name.\n"
     expect say("ann", "join ann you") == "ann joins table you. Seated: ann.\n"
     expect say("bob", "join you2") == "you2 joins table bazaar. Seated: you2.\n"
+  })
+}
+
+// The names that are tried are the server's own words, typed in any case.
+test "no news of a rival begins with the word that the server uses for the reader" with scenarios {
+  with_server(() => {
+    _ = say("reader", "join reader")
+    pronoun = say("reader", "leave").cut(' ').0.lower_ascii()
+    vocabulary = "{words.help} {Refusal.all.map(refusal => refusal.advice).join(" ")}".lower_ascii()
+    names = Set.of(vocabulary.words().filter(word => word.bytes.all(byte => byte.is_letter())))
+    expect names.has(pronoun)
+    _ = say("reader", "join reader")
+    for name in names {
+      for typed in [copy name, name.upper_ascii()] {
+        reply = say("rival", "join {typed}\nleave")
+        for line in glance("reader").lines() { expect line.cut(' ').0 != pronoun }
+        expect reply.starts_with("{name} joins") == (name != pronoun)
+      }
+    }
   })
 }
 
