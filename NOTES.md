@@ -13,7 +13,6 @@
   dropped. Seated clients never time out, so enough of them fill the server. Reckonings wait their
   turn, and the longest takes about half a second of a core. The alternative is private tables, and
   limits on a client's pace and on idle seats.
-- **Should names such as `you` be refused?** They're allowed, so everyone may be told "you wins!"
 
 ## Rules that must always hold
 1. The balance tips by the true totals, including the palmed weight.
@@ -54,7 +53,7 @@
 - Anyone may join a table that has a free seat and no game under way. A game lasts until its
   reckoning is sent. The merchants stay seated after that, and may start another.
 - Case is ignored, and `+` counts as a space. A merchant's or a table's name is 1 to 20 letters or
-  digits, and a merchant's is unique at its table.
+  digits, and a merchant's is unique at its table. A merchant can't be named `you`.
 - A refused line gets a reply that begins with `!`. It doesn't cost the turn or close the connection.
 - A line may have 1,024 bytes. A longer one is refused when it ends.
 - A client is dropped if it falls 64 KB behind in reading, or is silent for 30 minutes without a

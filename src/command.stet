@@ -24,8 +24,8 @@ pub fn parse(line: Str) -> Command {
   lowered = line.lower_ascii().replace("+", " ")  // The server writes "cumin + 3", so players may.
   words = lowered.words().list()
   match words {
-    ["join", name] => :join(parse_name(name), parse_name(default_table))
-    ["join", name, table_name] => :join(parse_name(name), parse_name(table_name))
+    ["join", name] => :join(parse_merchant_name(name), parse_name(default_table))
+    ["join", name, table_name] => :join(parse_merchant_name(name), parse_name(table_name))
     ["join", ..] => fail Refusal.bad_join
     ["rejoin", key] => :rejoin(key)
     ["rejoin", ..] => fail Refusal.bad_rejoin
@@ -43,6 +43,12 @@ pub fn parse(line: Str) -> Command {
 }
 
 fn parse_name(word: Str) -> Name { Name.of(word) else fail Refusal.bad_name }
+
+// News about a merchant begins with their name, and the server calls its reader "you".
+fn parse_merchant_name(word: Str) -> Name {
+  if word == "you" { fail Refusal.reserved_name }
+  parse_name(word)
+}
 
 // Reads `LEFT vs RIGHT`, where each side lists sacks, and one of them also has the palmed weight.
 fn parse_weighing(words: [Str]) -> Move {

@@ -5,6 +5,7 @@ pub table Refusal | advice: Str {
   unknown_command | "That isn't a command. Try: help"
   bad_join        | "Say: join NAME, or join NAME TABLE"
   bad_name        | "A name is 1 to 20 letters or digits, from a to z and 0 to 9."
+  reserved_name   | "Please choose another name."
   bad_rejoin      | "Say: rejoin KEY"
   no_such_key     | "No seat has that key."
   already_seated  | "You're at a table already. To change tables, first say: leave"
