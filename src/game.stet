@@ -156,13 +156,17 @@ pub fn Game.open_orders(self) -> [Order] { @orders.first_items(max_open_orders) 
 pub fn Game.unfilled_count(self) -> Size { @orders.size }
 
 pub fn Game.coins(self, seat: Seat) -> Int {
-  claim result == @history.sum(event => earnings(@weights, event, seat))
+  claim result == @earned(seat)
 
   @history.sum(event => if event is :claimed(made) and made.turn.seat == seat {
     made.coins()
   } else {
     0
   })
+}
+
+spec fn Game.earned(self, seat: Seat) -> Int {
+  @history.sum(event => earnings(@weights, event, seat))
 }
 
 // A merchant is paid only for their own sacks of exactly an order's weight, and fined for others.
@@ -401,7 +405,7 @@ pub fn Game.time_out(edit self) -> Bool {
 
   // There's no fine, and a weighing that was made stands.
   claim @moves() == (old self).moves() and @orders == old @orders and @merchants == old @merchants
-  claim every seat: Seat { @coins(seat) == (old self).coins(seat) }
+  claim every seat: Seat { @earned(seat) == (old self).earned(seat) }
 
   claim result == any event in old @history {
     event is :timed_out(lost) and lost.seat == old @turn.seat and lost.round + 1 == old @turn.round
@@ -460,6 +464,7 @@ pub fn Game.depart(edit self, seat: Seat) {
 }
 
 fn Game.end_turn(edit self) {
+  claim every seat: Seat { @earned(seat) == (old self).earned(seat) }
   claim @moves() == (old self).moves()
   claim @has_moved_on(old @turn)
   claim @has_told_turn(old @history, old @turn)
@@ -496,6 +501,7 @@ fn next_turn(turn: Turn, merchant_count: Int) -> Turn? {
 // Reveals what this seat palmed in the round before, even if its merchant has left since.
 fn Game.move_to(edit self, turn: Turn) {
   proved require next_turn(@turn, @merchants.size) == turn
+  claim every seat: Seat { @earned(seat) == (old self).earned(seat) }
   claim @moves() == (old self).moves()
   claim every event in @history[(old @history).size..] { event.round() == turn.round }
   claim @history == old @history + (old @history).filter_map(event => reveal_at(turn, event))

@@ -107,6 +107,8 @@ pub fn Market.join(edit self, edit tx: Tx, id: ClientId, name: Name, table_name:
 }
 
 pub fn Market.rejoin(edit self, edit tx: Tx, id: ClientId, key: Str) {
+  claim before Room.hand_over(_, given, taker) { given == key and taker == id }
+
   if @is_seated(id) { fail Refusal.already_seated }
   [table_name, ..] =
     @rooms.keys_where((_, room) => room.find_key(key) is not none) else fail Refusal.no_such_key
@@ -318,9 +320,15 @@ pub fn Market.next_alarm(self, now: MonotonicTime) -> MonotonicTime {
 
 // Gives the table's warning or ends its turn, if it's time to.
 pub fn Market.ring(edit self, edit tx: Tx, table_name: Name, now: MonotonicTime) {
-  // No turn runs out before its hourglass has.
-  claim before Game.time_out(_) {
-    (old self).rooms.get(table_name)?.hourglass is some(timed) and timed.ends <= now
+  // The turn runs out if its time is up, and never otherwise.
+  spec is_up = (old @rooms).get(table_name)?.hourglass is some(timed) and timed.ends <= now
+  claim before Game.time_out(_) { is_up }
+  claim if is_up { Game.time_out called }
+
+  // The clock only puts out the merchant whose turn it is, and only for a second lost turn.
+  claim before Game.depart(left, leaver) {
+    last Game.time_out returned true
+      and left.merchants.get(leaver)?.name == left.merchants[left.turn.seat].name
   }
 
   edit room = @rooms.get_to_edit(table_name) else return
