@@ -1,5 +1,5 @@
 // Runs the built server on what a simulation can't show: many of the longest games over real
-// sockets, all ending at once, a visitor during a slow reckoning, and a player who stops reading.
+// sockets, all ending at once, a visitor during a slow reckoning, and players who stop reading.
 import exec
 import net
 import settings
@@ -93,21 +93,72 @@ fn outlast_a_sleeper(port: net.Port) {
   }
 }
 
-fn main() {
+// Starts a game of two, and returns its merchants in their order of play.
+fn start_pair(port: net.Port, table_name: Str) -> (Player, Player) {
+  var ann = seat(port, "a".repeat(20), table_name), bob = seat(port, "b".repeat(20), table_name)
+  ann.say("start")
+  if ann.hear("The sacks").contains("Order of play: {ann.name}") { (ann, bob) } else { (bob, ann) }
+}
+
+fn Player.hear_key(edit self) -> Text {
+  _ = @hear("say: rejoin ")
+  @hear("\n")
+}
+
+fn rejoin(port: net.Port, name: Str, key: Str) -> Player {
+  var player = Player { name, socket: net.connect("127.0.0.1", port) }
+  player.say("rejoin {key}")
+  _ = player.hear("{name} is back.")
+  player
+}
+
+// Asks for more than the buffers hold, so that the server's task for this player is stuck sending.
+fn Player.stop_reading(self) { @say("help\n".repeat(12_000)) }
+
+// The sleeper's outbox overflows with news of a rival whose seat keeps moving.
+fn drop_a_merchant(port: net.Port) {
+  var (sleeper, rival) = start_pair(port, "dropped")
+  (sleeper_key, rival_key) = (sleeper.hear_key(), rival.hear_key())
+  sleeper.stop_reading()
+  for _ in 0..4000 { rival = rejoin(port, rival.name, rival_key) }
+  while sleeper.socket.next() is not none {}
+  _ = rival.hear("{sleeper.name} is cut off.")
+  sleeper = rejoin(port, sleeper.name, sleeper_key)
+  _ = sleeper.hear("your turn")
+}
+
+fn outlast_a_staller(port: net.Port) {
+  began = Clock.monotonic()
+  var (staller, rival) = start_pair(port, "stalled")
+  staller.stop_reading()
+  _ = rival.hear("{staller.name}'s time is up.")
+  elapsed = Clock.monotonic() - began
+  if not (2s <= elapsed < 10s) { panic("a turn of 2 seconds took {elapsed}") }
+}
+
+fn with_server<E>(turn_seconds: Int, play: fn(net.Port) fails E) {
   program = Env.get("PROGRAM") else panic("PROGRAM isn't set")
   port = settings.port("PORT") else panic("PORT isn't set")
-  command = exec.any_program(program, ["--listen", "127.0.0.1:{port}"])
+  command =
+    exec.any_program(program, ["--listen", "127.0.0.1:{port}", "--turn-seconds", "{turn_seconds}"])
   :started(server) = exec.start(command, exec.Start { output: :pipe, error: :inherit })
     else panic("the server didn't start")
   if Exec.stream(server, :output)?.next() is none { panic("the server didn't start") }
+  play(port)
+  if exec.stop(server, :term, 10s) is not :exited(0) { panic("the server didn't stop cleanly") }
+}
 
-  _ = tasks.map_index(table_count, index => {
-    var players = play_longest_game(port, "t{index}", 5)
-    hear_reckoning(edit players)
+fn main() {
+  with_server(120, port => {
+    _ = tasks.map_index(table_count, index => {
+      var players = play_longest_game(port, "t{index}", 5)
+      hear_reckoning(edit players)
+    })
+
+    outlast_a_visitor(port)
+    outlast_a_sleeper(port)
+    drop_a_merchant(port)
   })
 
-  outlast_a_visitor(port)
-  outlast_a_sleeper(port)
-
-  if exec.stop(server, :term, 10s) is not :exited(0) { panic("the server didn't stop cleanly") }
+  with_server(2, outlast_a_staller)
 }
