@@ -1,18 +1,7 @@
 # Notes
 
 ## Open questions about the spec
-- **What do the onlookers see of a weighing?** Decided: the sacks on each pan, and the tip. The
-  palmed weight and its pan are hidden.
-- **What is "that player's evidence"?** Decided: the rules, and what the server has told that
-  player. That includes a tip whose palm is still hidden, and the verdict on anyone's earlier claim.
-  It leaves out guesses about why a rival acted as they did.
-- **May a player claim without being certain?** Decided: yes. A wrong claim costs coins, and the end
-  of the game calls it a gamble, even if it was right.
-- **Will strangers be able to reach the server?** The spec doesn't say, so nobody has a quota.
-  Anyone may join any waiting table and start its game, or come and go until a slow reader there is
-  dropped. Seated clients never time out, so enough of them fill the server. Reckonings wait their
-  turn, and the longest takes about half a second of a core. The alternative is private tables, and
-  limits on a client's pace and on idle seats.
+None.
 
 ## Rules that must always hold
 1. The balance tips by the true totals, including the palmed weight.
@@ -36,6 +25,11 @@
     on that.
 
 ## Other rules that a player would notice
+- A player's evidence is the rules, and what the server has told them or would on their return.
+  That includes a tip whose palm is still hidden, and the verdict on anyone's earlier claim. It
+  leaves out guesses about why a rival acted as they did.
+- Onlookers aren't told which pan a palm is on until it's revealed.
+- A player may claim without being certain. The reckoning calls that a gamble, even if it was right.
 - A game has three more orders than merchants, and up to three are open at once. An order stays open
   after a wrong claim.
 - Brass weights are never used up. A weighing needs at least one sack, and a pan may be empty.
@@ -46,10 +40,11 @@
   shutdown.
 - Palms that are still hidden when the game ends are shown in the reckoning.
 - Leaving, quitting or being put out is final for that game. That merchant can't win, and isn't sent
-  the reckoning. Their last palm is still revealed on time. The game ends if only one merchant is left.
+  the reckoning. Their last palm is still revealed on time. The game ends if only one merchant is
+  left.
 - A merchant who comes back gets every clue, the orders, the coins and whose turn it is. Other news
   that they missed isn't repeated, such as a warning, who made a claim, or who has left.
-- A connection that's lost when no game is under way, or once the last turn has ended, frees its seat.
+- A connection that's lost before a game, or once its last turn has ended, frees its seat.
 - Anyone may join a table that has a free seat and no game under way. A game lasts until its
   reckoning is sent. The merchants stay seated after that, and may start another.
 - Case is ignored, and `+` counts as a space. A merchant's or a table's name is 1 to 20 letters or

@@ -13,6 +13,9 @@ When everyone is seated, anyone says `start`. Games are kept in memory, and ther
 
 `--turn-seconds N` sets how long a turn may last, from 1 to 3600. It's 120 by default.
 
+The server is for people who trust each other, so it has no quotas. Anyone who can reach it may join
+a waiting table and start its game, send lines as fast as they like, or hold seats until it's full.
+
 ## Playing
 There are six sacks: anise, cumin, ginger, mace, pepper and saffron. Each weighs 1 to 9 lb, and no
 two weigh the same. Customers order exact weights, from 10 to 21 lb. On your turn:
@@ -71,6 +74,23 @@ seen, and says when each claim became certain:
 - These start from a move that has reached the game. Reading it and passing it on are only tested.
   So are the limits of three open orders and 12 rounds, and that `start` can't replace a game.
 
+**The clock** (src/hourglass.stet, src/market.stet, src/game.stet)
+- When a table's clock is checked, its turn runs out if the deadline has come, and never otherwise.
+  Setting the clock gives a new turn its whole time, and leaves a turn that's under way alone.
+- A turn that runs out costs no coins, and its weighing stands. The clock only puts out the merchant
+  whose turn it is, and only if their previous turn ran out too.
+- That each clock is set as its turn is announced, and is checked on time, is only tested. So are
+  the warning, and that a second lost turn does put the merchant out.
+
+**Coming back** (src/seat_key.stet, src/market.stet)
+- Recording a lost connection takes nobody out of a game. Telling it from `quit` is only tested.
+- `rejoin` hands over one seat, whose key is the one that was given, and only while its game is
+  under way. Handing it over doesn't touch the game or its clock.
+- A key is only put into words in one place, which sends it to that merchant's connection.
+- That a key which is still good is always accepted, and that one ends when its merchant is out, are
+  only tested. So are drawing the keys, closing the old connection, and that `look` and `clues` show
+  a merchant who comes back what they would have shown had they stayed.
+
 **Secrets** (src/secrecy.stet, src/market.stet)
 - A merchant's view has no rival's palm until a round later, and has the true one from then on.
 - Until the reckoning, a merchant's view is the same whatever the weights and their rivals' hidden
@@ -94,7 +114,8 @@ seen, and says when each claim became certain:
 - That a game is drawn by chance. All 60,480 deals come up about equally often, and so do the first
   orders and the orders of play. No sack's weight goes with an opening order or with who sits where.
 - That the whole server keeps the secrets. src/leaks.tests plays a game with two sets of weights and
-  hidden palms, and compares every byte that one merchant is sent, refusals included.
+  hidden palms, and compares every byte that one merchant is sent but their key, refusals
+  included.
 - What each seat is told, at tables of two to five, and all the wording. The rounds and the odds in
   the reckoning are compared with a plain model, for every seat of drawn games.
 - That every order can be filled, which is tried for every choice of six weights.
