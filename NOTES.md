@@ -13,7 +13,7 @@ None.
 6. Every order can be filled.
 7. Nobody plays my turn, and a merchant who leaves doesn't hold up the game.
 8. Until the reckoning, nothing that I'm sent depends on the weights or on a rival's hidden palm,
-   except through the tips and verdicts. That includes refusals.
+   except through the tips, the verdicts and the moves that rivals choose. That includes refusals.
 9. The weights, the orders and the order of play are drawn by chance, and apart from each other. Any
    of the 60,480 deals is as likely as another.
 10. My move is recorded as I made it, and what has happened is never changed or forgotten.
@@ -21,8 +21,13 @@ None.
 12. A shutdown abandons the games under way. It puts nobody out, and names no winner.
 13. Nobody can hold up a turn beyond its time, and nobody's turn runs out early.
 14. Only my key takes my seat, and nobody else is ever sent it.
-15. When I come back, I can learn just what I'd have known had I stayed, and the reckoning judges me
-    on that.
+15. When I come back, I can learn just the evidence that I'd have had if I'd stayed, and the
+    reckoning judges me on that.
+16. A house merchant never cheats. Its moves depend only on chance and on what a person in its seat
+    would have been told, which includes its own hidden palm.
+17. An apprentice is never fined, and no house merchant passes when its evidence makes some offer
+    sure to be exact.
+18. A house merchant's thinking holds up nobody's replies or clock, at any table.
 
 ## Other rules that a player would notice
 - A player's evidence is the rules, and what the server has told them or would on their return.
@@ -42,13 +47,33 @@ None.
 - Leaving, quitting or being put out is final for that game. That merchant can't win, and isn't sent
   the reckoning. Their last palm is still revealed on time. The game ends if only one merchant is
   left.
-- A merchant who comes back gets every clue, the orders, the coins and whose turn it is. Other news
-  that they missed isn't repeated, such as a warning, who made a claim, or who has left.
+- `look` writes " (out)" after the coins of anyone who is out of the game.
+- A merchant who comes back gets every clue, the orders, the coins, who is out and whose turn it is.
+  Other news that they missed isn't repeated, such as a warning or who made a claim.
 - A connection that's lost before a game, or once its last turn has ended, frees its seat.
 - Anyone may join a table that has a free seat and no game under way. A game lasts until its
   reckoning is sent. The merchants stay seated after that, and may start another.
+- `invite` and `dismiss` are refused as `start` is, without a seat or during a game. A line of the
+  wrong form is told the right one first.
+- A house merchant is named for its kind and the lowest number that's free for that kind at its
+  table. It counts as a merchant for seats, starting, orders, the order of play and winning.
+- A person who joins a full waiting table replaces the house merchant who was invited last, whose
+  leaving is announced first. A refused join removes nobody.
+- When a table's last person loses their seat, it's freed at once, and any game there is abandoned
+  with no reckoning. A person who's cut off still has a seat.
+- A house merchant's "sets" are the sets of weights that fit its evidence, as the reckoning counts
+  them. A weighing's "worst case" is the most sets that any one tip would leave.
+- An apprentice draws evenly from the weighings with at most one sack on each pan, and a master from
+  those whose worst case is at most one and a half times the lowest. The palm is part of the draw.
+- A house merchant's best offer is the one that's exact in the most sets, and a tie goes to the
+  heaviest order. An apprentice claims it if it's exact in every set, and a master if in at least
+  half. Otherwise it passes.
+- A house merchant has no key, and is never cut off. On an idle server its turn takes under a
+  second. A move of its that comes too late is dropped, and a shutdown stops it.
+- House merchants stay seated for the next game, except one that the clock has put out.
 - Case is ignored, and `+` counts as a space. A merchant's or a table's name is 1 to 20 letters or
-  digits, and a merchant's is unique at its table. A merchant can't be named `you`.
+  digits, and a merchant's is unique at its table. A person can't be named `you`,
+  `apprentice1` to `apprentice4`, or `master1` to `master4`.
 - A refused line gets a reply that begins with `!`. It doesn't cost the turn or close the connection.
 - A line may have 1,024 bytes. A longer one is refused when it ends.
 - A client is dropped if it falls 64 KB behind in reading, or is silent for 30 minutes without a
