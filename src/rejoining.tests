@@ -269,3 +269,19 @@ test "a table is freed if the last merchant who isn't cut off leaves" with scena
     expect say("cy", "join cy") == "cy joins table bazaar. Seated: cy.\n"
   })
 }
+
+test "look marks who is out, for a merchant who missed it too, but not who is cut off"
+    with scenarios {
+  way_out = each("leave", "quit", "stall")
+  with_turns_of(5, () => {
+    Opening { players, heard, .. } = open_game(["ann", "bob", "cy"])
+    (a, b, c) = (players[0], players[1], players[2])
+    close(c)
+    expect say(b, "look").contains("Coins: {a} 0, {b} 0, {c} 0.\n")
+    if way_out == "stall" { wait(20s) } else { _ = say(a, way_out) }
+
+    coins = "Coins: {a} 0 (out), {b} 0, {c} 0.\n"
+    expect say(b, "look").contains(coins)
+    expect say(c, "rejoin {key_in(heard[c])}").contains(coins)
+  })
+}

@@ -87,11 +87,16 @@ fn narrate(event: Event, names: [Text], listener: Seat) -> Text {
 
 fn overview(view: View) -> Text {
   var lines = view.open_orders.map(order => "Order: {order_words(order)}.")
-  purses = List.filled_by(view.names.size, seat => "{view.names[seat]} {view.coins[seat]}")
+  purses = List.filled_by(view.names.size, seat => purse_words(view, seat))
   lines.push("Orders left to fill: {view.unfilled_count}. Coins: {purses.join(", ")}.")
   is_claiming = view.phase == :claiming and view.turn.seat == view.seat
   lines.push(if is_claiming { claim_prompt } else { turn_line(view.turn, view.names, view.seat) })
   lines.join("\n")
+}
+
+fn purse_words(view: View, seat: Seat) -> Text {
+  absence = if view.seen.has(:departed(seat)) { " (out)" } else { "" }
+  "{view.names[seat]} {view.coins[seat]}{absence}"
 }
 
 // Lists what a merchant has seen of the weights, and leaves the deductions to them.
