@@ -1,6 +1,7 @@
 // Reads a line that a player typed.
 import ./balance { Brass, Palm, Pans, Sacks, Side, Spice }
 import ./game { Move }
+import ./house { Kind }
 import ./order { Order }
 import ./refusal { Refusal }
 
@@ -10,6 +11,7 @@ pub type Name = Text where 1 <= it.size <= 20 and it.bytes.all(b => b is 'a'..='
 pub type Command =
   | join(name: Name, table_name: Name)
   | rejoin(key: Text)
+  | invite(Kind)
   | start
   | play(Move)
   | look
@@ -29,6 +31,8 @@ pub fn parse(line: Str) -> Command {
     ["join", ..] => fail Refusal.bad_join
     ["rejoin", key] => :rejoin(key)
     ["rejoin", ..] => fail Refusal.bad_rejoin
+    ["invite", word] => :invite(Kind.from_name(word) else fail Refusal.bad_invite)
+    ["invite", ..] => fail Refusal.bad_invite
     ["start"] => :start
     ["weigh", ..] => :play(parse_weighing(words[1..]))
     ["claim", ..] => :play(parse_claim(words[1..]))
@@ -46,7 +50,7 @@ fn parse_name(word: Str) -> Name { Name.of(word) else fail Refusal.bad_name }
 
 // News about a merchant begins with their name, and the server calls its reader "you".
 fn parse_merchant_name(word: Str) -> Name {
-  if word == "you" { fail Refusal.reserved_name }
+  if word == "you" or Kind.all.any(kind => kind.names().has(word)) { fail Refusal.reserved_name }
   parse_name(word)
 }
 

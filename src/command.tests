@@ -9,6 +9,18 @@ test "a rejoin has one word, in either case" {
   expect parse(each("rejoin", "rejoin +", "rejoin a b")) fails :bad_rejoin
 }
 
+test "an invitation names one kind of house merchant, in full" {
+  kind = each(Kind.all)
+  expect parse("INVITE {kind.name.upper_ascii()}") == :invite(kind)
+  expect parse("invite {each("", "m", "master1", "master 2", "master master")}") fails :bad_invite
+}
+
+test "just eight names are kept for the house, and a table may have them" {
+  kind = each("apprentice", "MASTER")
+  expect parse("join {kind}{each(1..5)}") fails :reserved_name
+  expect parse("join {kind}{each("", "0", "5", "01", "11", "1a")} {kind}1") is :join(_, _)
+}
+
 test "a name is short and plain" {
   expect parse("join {"a".repeat(20)}") is :join(_, _)
   name = each("a".repeat(21), "ann:", "zoë", "\u{1b}c")

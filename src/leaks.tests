@@ -46,7 +46,7 @@ fn Twins.act(self, player: Str, line: Str, other_line: Str) {
 // The watcher says all that they can without making a move, and so does someone without a seat.
 fn Twins.pry(self, may_weigh: Bool, may_claim: Bool) {
   var lines: List<Text> = [
-    "look", "clues", "help", "start", "join spy", "rejoin x", "weigh salt vs 1",
+    "look", "clues", "help", "start", "join spy", "rejoin x", "weigh salt vs 1", "invite master",
   ]
   if not may_weigh { lines.push(weighing_line(drawn_pans(), plain.drawn_palm())) }
   if not may_claim { lines.push("pass") }

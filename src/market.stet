@@ -8,6 +8,7 @@ import ./command { Name }
 import ./event { Seat, max_merchants, min_merchants }
 import ./game { Game, Move }
 import ./hourglass { Hourglass, TurnSeconds }
+import ./house { Kind }
 import ./order { Order }
 import ./refusal { Refusal }
 import ./seat_key { SeatKey }
@@ -29,14 +30,19 @@ pub data Outbox { text: Text = "", has_overflowed: Bool = false, has_moved: Bool
 data Client { table_name: Name? = none, outbox: Outbox = Outbox {} }
 
 data Member {
-  id: ClientId?,  // none while they're cut off, which they can only be during a game
+  id: ClientId?,  // A person only lacks one while they're cut off, which is during a game.
   name: Name,
   key: SeatKey? = none,  // from the latest game that they were in
-}
+  kind: Kind? = none,    // if this is a house merchant
+} where kind is none or (id is none and key is none)
 
-// One of the game's tables. It lasts while anyone sits at it.
+fn Member.is_person(self) -> Bool { @kind is none }
+
+fn Member.is_cut_off(self) -> Bool { @is_person() and @id is none }
+
+// One of the game's tables. It lasts while a person has a seat at it.
 data Room {
-  members: List<Member> = [],
+  members: List<Member> = [],  // in the order in which they sat down
   // It stays until its reckoning is told, so nobody joins or starts before then.
   game: Game? = none,
   hourglass: Hourglass? = none,  // for the turn that's under way
@@ -100,10 +106,24 @@ pub fn Market.join(edit self, edit tx: Tx, id: ClientId, name: Name, table_name:
   if room.game is not none { fail Refusal.table_busy }
   if room.members.size >= max_merchants { fail Refusal.table_full }
   if room.members.any(member => member.name == name) { fail Refusal.name_taken }
-  room.members.push(Member { id, name })
-  names = room.names().join(", ")
   @clients.at_to_edit(id).table_name = table_name
-  @tell_table(edit tx, table_name, "{name} joins table {table_name}. Seated: {names}.")
+  @seat(edit tx, table_name, Member { id, name })
+}
+
+pub fn Market.invite(edit self, edit tx: Tx, id: ClientId, kind: Kind) {
+  table_name = @waiting_table_of(id)
+  seated = @rooms.at(table_name).names()
+  if seated.size >= max_merchants { fail Refusal.no_free_seat }
+  name = copy kind.names().first_where(each => not seated.has(each))
+    else panic("a free seat has a free name")
+  @seat(edit tx, table_name, Member { id: none, name, kind })
+}
+
+fn Market.seat(edit self, edit tx: Tx, table_name: Name, member: Member) {
+  edit room = @rooms.at_to_edit(table_name)
+  room.members.push(member)
+  names = room.names().join(", ")
+  @tell_table(edit tx, table_name, "{member.name} joins table {table_name}. Seated: {names}.")
 }
 
 pub fn Market.rejoin(edit self, edit tx: Tx, id: ClientId, key: Str) {
@@ -173,7 +193,7 @@ fn Market.unseat(edit self, edit tx: Tx, table_name: Name, name: Str) {
   }
 
   room.members.retain(member => member.name != name)
-  if room.members.is_empty() { return @rooms.remove(table_name) }
+  if room.is_deserted() { return @rooms.remove(table_name) }
   if edit room.game is some(game) and game.phase != :over {
     told = game.event_count()
     game.depart(seat_of(game, name))
@@ -184,9 +204,8 @@ fn Market.unseat(edit self, edit tx: Tx, table_name: Name, name: Str) {
 }
 
 pub fn Market.start(edit self, edit tx: Tx, id: ClientId) {
-  table_name = @table_of(id)
+  table_name = @waiting_table_of(id)
   edit room = @rooms.at_to_edit(table_name)
-  if room.game is not none { fail Refusal.already_started }
   if room.members.size < min_merchants { fail Refusal.too_few }
   names = shuffled(room.names())
   orders = shuffled(copy Order.all)
@@ -196,8 +215,14 @@ pub fn Market.start(edit self, edit tx: Tx, id: ClientId) {
     table_name,
     words.opening(names, game.order_count(names.size), @turn_seconds),
   )
-  for edit member in @rooms.at_to_edit(table_name).members { member.key = seat_key.draw() }
-  for member in copy @rooms.at(table_name).members { @send_key(edit tx, member) }
+  for edit member in @rooms.at_to_edit(table_name).members {
+    if member.is_person() { member.key = seat_key.draw() }
+  }
+
+  for member in @rooms.at(table_name).members.filter(Member.is_person) {
+    @send_key(edit tx, member)
+  }
+
   @tell_news(edit tx, table_name, 0)
 }
 
@@ -279,8 +304,8 @@ fn Market.tell_news(edit self, edit tx: Tx, table_name: Name, told: Size) {
   for id in @rooms.at(table_name).ids() { @brief(edit tx, table_name, id, :news(told)) }
   edit room = @rooms.at_to_edit(table_name)
   room.time_turn(Clock.monotonic(), @turn_seconds)
-  if room.game_under_way() is none { room.members.retain(member => member.id is not none) }
-  if room.members.is_empty() { @rooms.remove(table_name) }
+  if room.game_under_way() is none { room.members.retain(member => not member.is_cut_off()) }
+  if room.is_deserted() { @rooms.remove(table_name) }
 }
 
 fn Room.time_turn(edit self, now: MonotonicTime, seconds: TurnSeconds) {
@@ -400,11 +425,19 @@ fn Market.table_of(self, id: ClientId) -> Name {
   @clients.at(id).table_name else fail Refusal.not_seated
 }
 
+fn Market.waiting_table_of(self, id: ClientId) -> Name {
+  table_name = @table_of(id)
+  if @rooms.at(table_name).game is not none { fail Refusal.already_started }
+  table_name
+}
+
+fn Room.is_deserted(self) -> Bool { not @members.any(Member.is_person) }
+
 fn Room.names(self) -> List<Text> { @members.map(member => Text(member.name)) }
 
 fn Room.ids(self) -> List<ClientId> { @members.filter_map(member => member.id) }
 
-// Returns none if that merchant is cut off.
+// Returns none if that merchant is cut off, or is the house's.
 fn Room.client_of(self, name: Str) -> ClientId? {
   (@members.first_where(member => member.name == name) else panic("{name} has no seat")).id
 }

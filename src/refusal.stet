@@ -13,7 +13,9 @@ pub table Refusal | advice: Str {
   name_taken      | "Someone at that table has that name."
   table_full      | "That table is full. To open another, say: join NAME TABLE"
   table_busy      | "That table is in the middle of a game. To open another, say: join NAME TABLE"
-  too_few         | "A game needs at least two merchants."
+  bad_invite      | "Say: invite apprentice, or invite master"
+  no_free_seat    | "Every seat is taken."
+  too_few         | "A game needs at least two merchants. To add one, say: invite apprentice"
   already_started | "The game has started already."
   no_game         | "There's no game at your table. To begin one, say: start"
   bad_weighing    | "Say what's on each pan, as in: weigh cumin mace vs pepper 3"

@@ -142,6 +142,7 @@ fn run(edit state: Market, edit tx: Tx, id: ClientId, given: Command) {
   match given {
     :join(name, table_name) => state.join(edit tx, id, name, table_name)
     :rejoin(key) => state.rejoin(edit tx, id, key)
+    :invite(kind) => state.invite(edit tx, id, kind)
     :start => state.start(edit tx, id)
     :play(move) => state.play(edit tx, id, move)
     :look => state.look(edit tx, id)
