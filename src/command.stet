@@ -12,6 +12,7 @@ pub type Command =
   | join(name: Name, table_name: Name)
   | rejoin(key: Text)
   | invite(Kind)
+  | dismiss(name: Text)
   | start
   | play(Move)
   | look
@@ -33,6 +34,8 @@ pub fn parse(line: Str) -> Command {
     ["rejoin", ..] => fail Refusal.bad_rejoin
     ["invite", word] => :invite(Kind.from_name(word) else fail Refusal.bad_invite)
     ["invite", ..] => fail Refusal.bad_invite
+    ["dismiss", name] => :dismiss(name)
+    ["dismiss", ..] => fail Refusal.bad_dismiss
     ["start"] => :start
     ["weigh", ..] => :play(parse_weighing(words[1..]))
     ["claim", ..] => :play(parse_claim(words[1..]))

@@ -15,6 +15,12 @@ test "an invitation names one kind of house merchant, in full" {
   expect parse("invite {each("", "m", "master1", "master 2", "master master")}") fails :bad_invite
 }
 
+test "a dismissal has one word, which needn't be a valid name" {
+  expect parse("DISMISS Master1") == :dismiss("master1")
+  expect parse("dismiss zoë!") == :dismiss("zoë!")
+  expect parse(each("dismiss", "dismiss master 1")) fails :bad_dismiss
+}
+
 test "just eight names are kept for the house, and a table may have them" {
   kind = each("apprentice", "MASTER")
   expect parse("join {kind}{each(1..5)}") fails :reserved_name

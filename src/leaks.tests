@@ -47,6 +47,7 @@ fn Twins.act(self, player: Str, line: Str, other_line: Str) {
 fn Twins.pry(self, may_weigh: Bool, may_claim: Bool) {
   var lines: List<Text> = [
     "look", "clues", "help", "start", "join spy", "rejoin x", "weigh salt vs 1", "invite master",
+    "dismiss m0",
   ]
   if not may_weigh { lines.push(weighing_line(drawn_pans(), plain.drawn_palm())) }
   if not may_claim { lines.push("pass") }

@@ -38,6 +38,8 @@ data Member {
 
 fn Member.is_person(self) -> Bool { @kind is none }
 
+fn Member.is_house(self) -> Bool { @kind is not none }
+
 fn Member.is_cut_off(self) -> Bool { @is_person() and @id is none }
 
 // One of the game's tables. It lasts while a person has a seat at it.
@@ -104,8 +106,13 @@ pub fn Market.join(edit self, edit tx: Tx, id: ClientId, name: Name, table_name:
   if @is_seated(id) { fail Refusal.already_seated }
   edit room = @rooms.get_or_insert(table_name, Room {})
   if room.game is not none { fail Refusal.table_busy }
-  if room.members.size >= max_merchants { fail Refusal.table_full }
+  if room.members.count(Member.is_person) >= max_merchants { fail Refusal.table_full }
   if room.members.any(member => member.name == name) { fail Refusal.name_taken }
+  if room.members.size >= max_merchants {
+    newest = room.members.find_last_where(Member.is_house) else panic("not all of them are people")
+    @send_away(edit tx, table_name, newest)
+  }
+
   @clients.at_to_edit(id).table_name = table_name
   @seat(edit tx, table_name, Member { id, name })
 }
@@ -117,6 +124,19 @@ pub fn Market.invite(edit self, edit tx: Tx, id: ClientId, kind: Kind) {
   name = copy kind.names().first_where(each => not seated.has(each))
     else panic("a free seat has a free name")
   @seat(edit tx, table_name, Member { id: none, name, kind })
+}
+
+pub fn Market.dismiss(edit self, edit tx: Tx, id: ClientId, name: Str) {
+  table_name = @waiting_table_of(id)
+  at = @rooms.at(table_name).members.find_where(member => member.is_house() and member.name == name)
+    else fail Refusal.not_house
+  @send_away(edit tx, table_name, at)
+}
+
+// Removes a house merchant from a waiting table.
+fn Market.send_away(edit self, edit tx: Tx, table_name: Name, at: Size) {
+  gone = @rooms.at_to_edit(table_name).members.remove(at)
+  @tell_table(edit tx, table_name, words.leaving(gone.name))
 }
 
 fn Market.seat(edit self, edit tx: Tx, table_name: Name, member: Member) {
@@ -199,7 +219,7 @@ fn Market.unseat(edit self, edit tx: Tx, table_name: Name, name: Str) {
     game.depart(seat_of(game, name))
     @tell_news(edit tx, table_name, told)
   } else {
-    @tell_table(edit tx, table_name, "{name} leaves the table.")
+    @tell_table(edit tx, table_name, words.leaving(name))
   }
 }
 

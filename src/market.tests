@@ -84,7 +84,7 @@ fn Market.play_to_the_end(edit self, edit tx: Tx) {
 }
 
 fn Market.do_anything(edit self, edit tx: Tx, id: ClientId) {
-  match Sim.below(8) {
+  match Sim.below(10) {
     0 => @join(edit tx, id, sim.one_of<Name>(["x", "y"]), "bazaar")
     1 => @start(edit tx, id)
     2 => @play(edit tx, id, :weigh(plain.drawn_pans(), plain.drawn_palm()))
@@ -92,6 +92,8 @@ fn Market.do_anything(edit self, edit tx: Tx, id: ClientId) {
     4 => @look(edit tx, id)
     5 => @list_clues(edit tx, id)
     6 => @rejoin(edit tx, id, "x")
+    7 => @invite(edit tx, id, :master)
+    8 => @dismiss(edit tx, id, "master1")
     else => @leave(edit tx, id)
   }
 }

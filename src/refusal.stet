@@ -15,6 +15,8 @@ pub table Refusal | advice: Str {
   table_busy      | "That table is in the middle of a game. To open another, say: join NAME TABLE"
   bad_invite      | "Say: invite apprentice, or invite master"
   no_free_seat    | "Every seat is taken."
+  bad_dismiss     | "Say: dismiss NAME"
+  not_house       | "No house merchant here has that name."
   too_few         | "A game needs at least two merchants. To add one, say: invite apprentice"
   already_started | "The game has started already."
   no_game         | "There's no game at your table. To begin one, say: start"

@@ -1,6 +1,7 @@
 // Tests how house merchants come to a table and go from it, through the real main.
+import tasks
 import server/scenarios { close, wait }
-import ./scene { glance, hear, say, with_server }
+import ./scene { glance, hear, refused, say, with_server }
 
 const cy_alone = "cy joins table bazaar. Seated: cy.\n"
 
@@ -66,5 +67,68 @@ test "a waiting table is freed when its last person's connection is lost" with s
     close("ann")
     wait(1s)
     expect say("cy", "join cy") == cy_alone
+  })
+}
+
+test "a dismissal frees a house merchant's seat and number, and nobody else's" with scenarios {
+  with_server(() => {
+    _ = say("ann", "join ann\ninvite master\ninvite master\ninvite apprentice")
+    expect say("ann", "dismiss master1") == "master1 leaves the table.\n"
+    expect say("ann", "invite master")
+      == "master1 joins table bazaar. Seated: ann, master2, apprentice1, master1.\n"
+    for name in ["ann", "master3", "zoë"] {
+      expect say("ann", "dismiss {name}") == "! No house merchant here has that name.\n"
+    }
+
+    expect say("ann", "dismiss") == "! Say: dismiss NAME\n"
+    expect say("cy", "dismiss master1") == refused(:not_seated)
+    expect say("cy", "join cy docks\ndismiss master1").ends_with(refused(:not_house))
+  })
+}
+
+test "a person replaces a house merchant at a full table, unless they're refused" with scenarios {
+  with_server(() => {
+    _ = say("ann", "join ann\ninvite master\ninvite master\ninvite master\ninvite apprentice")
+    expect say("ann", "invite master") == "! Every seat is taken.\n"
+    expect say("bob", "join ann") == "! Someone at that table has that name.\n"
+    expect say("bob", "join apprentice1") == refused(:reserved_name)
+    expect say("di", "join di docks\njoin di").ends_with(refused(:already_seated))
+    expect hear("ann") == ""
+
+    joined = "bob joins table bazaar. Seated: ann, master1, master2, master3, bob.\n"
+    expect say("bob", "join bob") == joined
+    expect hear("ann") == "apprentice1 leaves the table.\n{joined}"
+    _ = say("ann", "start")
+    for line in ["invite master", "dismiss master1"] {
+      expect say("ann", line) == "! The game has started already.\n"
+    }
+
+    expect say("cy", "join cy") == refused(:table_busy)
+  })
+}
+
+test "the one who is replaced was invited last, whatever its number" with scenarios {
+  with_server(() => {
+    _ = say("ann", "join ann\ninvite master\ninvite master\ndismiss master1\ninvite master")
+    _ = say("bob", "join bob")
+    expect say("cy", "join cy").ends_with("Seated: ann, master2, master1, bob, cy.\n")
+    expect say("di", "join di").ends_with("Seated: ann, master2, bob, cy, di.\n")
+    expect say("ed", "join ed").ends_with("Seated: ann, bob, cy, di, ed.\n")
+    expect say("flo", "join flo") == refused(:table_full)
+  })
+}
+
+test "when people join and invite at once, the people get the seats" with scenarios {
+  with_server(() => {
+    _ = say("ann", "join ann\ninvite master")
+    replies = simulate(only: [], () => tasks.map_index(6, i => {
+      say("p{i}", "join p{i}\ninvite master\ndismiss master2\ninvite apprentice")
+    }))
+
+    expect replies.count(reply => reply.starts_with(refused(:table_full))) == 2
+    heard = say("ann", "look")
+    seatings = heard.lines().filter_map(line => line.cut_text("Seated: ").1)
+    expect seatings.all(names => names.count(",") <= 4)
+    expect seatings.last() is some(names) and names.count(", p") == 4
   })
 }

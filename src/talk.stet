@@ -143,6 +143,7 @@ fn run(edit state: Market, edit tx: Tx, id: ClientId, given: Command) {
     :join(name, table_name) => state.join(edit tx, id, name, table_name)
     :rejoin(key) => state.rejoin(edit tx, id, key)
     :invite(kind) => state.invite(edit tx, id, kind)
+    :dismiss(name) => state.dismiss(edit tx, id, name)
     :start => state.start(edit tx, id)
     :play(move) => state.play(edit tx, id, move)
     :look => state.look(edit tx, id)

@@ -49,6 +49,8 @@ pub fn opening(names: [Text], order_count: Int, turn_seconds: TurnSeconds) -> Te
 
 pub const warning = "{hourglass.warning_seconds} seconds left."
 
+pub fn leaving(name: Str) -> Text { "{name} leaves the table." }
+
 pub fn parting(table_name: Str) -> Text { "You leave table {table_name}." }
 
 // `news` is what has happened after the first `told` events.
