@@ -16,6 +16,11 @@ pub spec fn is_possible(weights: Weights, seen: [Event], count: Int) -> Bool {
   }
 }
 
+// The sets of weights that are consistent with all of these events.
+pub fn possible_deals(seen: [Event]) -> List<Weights> {
+  balance.all_deals().filter(weights => seen.all(event => allows(event, weights)))
+}
+
 // Whether all the weights that are consistent with the first `count` events agree on the verdict.
 pub spec fn is_settled(made: Claim, seen: [Event], count: Int) -> Bool {
   every weights: Weights {

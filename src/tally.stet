@@ -1,0 +1,36 @@
+// Counts many sets of weights by how far one pan's sacks would outweigh the other's. One pass over
+// the sets then answers for every palm, or for every order.
+import ./balance { Pans, Spice, Weights }
+
+const max_lead = 6 * 9
+
+// The left pan's lead, from -max_lead up.
+pub type Tally { counts: [Size; 2 * max_lead + 1] }
+
+pub fn Tally.new(sets: [Weights], pans: Pans) -> Tally {
+  var signs: [Sign; 6] = [0; 6]
+  for spice in Spice.all { signs[Int(spice)] = sign_of(spice, pans) }
+  var counts: [Size; 2 * max_lead + 1] = [0; 2 * max_lead + 1]
+  for weights in sets { counts[max_lead + lead_by(signs, weights)] += 1 }
+  Tally { counts }
+}
+
+type Sign = Int where -1 <= it <= 1
+
+fn sign_of(spice: Spice, pans: Pans) -> Sign {
+  if pans.left.has(spice) { 1 } else if pans.right.has(spice) { -1 } else { 0 }
+}
+
+// A master spends most of its time here, and this is several times as fast as `balance.total`.
+fn lead_by(signs: [Sign; 6], weights: Weights) -> Int {
+  var lead = 0
+  for at in 0..6 { lead += signs[at] * Int(weights[at]) }
+  lead
+}
+
+// In how many of the sets the left pan's sacks are heavier by just this much.
+pub fn Tally.count(self, lead: Int) -> Size {
+  require -max_lead <= lead <= max_lead
+
+  @counts[max_lead + lead]
+}
