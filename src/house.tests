@@ -1,5 +1,5 @@
 import sim
-import ./balance { Palm, Weights }
+import ./balance { Tip }
 import ./command
 import ./event { Event }
 import ./game { Game }
@@ -95,4 +95,70 @@ test "each kind claims or passes as a plain model does" (count: MerchantCount) {
 
 fn exact_count(sets: [Weights], order: Order, sacks: [Spice]) -> Int {
   sets.count(deal => plain.pounds_of(deal, sacks) == order.pounds)
+}
+
+// All that a person could weigh.
+fn plain_weighings() -> List<(Pans, Palm)> {
+  var found = List<(Pans, Palm)>()
+  for left in plain.subsets {
+    for right in plain.subsets {
+      if left.size + right.size == 0 or left.any(sack => right.has(sack)) { continue }
+      for palm in plain.palms { found.push((Pans { left, right }, palm)) }
+    }
+  }
+
+  found
+}
+
+fn plain_worst_case(sets: [Weights], pans: Pans, palm: Palm) -> Int {
+  var left = [0; 3]
+  for deal in sets { left[Int(plain.tip_for(deal, pans, palm))] += 1 }
+  left.max() else 0
+}
+
+// Each weighing has to be listed just once, or it would be drawn more often than another.
+fn are_same(listed: [(Pans, Palm)], expected: [(Pans, Palm)]) -> Bool {
+  listed.size == expected.size and Set.of(listed) == Set.of(expected)
+}
+
+test "an apprentice draws evenly from the weighings with at most one sack on each pan" {
+  simple = plain_weighings().filter(((pans, _)) => max(pans.left.size, pans.right.size) == 1)
+  view = Game.new(["house", "ann"], sample, [:baker]).view_from(0)
+  var drawn = Map<Move, Int>()
+  for seed in 0..50 * simple.size { drawn.increment(choose(:apprentice, view, seed)) }
+  expect simple.size == 420 and are_same(simple_weighings(), simple)
+  expect drawn.size == 420 and drawn.all((_, times) => 20 <= times <= 90)
+}
+
+test "at first, a master may weigh one sack against 3 to 5 lb of brass, but not against less" {
+  sets = balance.all_deals()
+  good = good_weighings(sets)
+  for spice in Spice.all {
+    pans = Pans { left: [spice], right: [] }
+    for (brass, worst_case) in [(1, 53_760), (2, 47_040), (3, 40_320), (4, 33_600), (5, 26_880)] {
+      palm = Palm { brass, side: :right }
+      expect Tally(sets, pans).worst_case(palm) == worst_case
+      expect good.has((pans, palm)) == (brass >= 3)
+    }
+  }
+}
+
+// The model is slow, so it's given an even sample of up to 200 of the sets.
+test "a master draws from the weighings that a plain model finds" (count: MerchantCount) {
+  state = drawn_game(count, Sim.below(20))
+  view = state.view_from(state.turn.seat)
+  all = plain_sets(view.seen)
+  step = all.size.ceil_div(200)
+  sets = List.filled_by(all.size / step, at => all[at * step])
+  rated = plain_weighings().map(((pans, palm)) => (plain_worst_case(sets, pans, palm), pans, palm))
+  lowest = rated.map(rating => rating.0).min() else 0
+  good = rated.filter(rating => F64(rating.0) <= 1.5 * F64(lowest))
+  expect are_same(good_weighings(sets), good.map(rating => (rating.1, rating.2)))
+
+  :weigh(pans, palm) = choose(:master, view, Sim.below(1000)) else panic("a turn begins so")
+  expect good_weighings(all).has((pans, palm))
+}
+
+test "a master that knows every weight may weigh anything" {
+  expect are_same(good_weighings([sample]), plain_weighings())
 }

@@ -1,6 +1,6 @@
 // Counts many sets of weights by how far one pan's sacks would outweigh the other's. One pass over
 // the sets then answers for every palm, or for every order.
-import ./balance { Pans, Spice, Weights }
+import ./balance { Palm, Pans, Spice, Weights }
 
 const max_lead = 6 * 9
 
@@ -33,4 +33,10 @@ pub fn Tally.count(self, lead: Int) -> Size {
   require -max_lead <= lead <= max_lead
 
   @counts[max_lead + lead]
+}
+
+// The most sets that any one tip would leave.
+pub fn Tally.worst_case(self, palm: Palm) -> Size {
+  level = max_lead + if palm.side == :left { -palm.brass } else { palm.brass }
+  max(@counts[level], max(@counts[..level].sum(), @counts[level + 1..].sum()))
 }
