@@ -11,16 +11,18 @@ import ./hourglass { TurnSeconds }
 import ./reckoning
 import ./market { Shared }
 import ./seat_key
+import ./steward
 import ./talk
 import ./timekeeper
 
-// A view of a game only leaves by a briefing for its own merchant, or by the reckoning at the end.
+// A view of a game only leaves by a briefing or a cue for its own merchant, or by the reckoning at
+// the end.
 claim never uses game.Game.seen_from except [game.Game.view_from, reckoning.report]
-claim never uses game.Game.view_from except [market.Market.brief]
+claim never uses game.Game.view_from except [market.Market.brief, market.Market.cue_at]
 
-// Nothing moves or leaves for a merchant, except their own client, or the clock once their time is
-// up.
-claim never uses game.Game.play except [market.Market.play]
+// Nothing moves or leaves for a merchant, except their own client, the house for one of its own, or
+// the clock once their time is up.
+claim never uses game.Game.play except [market.Market.play, market.Market.play_for_house]
 claim never uses game.Game.depart except [market.Market.vacate, market.Market.ring]
 claim never uses game.Game.time_out except [market.Market.ring]
 
@@ -42,7 +44,7 @@ fn main() {
       port => Console.line("listening on {address.line_with_port(port)}"),
       connection => talk.handle_connection(edit connection),
       talk.send_goodbye,
-      background: timekeeper.run,
+      background: () => { _ = tasks.all(timekeeper.run, steward.run) },
     )
     if not has_listened { tasks.quit(1) }
   }

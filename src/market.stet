@@ -1,12 +1,12 @@
 // The state that all connections share: who sits at which table, and what each has yet to be sent.
 // A change runs on a draft, so one that's refused or panics leaves the state as it was.
 import random
-import shared_state { SharedState, Table, Tx, Visitor }
+import shared_state { KeyQueue, SharedState, Table, Tx, Visitor }
 import tasks
 import ./balance { Weight, Weights }
 import ./command { Name }
 import ./event { Seat, max_merchants, min_merchants }
-import ./game { Game, Move }
+import ./game { Game, Move, View }
 import ./hourglass { Hourglass, TurnSeconds }
 import ./house { Kind }
 import ./order { Order }
@@ -18,6 +18,7 @@ import ./words { Topic }
 pub const max_outbox_size = 64 << 10
 
 const output_added = tasks.Notify.new()
+pub const cue_added = tasks.Notify.new()
 
 pub shared port Shared = SharedState<Market>
 
@@ -54,6 +55,7 @@ data Room {
 pub type Market {
   clients: Table<ClientId, Client> = Table(),
   rooms: Table<Name, Room> = Table(),
+  cued: KeyQueue<Name> = KeyQueue(),  // the tables at which a house merchant may be due to move
   next_id: Int = 0,
   turn_seconds: TurnSeconds = hourglass.default_seconds,
 }
@@ -61,6 +63,7 @@ pub type Market {
 fn Market.visit_tables(edit self, edit visitor: Visitor) {
   @clients.visit(edit visitor)
   @rooms.visit(edit visitor)
+  @cued.visit(edit visitor)
 }
 
 pub fn new(turn_seconds: TurnSeconds) -> SharedState<Market> {
@@ -289,6 +292,41 @@ pub fn Market.play(edit self, edit tx: Tx, id: ClientId, move: Move) {
   @tell_news(edit tx, table_name, told)
 }
 
+// All that a house merchant is told when it has to move.
+pub data Cue { table_name: Name, kind: Kind, view: View }
+
+// Returns the cue of the house merchant who has waited longest.
+pub fn Market.take_cue(edit self) -> Cue? {
+  while @cued.pop_front() is some(table_name) {
+    if @cue_at(table_name) is some(cue) { return cue }
+  }
+
+  none
+}
+
+fn Market.cue_at(self, table_name: Name) -> Cue? {
+  room = try @rooms.get(table_name)
+  kind = try room.kind_of_mover()
+  game = room.game else panic("only a game has turns")
+  Cue { table_name, kind, view: game.view_from(game.turn.seat) }
+}
+
+// The move is dropped if anything has happened since the cue. If the turn is still that merchant's,
+// the news has cued it again.
+pub fn Market.play_for_house(edit self, edit tx: Tx, cue: Cue, move: Move) {
+  if @cue_at(cue.table_name) != cue { return }
+  edit game = @rooms.at_to_edit(cue.table_name).game else panic("only a game has turns")
+  told = game.event_count()
+  game.play(cue.view.seat, move)
+  @tell_news(edit tx, cue.table_name, told)
+}
+
+// Returns none unless it's a house merchant's turn.
+fn Room.kind_of_mover(self) -> Kind? {
+  game = try @game_under_way()
+  @member_named(game.merchants[game.turn.seat].name).kind
+}
+
 pub fn Market.look(edit self, edit tx: Tx, id: ClientId) {
   table_name = @table_of(id)
   room = @rooms.at(table_name)
@@ -324,7 +362,18 @@ fn Market.tell_news(edit self, edit tx: Tx, table_name: Name, told: Size) {
   for id in @rooms.at(table_name).ids() { @brief(edit tx, table_name, id, :news(told)) }
   edit room = @rooms.at_to_edit(table_name)
   room.time_turn(Clock.monotonic(), @turn_seconds)
-  if room.game_under_way() is none { room.members.retain(member => not member.is_cut_off()) }
+  if room.kind_of_mover() is not none {
+    @cued.push_back(table_name)
+    tx.wake_all(cue_added)
+  }
+
+  if room.game_under_way() is none {
+    room.members.retain(member => not member.is_cut_off())
+
+    // The last pass of a game makes no news, and if the house made it, no connection is awake.
+    for id in room.ids() { tx.wake_all(output_added_for(id)) }
+  }
+
   if room.is_deserted() { @rooms.remove(table_name) }
 }
 
@@ -458,8 +507,10 @@ fn Room.names(self) -> List<Text> { @members.map(member => Text(member.name)) }
 fn Room.ids(self) -> List<ClientId> { @members.filter_map(member => member.id) }
 
 // Returns none if that merchant is cut off, or is the house's.
-fn Room.client_of(self, name: Str) -> ClientId? {
-  (@members.first_where(member => member.name == name) else panic("{name} has no seat")).id
+fn Room.client_of(self, name: Str) -> ClientId? { @member_named(name).id }
+
+fn Room.member_named(self, name: Str) -> read Member {
+  @members.first_where(member => member.name == name) else panic("{name} has no seat")
 }
 
 fn Room.name_of(self, id: ClientId) -> Name {

@@ -124,7 +124,7 @@ fn next_command(
   line = connection.read_line_or(
     max_line_size,
     market.output_added_for(id),
-    () => has_output(id),
+    () => shared_state.read(Shared, state => state.has_output(id) or state.awaits_reckoning(id)),
   ) catch :too_long {
     // It's dropped in pieces, since `skip_line` would hold back the news until the line ended.
     connection.skip(max_line_size)

@@ -1,5 +1,6 @@
 // Runs the built server on what a simulation can't show: many of the longest games over real
-// sockets, all ending at once, a visitor during a slow reckoning, and players who stop reading.
+// sockets, all ending at once, a visitor during a slow reckoning, players who stop reading, and
+// house merchants who take time to think.
 import exec
 import net
 import settings
@@ -136,6 +137,52 @@ fn outlast_a_staller(port: net.Port) {
   if not (2s <= elapsed < 10s) { panic("a turn of 2 seconds took {elapsed}") }
 }
 
+fn Player.invite(edit self, kind: Str, count: Int) {
+  for number in 1..=count {
+    @say("invite {kind}")
+    _ = @hear("{kind}{number} joins table")
+  }
+}
+
+// Plays without learning anything, and returns all that was heard before the last line of the
+// reckoning. Each wait for a house merchant's turn has to be shorter than `patience`.
+fn Player.idle(edit self, patience: Duration) -> Text {
+  var heard = "", since = Clock.monotonic()
+  loop {
+    line = @hear("\n")
+    if line.starts_with("To play again") { return heard }
+    heard.add("{line}\n")
+    if line.starts_with("-- Round") or line.starts_with("== The reckoning") {
+      waited = Clock.monotonic() - since
+      if waited >= patience { panic("{@name} waited {waited} for: {line}") }
+      since = Clock.monotonic()
+    }
+
+    if line.contains("your turn") { @say("weigh a c g vs 1\npass") }
+  }
+}
+
+// A pass makes no news if it ends the game, so nothing else would wake the player's connection.
+fn play_until_the_house_passes_last(port: net.Port) {
+  var ann = seat(port, "ann", "solo")
+  ann.invite("apprentice", 1)
+  for _ in 0..40 {
+    ann.say("start")
+    :whole(heard) = tasks.within(30s, () => ann.idle(1s)) else panic("there was no reckoning")
+    last_news = heard.cut_text("== The reckoning").0.lines().last() else panic("there was news")
+    if last_news.starts_with("apprentice1 weighs") { return }
+  }
+
+  panic("the apprentice never had the last turn")
+}
+
+fn play_four_masters(port: net.Port) {
+  var ann = seat(port, "ann", "masters")
+  ann.invite("master", 4)
+  ann.say("start")
+  _ = ann.idle(1s)
+}
+
 fn with_server<E>(turn_seconds: Int, play: fn(net.Port) fails E) {
   program = Env.get("PROGRAM") else panic("PROGRAM isn't set")
   port = settings.port("PORT") else panic("PORT isn't set")
@@ -150,6 +197,8 @@ fn with_server<E>(turn_seconds: Int, play: fn(net.Port) fails E) {
 
 fn main() {
   with_server(120, port => {
+    play_until_the_house_passes_last(port)
+    play_four_masters(port)
     _ = tasks.map_index(table_count, index => {
       var players = play_longest_game(port, "t{index}", 5)
       hear_reckoning(edit players)

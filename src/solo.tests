@@ -1,0 +1,100 @@
+// Tests games against house merchants, through the real main.
+import server/scenarios
+import ./balance { Spice }
+import ./scene { between, lopsided, rehearse, say, start_with, with_server }
+
+const play_again = "To play again, say: start\n"
+
+// Returns all that the player hears, from this opening to the end of the reckoning.
+fn idle(player: Str, opening: Str) -> Text {
+  var heard = Text(opening)
+  for _ in 0..12 {
+    if not heard.ends_with(play_again) { heard.add(say(player, "{lopsided}\npass")) }
+  }
+
+  expect heard.ends_with(play_again) and not heard.contains("\n!")
+  heard
+}
+
+// The pans of each weighing that this merchant was seen to make.
+fn weighings_by(name: Str, heard: Str) -> List<Text> {
+  heard.lines().filter_map(line => Text((try line.strip_prefix("{name} weighs ")).cut(',').0))
+}
+
+// What the reckoning says of each claim. The person who idles has made none.
+fn findings_in(heard: Str) -> List<Text> {
+  heard.lines().filter_map(line => Text(try line.strip_prefix("    ")))
+}
+
+test "an apprentice weighs single sacks, only claims when it's certain, and plays again"
+    with scenarios {
+  set_time_limit(120s)
+  with_server(() => {
+    _ = say("ann", "join ann\ninvite apprentice")
+    for _ in 0..2 {
+      heard = idle("ann", say("ann", "start"))
+      expect between(heard, "Order of play: ", ".") is "ann, apprentice1" | "apprentice1, ann"
+      weighings = weighings_by("apprentice1", heard)
+      expect not weighings.is_empty() and weighings.all(pans => not pans.contains("+"))
+      expect not heard.contains("Wrong!") and not heard.contains("time is up")
+      expect findings_in(heard).all(finding => finding.starts_with("Certain since"))
+    }
+  })
+}
+
+// An apprentice seldom gets to be sure by itself, so ann balances each sack against the last.
+test "an apprentice that's shown every weight fills every order, and wins" with scenarios {
+  set_time_limit(120s)
+  with_server(() => {
+    seeds = [each(1, 2), 2, 3]
+    weights = rehearse(seeds)
+    _ = say("ann", "join ann\ninvite apprentice")
+    var heard = start_with("ann", seeds), last = ("", 0)
+    for spice in Spice.all.sorted_by(each => weights[Int(each)]) {
+      pounds = Int(weights[Int(spice)])
+      heard.add(say("ann", "weigh {spice.name} vs {last.0} {pounds - last.1}\npass"))
+      last = (spice.name, pounds)
+    }
+
+    heard = idle("ann", heard)
+    findings = findings_in(heard)
+    expect heard.count("apprentice1 offers") == 5 and heard.count("Exact!") == 5
+    expect findings.size == 5 and findings.all(finding => finding.starts_with("Certain since"))
+    expect heard.ends_with("apprentice1 wins!\n{play_again}")
+  })
+}
+
+test "a master varies its first weighing, and only gambles at even odds or better" with scenarios {
+  set_time_limit(120s)
+  with_server(() => {
+    _ = say("ann", "join ann\ninvite master")
+    var first_palms = Set<Text>(), gambles = 0
+    for _ in 0..8 {
+      heard = idle("ann", say("ann", "start"))
+      first_palms.add(between(heard, "master1's palm from round 1 is revealed: ", "\n"))
+      for finding in findings_in(heard) {
+        odds = finding.strip_prefix("A gamble until the verdict: ") else continue
+        [exact, possible] = odds.replace(",", "").words().filter_map(word => word.to_int())
+          else panic("not odds: {odds}")
+        expect 2 * exact >= possible
+        gambles += 1
+      }
+    }
+
+    expect first_palms.size > 3 and gambles > 0
+  })
+}
+
+test "a house merchant's palm is hidden for a round, like a person's" with scenarios {
+  set_time_limit(120s)
+  with_server(() => {
+    _ = say("ann", "join ann\ninvite apprentice")
+    heard = idle("ann", say("ann", "start"))
+    turn =
+      between(heard, "-- Round 1 of 12: apprentice1's turn.\n", "apprentice1's palm from round 1")
+    expect turn.starts_with("apprentice1 weighs ") and turn.count("with a hidden palm.") == 1
+    expect turn.count("your turn") == 1
+    expect between(heard, "apprentice1's palm from round 1", "apprentice1 weighs")
+      .ends_with("\n-- Round 2 of 12: apprentice1's turn.\n")
+  })
+}
