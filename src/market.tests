@@ -159,3 +159,104 @@ test "nothing is kept of a game that everyone was cut off from" (count: Merchant
 
   expect state.rooms.is_empty() and state.clients.is_empty()
 }
+
+// Seats the people, as in `market_of`, and one master, in a game where it's the master's turn.
+fn market_with_master(people: Size) -> Market {
+  loop {
+    var state = Market {}, tx = Tx.for_test()
+    for index in 0..people { state.join(edit tx, state.connect(), "m{index}", "bazaar") }
+    state.invite(edit tx, ClientId(0), :master)
+    state.start(edit tx, ClientId(0))
+    if state.game().names()[0] == "master1" { return state }
+  }
+}
+
+fn Market.next_cue(edit self) -> Cue { @take_cue() else panic("no house merchant is due to move") }
+
+fn drawn_weighing() -> Move { :weigh(plain.drawn_pans(), plain.drawn_palm()) }
+
+fn Market.run_out(edit self, edit tx: Tx) { @ring(edit tx, "bazaar", Clock.monotonic() + 120s) }
+
+fn Market.expect_dropped(edit self, edit tx: Tx, cue: Cue, move: Move) {
+  was = copy @rooms.get("bazaar")
+  @play_for_house(edit tx, cue, move)
+  expect @rooms.get("bazaar") == was
+}
+
+test "a house merchant is cued once for each move, and never for a person who's cut off" {
+  var state = market_with_master(1), tx = Tx.for_test()
+  state.disconnect(edit tx, ClientId(0))
+  for move in [drawn_weighing(), :pass] {
+    cue = state.next_cue()
+    expect cue.kind == :master and cue.view == state.game().view_from(0)
+    expect state.take_cue() is none
+    state.play_for_house(edit tx, cue, move)
+    state.expect_dropped(edit tx, cue, move)
+  }
+
+  expect state.take_cue() is none and state.game().turn.seat == 1
+}
+
+test "a house merchant's late move is dropped, and two lost turns put it out" {
+  var state = market_with_master(2), tx = Tx.for_test()
+  has_weighed = each(true, false)
+  if has_weighed {
+    state.play_for_house(edit tx, state.next_cue(), drawn_weighing())
+  }
+
+  (cue, move) = (state.next_cue(), if has_weighed { Move.pass } else { drawn_weighing() })
+
+  // The move doesn't count in anyone's turn, even its own next one.
+  for _ in 0..3 {
+    state.run_out(edit tx)
+    state.expect_dropped(edit tx, cue, move)
+  }
+
+  state.run_out(edit tx)
+  expect state.take_cue() is none and state.rooms.at("bazaar").names() == ["m0", "m1"]
+  expect state.take_outbox(ClientId(0)).text
+    .contains("master1's time is up.\nmaster1 is out of the game.\n")
+}
+
+test "a house merchant thinks again if someone leaves meanwhile" {
+  var state = market_with_master(2), tx = Tx.for_test()
+  cue = state.next_cue()
+  state.leave(edit tx, ClientId(1))
+  state.expect_dropped(edit tx, cue, drawn_weighing())
+  state.play_for_house(edit tx, state.next_cue(), drawn_weighing())
+  expect state.game().phase == :claiming
+}
+
+test "a move from an abandoned game doesn't reach the table's next one" {
+  var state = market_with_master(1), tx = Tx.for_test()
+  cue = state.next_cue()
+  state.leave(edit tx, ClientId(0))
+  state.expect_dropped(edit tx, cue, drawn_weighing())
+  for name in ["ann", "bob"] { state.join(edit tx, state.connect(), name, "bazaar") }
+  state.start(edit tx, ClientId(1))
+  state.expect_dropped(edit tx, cue, drawn_weighing())
+}
+
+test "a table is freed if the house ends a game that its people are cut off from" {
+  var state = market_with_master(1), tx = Tx.for_test()
+  state.disconnect(edit tx, ClientId(0))
+  weights = weights_of(state.game())
+  for turn in 0..5 {
+    // The person comes back for each of their turns, so the clock doesn't put them out.
+    if turn > 0 {
+      id = state.connect()
+      key = state.rooms.at("bazaar").member_named("m0").key else panic("a person has a key")
+      state.rejoin(edit tx, id, key.instructions().last_bytes(12))
+      for move in [drawn_weighing(), :pass] { state.play(edit tx, id, move) }
+      state.disconnect(edit tx, id)
+    }
+
+    state.play_for_house(edit tx, state.next_cue(), drawn_weighing())
+    order = state.game().open_orders()[0]
+    sacks = plain.subsets.first_where(each => plain.pounds_of(weights, each) == order.pounds)
+      else panic("it can be filled")
+    state.play_for_house(edit tx, state.next_cue(), :claim_order(order, sacks))
+  }
+
+  expect state.take_cue() is none and state.rooms.is_empty() and state.cued.is_empty()
+}

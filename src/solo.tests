@@ -1,7 +1,11 @@
 // Tests games against house merchants, through the real main.
-import server/scenarios
+import tasks
+import server/scenarios { checkpoint, close, now, send_sigterm, wait, write_bytes }
 import ./balance { Spice }
-import ./scene { between, lopsided, rehearse, say, start_with, with_server }
+import ./scene {
+  between, glance, hear, key_in, lopsided, refused, rehearse, say, start_with, wait_until,
+  with_server, with_turns_of, your_turn,
+}
 
 const play_again = "To play again, say: start\n"
 
@@ -96,5 +100,78 @@ test "a house merchant's palm is hidden for a round, like a person's" with scena
     expect turn.count("your turn") == 1
     expect between(heard, "apprentice1's palm from round 1", "apprentice1 weighs")
       .ends_with("\n-- Round 2 of 12: apprentice1's turn.\n")
+  })
+}
+
+const cy_alone = "cy joins table bazaar. Seated: cy.\n"
+
+test "a game goes on while one person is left, and is abandoned when they leave" with scenarios {
+  with_server(() => {
+    _ = say("ann", "join ann\ninvite master")
+    _ = say("bob", "join bob")
+    _ = say("ann", "start")
+    _ = say("bob", "leave")
+    expect say("ann", "look").contains("bob 0 (out)")
+    for round in 2..=3 {
+      expect say("ann", "{lopsided}\npass").ends_with("-- Round {round} of 12: {your_turn}\n")
+    }
+
+    expect say("ann", "leave") == "You leave table bazaar.\n"
+    expect say("cy", "join cy") == cy_alone
+  })
+}
+
+test "a person who's cut off keeps the table until the clock puts them out" with scenarios {
+  with_turns_of(3, () => {
+    _ = say("ann", "join ann\ninvite apprentice")
+    began = now()
+    opening = start_with("ann", [each(0..4)])
+    close("ann")
+    rejoin = "rejoin {key_in(opening)}"
+    wait_until(began + 4500)
+    expect say("cy", "join cy") == refused(:table_busy)
+    if each(true, false) {
+      (_, after) = say("ann", rejoin).cut_text("-- Round 2 of 12: {your_turn}\n")
+      clues = (after else panic("it isn't her turn in round 2")).lines()
+      expect clues.size == if opening.contains("Order of play: ann") { 1 } else { 2 }
+      expect clues.last() is some(clue) and clue.contains("with a hidden palm")
+    } else {
+      wait_until(began + 10_000)
+      expect say("ann", rejoin) == "! No seat has that key.\n"
+      expect say("cy", "join cy") == cy_alone
+    }
+  })
+}
+
+test "no house merchant moves during a shutdown, or holds it up" with scenarios {
+  with_server(() => {
+    _ = say("ann", "join ann\ninvite apprentice\nstart")
+    _ = write_bytes("ann", "{lopsided}\npa", 1s)
+    since = checkpoint()
+    (_, heard) = tasks.all(send_sigterm, () => {
+      wait(100ms)
+      write_bytes("ann", "ss\nloo", 1s).bytes().utf8_lossy() + hear("ann") + say("ann", "k")
+    })
+
+    expect heard.contains("apprentice1's turn.\n") and not heard.contains("apprentice1 weighs")
+    expect heard.ends_with("apprentice1's turn.\nThe server is shutting down. Goodbye.\n")
+    expect since.exit_codes() == [0]
+  })
+}
+
+test "a person who leaves as the house moves takes the game with them" with scenarios {
+  set_time_limit(120s)
+  with_server(() => {
+    _ = say("ann", "join ann\ninvite apprentice\ninvite apprentice\nstart")
+    (_, joined) = simulate(
+      only: [],
+      () => tasks.all(() => say("ann", "{lopsided}\npass\nleave"), () => say("cy", "join cy")),
+    )
+
+    if joined != cy_alone {
+      expect joined == refused(:table_busy) and say("cy", "join cy") == cy_alone
+    }
+
+    expect glance("ann") == "" and hear("cy") == ""
   })
 }
