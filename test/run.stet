@@ -183,6 +183,41 @@ fn play_four_masters(port: net.Port) {
   _ = ann.idle(1s)
 }
 
+// Twenty tables of masters start at once, while two people at another look and make no move.
+fn outlast_the_masters(port: net.Port) {
+  var idlers = List<Player>()
+  for index in 0..20 {
+    idlers.push(seat(port, "ann", "busy{index}"))
+    idlers[index].invite("master", 4)
+  }
+
+  for idler in idlers { idler.say("start") }
+  _ = tasks.all(
+    () => tasks.each(edit idlers, (_, idler) => { _ = idler.idle(forever) }),
+    () => watch_the_clock(port),
+  )
+}
+
+fn watch_the_clock(port: net.Port) {
+  not_begun = Clock.monotonic()
+  var (looker, _rival) = start_pair(port, "quiet")
+  begun = Clock.monotonic()
+  var heard = ""
+  while not heard.contains("time is up") {
+    _ = tasks.sleep(20ms)
+    asked = Clock.monotonic()
+    looker.say("look")
+    heard = looker.hear("Coins: ")
+    waited = Clock.monotonic() - asked
+    if waited > 250ms { panic("a look took {waited}") }
+  }
+
+  ended = Clock.monotonic()
+  if ended - not_begun < 2s or ended - begun > 2250ms {
+    panic("a turn of 2 seconds took {ended - begun}")
+  }
+}
+
 fn with_server<E>(turn_seconds: Int, play: fn(net.Port) fails E) {
   program = Env.get("PROGRAM") else panic("PROGRAM isn't set")
   port = settings.port("PORT") else panic("PORT isn't set")
@@ -209,5 +244,8 @@ fn main() {
     drop_a_merchant(port)
   })
 
-  with_server(2, outlast_a_staller)
+  with_server(2, port => {
+    outlast_a_staller(port)
+    outlast_the_masters(port)
+  })
 }
