@@ -9,7 +9,8 @@ the weigher knows everything that was on the pans.
     tmp/main --listen 127.0.0.1:9000
 
 Each player connects with a line-by-line client, such as `nc 127.0.0.1 9000`, and says `join NAME`.
-When everyone is seated, anyone says `start`. Games are kept in memory, and there are no accounts.
+When everyone is seated, anyone says `start`. To play alone, first say `invite apprentice`. Games are
+kept in memory, and there are no accounts.
 
 `--turn-seconds N` sets how long a turn may last, from 1 to 3600. It's 120 by default.
 
@@ -42,11 +43,13 @@ you lose your seat and don't get the reckoning.
 |-|-|
 | `join ann`, `join ann docks` | sit at the default table, or at one that you name |
 | `rejoin KEY` | take your seat back from a new connection |
+| `invite apprentice`, `invite master` | seat a house merchant |
+| `dismiss master1` | remove a house merchant |
 | `start` | begin a game |
 | `weigh cumin mace vs pepper 3` | weigh, and palm 3 lb onto the right pan |
 | `weigh 4 vs g` | weigh ginger against brass alone (a spice's first letter will do) |
 | `claim 14 cumin mace`, `pass` | end your turn |
-| `look`, `clues`, `help` | see the orders and coins, what you've learned, or the rules |
+| `look`, `clues`, `help` | see the orders, the coins and who is out, what you've learned, or the rules |
 | `leave`, `quit` | leave the table, or the server |
 
 The game ends with a reckoning, which tries all 60,480 sets of weights against what each player had
@@ -58,6 +61,26 @@ seen, and says when each claim became certain:
     bob has 4 coins.
       Round 3: anise + saffron as 10 lb was exact.
         Certain since round 3, from ann's revealed palm: anise = 1
+
+## House merchants
+At a waiting table, anyone seated may `invite` a merchant whom the server plays, or `dismiss` one by
+its name, such as `master1`. It takes a seat, plays by the same rules and clock, and knows only what
+a person in that seat would. It reasons from the sets of weights that fit its evidence.
+
+- **An apprentice** weighs by chance, with at most one sack on each pan. It only claims when its
+  offer is exact in every set, so it's never fined, and it seldom claims unless others' weighings
+  help it.
+- **A master** rates each weighing by its worst case, which is the most sets that any one tip would
+  leave. It draws from those within one and a half times the lowest. It claims when its offer is
+  exact in at least half of the sets.
+
+Either kind's offer is the one that's exact in the most sets, and a tie goes to the heaviest order.
+
+House merchants stay for the next game, but a person who joins a full table replaces the one who was
+invited last. When a table's last person loses their seat, it's freed, and its game is abandoned.
+
+They think on all but one of the machine's cores, and wait in line when those are busy. So on an
+overloaded server they lose turns, and may be put out, while people's replies and clocks carry on.
 
 ## What's proved
 `stet prove --list-claims` lists the claims. They cover calls that return, and say nothing of timing.

@@ -25,9 +25,16 @@ pub const help = """
   The richest merchant wins when the orders run out, or after {max_rounds} rounds.
   If you're cut off, you keep your seat, and your turns run on the clock. To come
   back, reconnect and rejoin with the key that you're told when the game begins.
+  Before a game, you can invite house merchants, whom the server plays. They know
+  only what a person in their seat would. An apprentice weighs single sacks by
+  chance, and only claims when it's certain. A master picks weighings that tell it
+  more, and will gamble at even odds or better.
   Commands (a spice's first letter will do):
     join NAME [TABLE]            sit at a table
     rejoin KEY                   take your seat back from a new connection
+    invite apprentice            seat a house merchant who is easy to beat
+    invite master                seat one who is harder
+    dismiss NAME                 remove a house merchant
     start                        begin a game with the 2 to 5 who are seated
     weigh cumin mace vs pepper 3 weigh, and palm 3 lb onto the right pan
     claim 14 cumin mace          offer those sacks for the 14 lb order
