@@ -120,9 +120,23 @@ overloaded server they lose turns, and may be put out, while people's replies an
   palms are, so long as the tips and verdicts are the same. So is the game's reason for refusing a
   move. The news, `look` and `clues` are worded from that view alone.
 - A client is given the view of the seat that has their name, and can only move or leave for that
-  seat. The compiler refuses any other use of a view, except in the reckoning.
+  seat. The compiler refuses any other use of a view, except for a house merchant's own turn and in
+  the reckoning.
 - This limits what a merchant may be told. That all their news reaches them is only tested. So are
   the refusals that come from seating, and that names at a table differ.
+
+**House merchants** (src/house.stet, src/steward.stet, src/market.stet)
+- A house merchant's move is worked out from its kind, its own seat's view and one number, and from
+  nothing else. That the number is drawn by chance is only tested.
+- The house only moves for one of its own merchants, on that merchant's turn, and only while its view
+  is still the one that it thought about. The game accepts the move that it chooses.
+- It claims the offer that's exact in the most sets, with a tie going to the heaviest order, if that's
+  every set for an apprentice or at least half for a master. Otherwise it passes.
+- An apprentice is never fined, and neither kind passes when some offer is sure to be exact.
+- Which weighings each kind draws from is only tested, against a plain model. So are inviting,
+  dismissing, giving up a seat and freeing a table, that each move is made without prompting, and that
+  a shutdown stops them. How long they think, and that it holds nobody up, is measured by
+  test/run.stet.
 
 **The reckoning** (src/certainty.stet, src/reckoning.stet)
 - Each merchant's claims are judged on what that merchant saw, and none goes unjudged.
@@ -148,4 +162,5 @@ overloaded server they lose turns, and may be put out, while people's replies an
 
 ## What's checked as it runs
 - A game begins with two to five merchants, and with no order listed twice.
+- A house merchant has no key and no connection.
 - A reckoning, which shows the weights, is only written for a game that's over.

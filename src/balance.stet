@@ -28,6 +28,43 @@ pub fn total(weights: Weights, sacks: Sacks) -> Int {
   pounds
 }
 
+// A total only depends on which sacks there are, and not on their order.
+pub proof fn total_by_spice(weights: Weights, sacks: Sacks) {
+  claim total(weights, sacks) == total_of_kinds(weights, sacks)
+
+  sum_by_spice(weights, sacks)
+}
+
+pub spec fn total_of_kinds(weights: Weights, sacks: [Spice]) -> Int {
+  share(weights, sacks, :anise)
+    + share(weights, sacks, :cumin)
+    + share(weights, sacks, :ginger)
+    + share(weights, sacks, :mace)
+    + share(weights, sacks, :pepper)
+    + share(weights, sacks, :saffron)
+}
+
+pub spec fn share(weights: Weights, sacks: [Spice], spice: Spice) -> Int {
+  if sacks.has(spice) { Int(weights[Int(spice)]) } else { 0 }
+}
+
+proof fn sum_by_spice(weights: Weights, sacks: [Spice]) {
+  require every spice: Spice { sacks.count(x => x == spice) <= 1 }
+  claim sacks.sum(sack => Int(weights[Int(sack)])) == total_of_kinds(weights, sacks)
+
+  if sacks.last() is some(last) {
+    rest = sacks[..sacks.size - 1]
+    prove sacks == rest + [last]
+    prove every spice: Spice { sacks.has(spice) == (rest.has(spice) or spice == last) }
+    prove not rest.has(last)
+    sum_by_spice(weights, rest)
+    prove total_of_kinds(weights, sacks)
+        == total_of_kinds(weights, rest) + Int(weights[Int(last)]) by {
+      cases last
+    }
+  }
+}
+
 // The sacks on the balance, which everyone can see.
 pub data Pans { left: Sacks, right: Sacks } where not left.any(sack => right.has(sack))
 

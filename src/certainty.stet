@@ -18,6 +18,9 @@ pub spec fn is_possible(weights: Weights, seen: [Event], count: Int) -> Bool {
 
 // The sets of weights that are consistent with all of these events.
 pub fn possible_deals(seen: [Event]) -> List<Weights> {
+  claim result == balance.all_deals().filter(weights => is_possible(weights, seen, seen.size))
+  claim every weights: Weights { result.has(weights) == is_possible(weights, seen, seen.size) }
+
   balance.all_deals().filter(weights => seen.all(event => allows(event, weights)))
 }
 

@@ -23,6 +23,7 @@ claim never uses game.Game.view_from except [market.Market.brief, market.Market.
 // Nothing moves or leaves for a merchant, except their own client, the house for one of its own, or
 // the clock once their time is up.
 claim never uses game.Game.play except [market.Market.play, market.Market.play_for_house]
+claim never uses market.Market.play_for_house except [steward.play]
 claim never uses game.Game.depart except [market.Market.vacate, market.Market.ring]
 claim never uses game.Game.time_out except [market.Market.ring]
 

@@ -3,8 +3,9 @@ import cores
 import shared_state
 import tasks
 import server/listener
+import ./game { Move }
 import ./house
-import ./market { Cue, Shared }
+import ./market { Cue, Market, Shared }
 
 // A panic only costs that merchant its turn, which the clock then ends.
 pub fn run() {
@@ -23,8 +24,12 @@ fn take_cue() -> Cue? {
 }
 
 fn play(cue: Cue) {
-  seed = Random.below(Int.max_value())
-  move = cores.compute(() => house.choose(cue.kind, cue.view, seed)) else return
+  // The move that's made is the one that was chosen for this cue.
+  claim before Market.play_for_house(_, _, answered, made) {
+    answered == cue and any think(given) returned chosen { given == cue and chosen == made }
+  }
+
+  move = think(cue) else return
   if listener.is_draining() { return }
   shared_state.change(
     Shared,
@@ -32,4 +37,13 @@ fn play(cue: Cue) {
   ) catch refusal {
     panic("a house merchant's move was refused: {refusal.name}")
   }
+}
+
+// Returns none if it's canceled.
+fn think(cue: Cue) -> Move? {
+  claim before house.choose(kind, view, _) { kind == cue.kind and view == cue.view }
+  claim if result is some(move) { house.choose returned move }
+
+  seed = Random.below(Int.max_value())
+  cores.compute(() => house.choose(cue.kind, cue.view, seed))
 }
