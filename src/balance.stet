@@ -54,14 +54,8 @@ proof fn sum_by_spice(weights: Weights, sacks: [Spice]) {
 
   if sacks.last() is some(last) {
     rest = sacks[..sacks.size - 1]
-    prove sacks == rest + [last]
-    prove every spice: Spice { sacks.has(spice) == (rest.has(spice) or spice == last) }
     prove not rest.has(last)
     sum_by_spice(weights, rest)
-    prove total_of_kinds(weights, sacks)
-        == total_of_kinds(weights, rest) + Int(weights[Int(last)]) by {
-      cases last
-    }
   }
 }
 

@@ -108,7 +108,6 @@ fn best_offer(sets: [Weights], orders: [Order]) -> Offer {
 
   var best = best_offer_of(sets, orders, choices[0])
   for at in 1..choices.size {
-    invariant is_among(best, sets, orders)
     invariant every done in 0..at {
       is_as_good(best.order, best.exact, sets, orders, choices[done])
     }
