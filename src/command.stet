@@ -22,6 +22,7 @@ pub type Command =
   | quit
 
 const default_table = "bazaar"
+const house_names: List<Text> = Kind.all.flat_map(kind => kind.names())
 
 pub fn parse(line: Str) -> Command {
   lowered = line.lower_ascii().replace("+", " ")  // The server writes "cumin + 3", so players may.
@@ -53,7 +54,7 @@ fn parse_name(word: Str) -> Name { Name.of(word) else fail Refusal.bad_name }
 
 // News about a merchant begins with their name, and the server calls its reader "you".
 fn parse_merchant_name(word: Str) -> Name {
-  if word == "you" or Kind.all.any(kind => kind.names().has(word)) { fail Refusal.reserved_name }
+  if word == "you" or house_names.has(word) { fail Refusal.reserved_name }
   parse_name(word)
 }
 
