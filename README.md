@@ -9,8 +9,8 @@ the weigher knows everything that was on the pans.
     tmp/main --listen 127.0.0.1:9000
 
 Each player connects with a line-by-line client, such as `nc 127.0.0.1 9000`, and says `join NAME`.
-When everyone is seated, anyone says `start`. To play alone, first say `invite apprentice`. Games are
-kept in memory, and there are no accounts.
+When everyone is seated, anyone says `start`. To play alone, first say `invite apprentice`. Games
+are kept in memory, and there are no accounts.
 
 `--turn-seconds N` sets how long a turn may last, from 1 to 3600. It's 120 by default.
 
@@ -128,14 +128,14 @@ overloaded server they lose turns, and may be put out, while people's replies an
 **House merchants** (src/house.stet, src/steward.stet, src/market.stet)
 - A house merchant's move is worked out from its kind, its own seat's view and one number, and from
   nothing else. That the number is drawn by chance is only tested.
-- The house only moves for one of its own merchants, on that merchant's turn, and only while its view
-  is still the one that it thought about. The game accepts the move that it chooses.
-- It claims the offer that's exact in the most sets, with a tie going to the heaviest order, if that's
-  every set for an apprentice or at least half for a master. Otherwise it passes.
+- The house only moves for one of its own merchants, on that merchant's turn, and only while its
+  view is still the one that it thought about. The game accepts the move that it chooses.
+- It claims the offer that's exact in the most sets, with a tie going to the heaviest order, if
+  that's every set for an apprentice or at least half for a master. Otherwise it passes.
 - An apprentice is never fined, and neither kind passes when some offer is sure to be exact.
 - Which weighings each kind draws from is only tested, against a plain model. So are inviting,
-  dismissing, giving up a seat and freeing a table, that each move is made without prompting, and that
-  a shutdown stops them. How long they think, and that it holds nobody up, is measured by
+  dismissing, giving up a seat and freeing a table, that each move is made without prompting, and
+  that a shutdown stops them. How long they think, and that it holds nobody up, is measured by
   test/run.stet.
 
 **The reckoning** (src/certainty.stet, src/reckoning.stet)

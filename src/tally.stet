@@ -49,7 +49,7 @@ fn signs_of(pans: Pans) -> [Sign; 6] {
   signs
 }
 
-// A master spends most of its time here, and this is several times as fast as `balance.total`.
+// A master spends most of its time here, and this is faster than totaling each pan's list.
 fn lead_by(signs: [Sign; 6], weights: Weights) -> Int {
   var lead = 0
   for at in 0..6 { lead += signs[at] * Int(weights[at]) }
