@@ -1,7 +1,12 @@
 # Notes
 
 ## Open questions about the spec
-None.
+- What should someone who gives up be sent while the game goes on without them? Their part of the
+  reckoning has the weights, which they could pass to someone who's still playing, or use from a
+  second seat of their own. The weights can also give away a rival's hidden palm. That would break
+  rules 4 and 8, so for now their part waits until the game is over or abandoned, and they forgo it
+  if they take another seat first. Their own lines give nothing away, and could be sent at once if
+  the owner wants them without the weights.
 
 ## Rules that must always hold
 1. The balance tips by the true totals, including the palmed weight.
@@ -28,6 +33,10 @@ None.
 17. An apprentice is never fined, and no house merchant passes when its evidence makes some offer
     sure to be exact.
 18. A house merchant's thinking holds up nobody's replies or clock, at any table.
+19. What I'm shown when I give up is true. It has the real weights, and it judges each of my claims
+    just as a whole reckoning would.
+20. My part of the reckoning changes nothing that those who stay are told, and working it out holds
+    up nobody else's replies or clock.
 
 ## Other rules that a player would notice
 - A player's evidence is the rules, and what the server has told them or would on their return.
@@ -45,8 +54,15 @@ None.
   shutdown.
 - Palms that are still hidden when the game ends are shown in the reckoning.
 - Leaving, quitting or being put out is final for that game. That merchant can't win, and isn't sent
-  the reckoning. Their last palm is still revealed on time. The game ends if only one merchant is
-  left.
+  the whole reckoning. Their last palm is still revealed on time. The game ends if only one merchant
+  is left.
+- A person who says `leave` during a game, or whom the clock puts out while they're connected, is
+  sent their own part of the reckoning: its heading, the weights and the lines about them. It comes
+  once the game is over or abandoned, and before the reply to any later line.
+- Someone who's waiting for their part has no seat. They forgo it if they take one, since it could
+  pass for the new table's, or if their connection ends, as it does at a shutdown.
+- A `leave` that arrives between a game's last turn and its reckoning may get just that merchant's
+  part. They stayed to the end, so it doesn't say ", but left".
 - `look` writes " (out)" after the coins of anyone who is out of the game.
 - A merchant who comes back gets every clue, the orders, the coins, who is out and whose turn it is.
   Other news that they missed isn't repeated, such as a warning or who made a claim.
@@ -60,7 +76,7 @@ None.
 - A person who joins a full waiting table replaces the house merchant who was invited last, whose
   leaving is announced first. A refused join removes nobody.
 - When a table's last person loses their seat, it's freed at once, and any game there is abandoned
-  with no reckoning. A person who's cut off still has a seat.
+  with no reckoning but the parts of those who gave up. A person who's cut off still has a seat.
 - A house merchant's "sets" are the sets of weights that fit its evidence, as the reckoning counts
   them. A weighing's "worst case" is the most sets that any one tip would leave.
 - An apprentice draws evenly from the weighings with at most one sack on each pan, and a master from
