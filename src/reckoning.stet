@@ -10,12 +10,21 @@ pub fn report(game: Game) -> Text {
   // No merchant is left out.
   claim every seat: Seat { seat >= game.merchants.size or account_of(seat: seat) called }
 
-  weights = game.final_weights() else panic("only a finished game has a reckoning")
-  sacks = Spice.all.map(spice => "{spice.name} {weights[Int(spice)]}")
-  var lines: List<Text> = ["== The reckoning ==", "The sacks weighed: {sacks.join(", ")}."]
+  var lines = heading(game)
   for seat in 0..game.merchants.size { lines.append(account_of(game, seat)) }
   lines.push(winners_line(game))
   lines.join("\n")
+}
+
+// What a merchant who gave up is shown. It's slow too.
+pub fn own_part(game: Game, seat: Seat) -> Text {
+  (heading(game) + account_of(game, seat)).join("\n")
+}
+
+fn heading(game: Game) -> List<Text> {
+  weights = game.final_weights() else panic("only a finished game has a reckoning")
+  sacks = Spice.all.map(spice => "{spice.name} {weights[Int(spice)]}")
+  ["== The reckoning ==", "The sacks weighed: {sacks.join(", ")}."]
 }
 
 fn account_of(game: Game, seat: Seat) -> List<Text> {

@@ -85,6 +85,27 @@ test "a merchant who left can't win, and a tie is shared" {
     .ends_with("\nann and bob and cy share the win.")
 }
 
+test "a merchant's own part has the weights and their lines, and no rival's or winner's" {
+  finished = played(["ann", "bob"], """
+    weigh ginger vs 4
+    claim 10 saffron
+    weigh saffron vs ginger 5
+    claim 11 ginger pepper
+    weigh anise vs 1
+    claim 13 ginger saffron
+    weigh cumin vs 2
+    leave
+    """)
+  expect own_part(finished, 1) == """
+    == The reckoning ==
+    The sacks weighed: anise 1, cumin 2, ginger 4, mace 5, pepper 7, saffron 9.
+    bob has 3 coins, but left.
+      Round 1: ginger + pepper as 11 lb was exact.
+        A gamble until the verdict: 240 of 3,360 possible sets of weights made it exact.
+      Still palmed from round 2: cumin = 2
+    """
+}
+
 // A plain model of one merchant's reasoning. They cross deals off as each clue arrives.
 type Notebook { pages: List<Page>, findings: List<Text> = [] }
 
@@ -181,10 +202,14 @@ test "each merchant's dates and odds agree with their notebook" (count: Merchant
   }
 
   // Each merchant's account begins with their name, and only its findings are indented twice.
-  accounts = report(studied.state).split_text("\nm").map(text => Text(text))[1..]
+  sections = report(studied.state).split_text("\nm").map(text => Text(text))
+  accounts = sections[1..]
   for seat, notebook in studied.notebooks {
     findings = accounts[seat].lines().filter_map(line => line.strip_prefix("    "))
     expect findings.size == notebook.findings.size
     for at, finding in findings { expect finding.starts_with(notebook.findings[at]) }
+
+    // Their own part is the whole reckoning's first two lines, and then the same account.
+    expect own_part(studied.state, seat) == "{sections[0]}\nm{accounts[seat]}"
   }
 }
