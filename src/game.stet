@@ -463,6 +463,9 @@ pub fn Game.depart(edit self, seat: Seat) {
   }
 }
 
+// Ends a game that nobody will play on, so that its weights can be shown.
+pub fn Game.abandon(edit self) { @phase = :over }
+
 fn Game.end_turn(edit self) {
   claim every seat: Seat { @earned(seat) == (old self).earned(seat) }
   claim @moves() == (old self).moves()

@@ -16,8 +16,13 @@ import ./talk
 import ./timekeeper
 
 // A view of a game only leaves by a briefing or a cue for its own merchant, or by the reckoning at
-// the end.
-claim never uses game.Game.seen_from except [game.Game.view_from, reckoning.report]
+// the end, whole or in part.
+claim never uses game.Game.seen_from except [
+  game.Game.view_from,
+  reckoning.report,
+  reckoning.own_part,
+]
+
 claim never uses game.Game.view_from except [market.Market.brief, market.Market.cue_at]
 
 // Nothing moves or leaves for a merchant, except their own client, the house for one of its own, or

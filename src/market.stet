@@ -28,7 +28,24 @@ pub type ClientId = distinct Int
 // connection, this one ends after that.
 pub data Outbox { text: Text = "", has_overflowed: Bool = false, has_moved: Bool = false }
 
-data Client { table_name: Name? = none, outbox: Outbox = Outbox {} }
+// A seat that was given up, at a game that has yet to end.
+data OldSeat { table_name: Name, seat: Seat }
+
+// All that's needed to work out a merchant's own part of the reckoning.
+pub data OwnPart { game: Game, seat: Seat }
+
+data Client {
+  table_name: Name? = none,
+  outbox: Outbox = Outbox {},
+  old_seat: OldSeat? = none,  // until that game ends, or they take another seat
+  own_part: OwnPart? = none,  // from when it ends until their connection works it out
+}
+
+// Their part of an earlier game could now pass for this table's, so they forgo it.
+fn Client.sit_at(edit self, table_name: Name) {
+  @table_name = table_name
+  @old_seat = none
+}
 
 data Member {
   id: ClientId?,  // A person only lacks one while they're cut off, which is during a game.
@@ -50,6 +67,7 @@ data Room {
   game: Game? = none,
   hourglass: Hourglass? = none,  // for the turn that's under way
   reckoner: ClientId? = none,    // whose connection is working out the reckoning
+  leavers: List<ClientId> = [],  // who gave up this game, and may still be waiting for its end
 }
 
 pub type Market {
@@ -116,7 +134,7 @@ pub fn Market.join(edit self, edit tx: Tx, id: ClientId, name: Name, table_name:
     @send_away(edit tx, table_name, newest)
   }
 
-  @clients.at_to_edit(id).table_name = table_name
+  @clients.at_to_edit(id).sit_at(table_name)
   @seat(edit tx, table_name, Member { id, name })
 }
 
@@ -163,7 +181,7 @@ pub fn Market.rejoin(edit self, edit tx: Tx, id: ClientId, key: Str) {
     tx.wake_all(output_added_for(old_id))
   }
 
-  @clients.at_to_edit(id).table_name = table_name
+  @clients.at_to_edit(id).sit_at(table_name)
   @tell_table(edit tx, table_name, "{was.name} is back.")
   @brief(edit tx, table_name, id, :overview)
   @brief(edit tx, table_name, id, :clues)
@@ -193,8 +211,17 @@ fn Room.hand_over(edit self, key: Str, id: ClientId) -> Member {
 
 pub fn Market.leave(edit self, edit tx: Tx, id: ClientId) {
   table_name = @table_of(id)
+  @promise_own_part(id, table_name)
   @vacate(edit tx, id, table_name)
   @tell(edit tx, id, words.parting(table_name))
+}
+
+// Call this before the client loses their seat. `wind_up` keeps the promise.
+fn Market.promise_own_part(edit self, id: ClientId, table_name: Name) {
+  edit room = @rooms.at_to_edit(table_name)
+  game = room.game else return
+  @clients.at_to_edit(id).old_seat = OldSeat { table_name, seat: seat_of(game, room.name_of(id)) }
+  room.leavers.push(id)
 }
 
 pub fn Market.quit(edit self, edit tx: Tx, id: ClientId) {
@@ -216,14 +243,36 @@ fn Market.unseat(edit self, edit tx: Tx, table_name: Name, name: Str) {
   }
 
   room.members.retain(member => member.name != name)
-  if room.is_deserted() { return @rooms.remove(table_name) }
   if edit room.game is some(game) and game.phase != :over {
     told = game.event_count()
     game.depart(seat_of(game, name))
-    @tell_news(edit tx, table_name, told)
+    if not room.is_deserted() { return @tell_news(edit tx, table_name, told) }
   } else {
     @tell_table(edit tx, table_name, words.leaving(name))
   }
+
+  @wind_up(edit tx, table_name)
+}
+
+// Once a table's game is over or abandoned, those who gave up can have their parts. Any sooner,
+// they could pass the weights to someone who's still playing. A table with no people is freed.
+fn Market.wind_up(edit self, edit tx: Tx, table_name: Name) {
+  edit room = @rooms.at_to_edit(table_name)
+  is_deserted = room.is_deserted()
+  if edit room.game is some(game) {
+    if is_deserted { game.abandon() }
+    if game.phase != :over { return }
+    for id in replace(edit room.leavers, []) {
+      edit client = @clients.get_to_edit(id) else continue
+      if client.old_seat is some(was) and was.table_name == table_name {
+        client.own_part = OwnPart { game, seat: was.seat }
+        client.old_seat = none
+        tx.wake_all(output_added_for(id))
+      }
+    }
+  }
+
+  if is_deserted { @rooms.remove(table_name) }
 }
 
 pub fn Market.start(edit self, edit tx: Tx, id: ClientId) {
@@ -384,9 +433,8 @@ fn Market.tell_news(edit self, edit tx: Tx, table_name: Name, told: Size) {
 
     // The last pass of a game makes no news, and if the house made it, no connection is awake.
     for id in room.ids() { tx.wake_all(output_added_for(id)) }
+    @wind_up(edit tx, table_name)
   }
-
-  if room.is_deserted() { @rooms.remove(table_name) }
 }
 
 fn Room.time_turn(edit self, now: MonotonicTime, seconds: TurnSeconds) {
@@ -487,6 +535,13 @@ pub fn Market.tell_reckoning(edit self, edit tx: Tx, reckoner: ClientId, report:
   room.game = none
   room.reckoner = none
   @tell_table(edit tx, table_name, "{report}\nTo play again, say: start")
+}
+
+pub fn Market.has_own_part(self, id: ClientId) -> Bool { @clients.at(id).own_part is not none }
+
+// The client's own connection works it out, and passes the result to `tell`.
+pub fn Market.take_own_part(edit self, id: ClientId) -> OwnPart? {
+  @clients.at_to_edit(id).own_part.take()
 }
 
 // Whether this is the table's game, and the merchant in that seat has the client's name.

@@ -77,4 +77,15 @@ pub fn rehearse(seeds: [Int]) -> Weights {
   weights
 }
 
+// How a reckoning, or a part of one, begins.
+pub fn heading_for(weights: Weights) -> Text {
+  sacks = Spice.all.map(spice => "{spice.name} {weights[Int(spice)]}")
+  "== The reckoning ==\nThe sacks weighed: {sacks.join(", ")}.\n"
+}
+
+// All that a merchant is told for giving up at the default table without a claim or a hidden palm.
+pub fn farewell(player: Str, weights: Weights) -> Text {
+  "You leave table bazaar.\n{heading_for(weights)}{player} has 0 coins, but left.\n"
+}
+
 pub fn names_of(sacks: [Spice]) -> Text { sacks.map(sack => sack.name).join(" ") }

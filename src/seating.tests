@@ -1,7 +1,7 @@
 // Tests how house merchants come to a table and go from it, through the real main.
 import tasks
 import server/scenarios { close, wait }
-import ./scene { glance, hear, refused, say, with_server }
+import ./scene { farewell, glance, hear, refused, rehearse, say, start_with, with_server }
 
 const cy_alone = "cy joins table bazaar. Seated: cy.\n"
 
@@ -48,12 +48,16 @@ test "a stranger can't invite, or take a house merchant's name" with scenarios {
   })
 }
 
-test "a table is freed when its last person goes, with no reckoning" with scenarios {
-  opener = each("look", "start")
+test "a table is freed when its last person goes, with no reckoning but their part" with scenarios {
+  has_started = each(false, true)
   with_server(() => {
-    _ = say("ann", "join ann\ninvite master\ninvite master\n{opener}")
+    seeds = [1, 2, 3]
+    weights = rehearse(seeds)
+    _ = say("ann", "join ann\ninvite master\ninvite master")
+    if has_started { _ = start_with("ann", seeds) }
     _ = hear("ann")
-    (line, reply) = each(("leave", "You leave table bazaar.\n"), ("quit", "Goodbye.\n"))
+    parting = if has_started { farewell("ann", weights) } else { "You leave table bazaar.\n" }
+    (line, reply) = each(("leave", parting), ("quit", "Goodbye.\n"))
     expect say("ann", line) == reply
     expect say("cy", "join cy") == cy_alone
     wait(5m)

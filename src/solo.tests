@@ -3,7 +3,7 @@ import tasks
 import server/scenarios { checkpoint, close, now, send_sigterm, wait, write_bytes }
 import ./balance { Spice }
 import ./scene {
-  between, glance, hear, key_in, lopsided, refused, rehearse, say, start_with, wait_until,
+  between, farewell, glance, hear, key_in, lopsided, refused, rehearse, say, start_with, wait_until,
   with_server, with_turns_of, your_turn,
 }
 
@@ -107,16 +107,18 @@ const cy_alone = "cy joins table bazaar. Seated: cy.\n"
 
 test "a game goes on while one person is left, and is abandoned when they leave" with scenarios {
   with_server(() => {
+    seeds = [1, 2, 3]
+    weights = rehearse(seeds)
     _ = say("ann", "join ann\ninvite master")
     _ = say("bob", "join bob")
-    _ = say("ann", "start")
+    _ = start_with("ann", seeds)
     _ = say("bob", "leave")
     expect say("ann", "look").contains("bob 0 (out)")
     for round in 2..=3 {
       expect say("ann", "{lopsided}\npass").ends_with("-- Round {round} of 12: {your_turn}\n")
     }
 
-    expect say("ann", "leave") == "You leave table bazaar.\n"
+    expect say("ann", "leave") == farewell("ann", weights)
     expect say("cy", "join cy") == cy_alone
   })
 }

@@ -6,7 +6,7 @@ import shared_state { Tx }
 import tasks
 import server/listener
 import ./command { Command }
-import ./market { ClientId, Market, Shared }
+import ./market { ClientId, Market, OwnPart, Shared }
 import ./reckoning
 import ./refusal { Refusal }
 import ./words
@@ -42,10 +42,10 @@ pub fn handle_connection(edit connection: listener.Connection) {
   connection.send("{words.welcome}\n")
   var typing = Typing {}
   loop {
-    (outbox, awaits_reckoning) = shared_state.change(
-      Shared,
-      (state, _) => (state.take_outbox(guest.id), state.awaits_reckoning(guest.id)),
-    )
+    (outbox, awaits_reckoning, own_part) = shared_state.change(Shared, (state, _) => {
+      (state.take_outbox(guest.id), state.awaits_reckoning(guest.id), state.take_own_part(guest.id))
+    })
+
     if not outbox.text.is_empty() { connection.send(outbox.text) }
     if outbox.has_moved {
       return connection.send("Your seat has moved to another connection. Goodbye.\n")
@@ -59,6 +59,11 @@ pub fn handle_connection(edit connection: listener.Connection) {
     // reckoning.
     if awaits_reckoning {
       reckon_or_wait(edit connection, guest.id)
+      continue
+    }
+
+    if own_part is some(due) {
+      tell_own_part(edit connection, guest.id, due)
       continue
     }
 
@@ -101,6 +106,14 @@ fn reckon_or_wait(edit connection: listener.Connection, id: ClientId) {
   }
 }
 
+// The client has no seat meanwhile, so no news can pile up for them, and no table waits for them.
+fn tell_own_part(edit connection: listener.Connection, id: ClientId, due: OwnPart) {
+  connection.flush()
+  text =
+    cores.compute(() => reckoning.own_part(due.game, due.seat)) else fail listener.EndReason.aborted
+  shared_state.change(Shared, (state, tx) => state.tell(edit tx, id, text))
+}
+
 fn has_output(id: ClientId) -> Bool { shared_state.read(Shared, state => state.has_output(id)) }
 
 // How things stand with the line that a client has yet to finish.
@@ -124,7 +137,9 @@ fn next_command(
   line = connection.read_line_or(
     max_line_size,
     market.output_added_for(id),
-    () => shared_state.read(Shared, state => state.has_output(id) or state.awaits_reckoning(id)),
+    () => shared_state.read(Shared, state => {
+      state.has_output(id) or state.awaits_reckoning(id) or state.has_own_part(id)
+    }),
   ) catch :too_long {
     // It's dropped in pieces, since `skip_line` would hold back the news until the line ended.
     connection.skip(max_line_size)

@@ -1,0 +1,168 @@
+// Tests what a merchant who gives up is shown, through the real main.
+import server/scenarios { close, wait }
+import ./balance { Weights }
+import ./scene {
+  between, farewell, glance, heading_for, hear, key_in, lopsided, rehearse, say, start_with,
+  with_server, your_turn,
+}
+
+const parting = "You leave table bazaar.\n"
+
+// `heard` is what ann has been told since the game began.
+data Dealt { weights: Weights, players: List<Text>, heard: Text }
+
+// Seats ann and her rivals, who are people or kinds of house merchant, and starts their game. The
+// seed picks the order of play.
+fn deal_to(rivals: [Str], seed: Int) -> Dealt {
+  seeds = [seed, 2, 3]
+  weights = rehearse(seeds)
+  _ = say("ann", "join ann")
+  for rival in rivals {
+    is_house = rival is "apprentice" | "master"
+    _ = if is_house { say("ann", "invite {rival}") } else { say(rival, "join {rival}") }
+  }
+
+  heard = start_with("ann", seeds)
+  players = between(heard, "Order of play: ", ".").split_text(", ").map(name => Text(name))
+  Dealt { weights, players, heard }
+}
+
+test "a merchant who gives up against the house is shown the weights, and frees the table"
+    with scenarios {
+  with_server(() => {
+    dealt = deal_to(["apprentice"], each(0..4))
+    expect dealt.heard.ends_with("{your_turn}\n")
+    expect say("ann", "leave") == farewell("ann", dealt.weights)
+    expect say("ann", "join cy") == "cy joins table bazaar. Seated: cy.\n"
+  })
+}
+
+test "a merchant who gives up has their claims judged, and hears nothing of their rivals"
+    with scenarios {
+  with_server(() => {
+    dealt = deal_to(["master", "master"], each(0..3))
+    pounds = between(say("ann", "look"), "Order: ", " lb")
+    anise = dealt.weights[0]
+    sign = if anise < 5 { "<" } else if anise == 5 { "=" } else { ">" }
+    expect say("ann", "weigh a vs 5").contains(": anise {sign} 5\n")
+    expect say("ann", "claim {pounds} anise").ends_with("-- Round 2 of 12: {your_turn}\n")
+    expect say("ann", "leave") == """
+      {parting}{heading_for(dealt.weights)}ann has -2 coins, but left.
+        Round 1: anise as {pounds} lb was wrong.
+          Certain to fail from the start.
+
+      """
+  })
+}
+
+test "the merchant who stays gets the whole reckoning, which agrees with the leaver's part"
+    with scenarios {
+  with_server(() => {
+    dealt = deal_to(["bob"], each(0..4))
+    is_bob_first = dealt.players[0] == "bob"
+    if is_bob_first { _ = say("bob", "weigh a c g vs 1\npass") }
+    _ = hear("ann")
+    _ = say("ann", "weigh a c g vs 1")
+    _ = hear("bob")
+
+    palmed = "  Still palmed from round 1: anise + cumin + ginger > 1\n"
+    expect say("ann", "leave") == farewell("ann", dealt.weights) + palmed
+    hers = "ann has 0 coins, but left.\n{palmed}"
+    accounts = if is_bob_first {
+      "bob has 0 coins.\n{palmed}{hers}"
+    } else {
+      "{hers}bob has 0 coins.\n"
+    }
+
+    expect hear("bob") == """
+      ann is out of the game.
+      {heading_for(dealt.weights)}{accounts}bob wins!
+      To play again, say: start
+
+      """
+    expect hear("ann") == ""
+  })
+}
+
+test "a line that's typed ahead of a merchant's part is answered after it" with scenarios {
+  (line, reply) =
+    each(("join ann docks", "ann joins table docks. Seated: ann.\n"), ("quit", "Goodbye.\n"))
+  with_server(() => {
+    dealt = deal_to(["master"], each(0..2))
+    expect say("ann", "leave\n{line}") == farewell("ann", dealt.weights) + reply
+  })
+}
+
+test "there's no part for quitting, or for leaving after the reckoning" with scenarios {
+  set_time_limit(120s)
+  with_server(() => {
+    var heard = deal_to(["master"], 0).heard
+    if each(true, false) {
+      expect say("ann", "quit") == "Goodbye.\n"
+    } else {
+      while not heard.contains("To play again") { heard = say("ann", "weigh a c g vs 1\npass") }
+      expect say("ann", "leave") == parting
+    }
+  })
+}
+
+test "while others play on, a merchant's part waits, however the game then ends" with scenarios {
+  ending = each("leave", "quit", "rounds")
+  with_server(() => {
+    dealt = deal_to(["bob", "cy"], each(0..3))
+    expect say("ann", "leave") == parting
+    stayers = dealt.players.filter(player => player != "ann")
+    for turn in 0..23 { _ = say(stayers[turn % 2], "{lopsided}\npass") }
+    expect hear("ann") == ""
+    _ = say(stayers[1], if ending == "rounds" { "{lopsided}\npass" } else { ending })
+    expect parting + hear("ann") == farewell("ann", dealt.weights)
+
+    // It's only sent once.
+    _ = say(stayers[0], "invite apprentice\nstart\nleave")
+    expect hear("ann") == ""
+  })
+}
+
+test "a merchant who's cut off may yet play on, so a part waits until the game is abandoned"
+    with scenarios {
+  with_server(() => {
+    dealt = deal_to(["bob", "master", "master"], 0)
+    close("bob")
+    _ = hear("ann")
+    expect say("ann", "leave") == parting
+    wait(100s)
+    expect glance("ann") == ""
+    wait(150s)
+    expect parting + glance("ann") == farewell("ann", dealt.weights)
+  })
+}
+
+test "a merchant who takes another seat isn't shown an earlier table's weights" with scenarios {
+  with_server(() => {
+    _ = deal_to(["bob", "cy"], 0)
+    expect say("ann", "leave\njoin ann docks") == "{parting}ann joins table docks. Seated: ann.\n"
+    for player in ["di", "ed"] { _ = say(player, "join {player} docks") }
+    _ = say("ann", each("look", "leave", "start", "start\nleave"))
+    expect say("bob", "leave").contains("bob has 0 coins, but left.")
+    expect hear("ann") == ""
+  })
+}
+
+test "a person with two seats can't give up one to learn the weights for the other" with scenarios {
+  with_server(() => {
+    dealt = deal_to(["bob", "master"], 0)
+    key = key_in(hear("bob"))
+    expect not say("ann", "leave\nrejoin {key}\nlook\nclues").contains("The sacks weighed")
+    expect say("ann", "leave") == farewell("bob", dealt.weights)
+  })
+}
+
+test "a game ends as usual if a merchant who was waiting for their part has gone" with scenarios {
+  with_server(() => {
+    dealt = deal_to(["bob", "cy"], 0)
+    expect say("ann", "leave\nquit") == "{parting}Goodbye.\n"
+    _ = hear("bob")
+    expect say("bob", "leave") == farewell("bob", dealt.weights)
+    expect hear("cy").ends_with("cy wins!\nTo play again, say: start\n")
+  })
+}
