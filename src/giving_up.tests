@@ -3,7 +3,7 @@ import server/scenarios { close, wait }
 import ./balance { Weights }
 import ./scene {
   between, farewell, glance, heading_for, hear, key_in, lopsided, rehearse, say, start_with,
-  with_server, your_turn,
+  with_server, with_turns_of, your_turn,
 }
 
 const parting = "You leave table bazaar.\n"
@@ -164,5 +164,37 @@ test "a game ends as usual if a merchant who was waiting for their part has gone
     _ = hear("bob")
     expect say("bob", "leave") == farewell("bob", dealt.weights)
     expect hear("cy").ends_with("cy wins!\nTo play again, say: start\n")
+  })
+}
+
+test "a merchant whom the clock puts out is shown their part, without asking" with scenarios {
+  with_turns_of(2, () => {
+    dealt = deal_to(["apprentice"], each(0..4))
+    wait(5s)
+    heard = dealt.heard + glance("ann")
+    expect heard.count("ann's time is up.") == 2
+    expect heard.ends_with("ann's time is up.\n{farewell("ann", dealt.weights)}")
+  })
+}
+
+test "the clock doesn't give the weights away while others play on" with scenarios {
+  is_cut_off = each(false, true)
+  with_server(() => {
+    dealt = deal_to(["bob", "cy"], 0)
+    if is_cut_off { close("ann") }
+    for turn in 0..6 {
+      player = dealt.players[turn % 3]
+      if player == "ann" { wait(120s) } else { _ = say(player, "{lopsided}\npass") }
+    }
+
+    // For a merchant who was cut off, this is a new connection.
+    expect hear("ann").ends_with(if is_cut_off { "say: help\n" } else { "time is up.\n{parting}" })
+    _ = say("bob", "quit")
+    heard = hear("ann")
+    if is_cut_off {
+      expect heard == ""
+    } else {
+      expect parting + heard == farewell("ann", dealt.weights)
+    }
   })
 }

@@ -495,6 +495,7 @@ pub fn Market.ring(edit self, edit tx: Tx, table_name: Name, now: MonotonicTime)
     :warning => if mover is some(id) { @tell(edit tx, id, words.warning) }
     :time_up => {
       if not @time_out(edit tx, table_name) { return }
+      if mover is some(id) { @promise_own_part(id, table_name) }
       @unseat(edit tx, table_name, name)
       if mover is some(id) { @tell(edit tx, id, words.parting(table_name)) }
     }

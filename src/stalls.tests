@@ -111,8 +111,16 @@ test "a merchant who lets two turns in a row run out is put out, as if they had 
     wait_until(passed + 1800)
     expect glance(a).ends_with("-- Round 2 of 12: {your_turn}\n")
     wait_until(passed + 2050)
-    expect glance(a) == "{a}'s time is up.\nYou leave table bazaar.\n"
     ending = glance(b)
+    weights = between(ending, "The sacks weighed: ", "\n")
+    expect glance(a) == """
+      {a}'s time is up.
+      You leave table bazaar.
+      == The reckoning ==
+      The sacks weighed: {weights}
+      {a} has 0 coins, but left.
+
+      """
     expect ending.starts_with("{a}'s time is up.\n{a} is out of the game.\n== The reckoning ==\n")
     expect ending.contains("{a} has 0 coins, but left.\n") and ending.contains("{b} wins!\n")
     expect say(a, "look") == refused(:not_seated)
@@ -253,7 +261,8 @@ test "a merchant who is put out has half an hour to speak, like one who has left
     _ = write_bytes(players[0], unfinished, 1ms)
     for _ in 0..12 { wait(5m) }
     wait_until(began + 3_601_000)
-    expect glance(players[0]).ends_with("You leave table bazaar.\n")
+    heard = glance(players[0])
+    expect heard.contains("You leave table bazaar.\n") and heard.ends_with(", but left.\n")
     wait(29m)
     expect glance(players[0]) == ""
     wait(2m)
