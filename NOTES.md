@@ -61,8 +61,8 @@
   once the game is over or abandoned, and before the reply to any later line.
 - Someone who's waiting for their part has no seat. They forgo it if they take one, since it could
   pass for the new table's, or if their connection ends, as it does at a shutdown.
-- A `leave` that arrives between a game's last turn and its reckoning may get just that merchant's
-  part. They stayed to the end, so it doesn't say ", but left".
+- A `leave` that arrives between a game's last turn and its reckoning is answered after the whole
+  reckoning, since that merchant stayed to the end.
 - `look` writes " (out)" after the coins of anyone who is out of the game.
 - A merchant who comes back gets every clue, the orders, the coins, who is out and whose turn it is.
   Other news that they missed isn't repeated, such as a warning or who made a claim.

@@ -1,4 +1,5 @@
 // Tests what a merchant who gives up is shown, through the real main.
+import tasks
 import server/scenarios { close, wait }
 import ./balance { Weights }
 import ./scene {
@@ -196,5 +197,38 @@ test "the clock doesn't give the weights away while others play on" with scenari
     } else {
       expect parting + heard == farewell("ann", dealt.weights)
     }
+  })
+}
+
+test "of merchants who leave at once, each gets one reckoning, and the last gets all of it"
+    with scenarios {
+  rivals: List<Text> = each(["bob"], ["bob", "cy"])
+  with_server(() => {
+    dealt = deal_to(rivals.map(rival => rival[..]), 0)
+    for player in rivals { _ = hear(player) }
+    heard = simulate(only: [], () => tasks.map(dealt.players, player => {
+      say(player, "leave") + hear(player)
+    }))
+
+    expect heard.all(text => text.count(heading_for(dealt.weights)) == 1)
+    expect heard.count(text => text.ends_with("wins!\nTo play again, say: start\n{parting}")) == 1
+    leavers = dealt.players.filter(
+      player => heard.any(text => text.ends_with(farewell(player, dealt.weights)))
+    )
+    expect leavers.size == rivals.size
+  })
+}
+
+test "a join that races the game's end comes after the part, or forgoes it" with scenarios {
+  with_server(() => {
+    dealt = deal_to(["bob", "cy"], 0)
+    _ = say("ann", "leave")
+    (_, heard) = simulate(
+      only: [],
+      () => tasks.all(() => say("bob", "leave"), () => say("ann", "join ann docks") + hear("ann")),
+    )
+
+    joined = "ann joins table docks. Seated: ann.\n"
+    expect heard == joined or parting + heard == farewell("ann", dealt.weights) + joined
   })
 }

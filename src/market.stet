@@ -538,7 +538,10 @@ pub fn Market.tell_reckoning(edit self, edit tx: Tx, reckoner: ClientId, report:
   @tell_table(edit tx, table_name, "{report}\nTo play again, say: start")
 }
 
-pub fn Market.has_own_part(self, id: ClientId) -> Bool { @clients.at(id).own_part is not none }
+// Whether a reckoning, or their own part of one, has to be sent before this client's next reply.
+pub fn Market.is_owed(self, id: ClientId) -> Bool {
+  @awaits_reckoning(id) or @clients.at(id).own_part is not none
+}
 
 // The client's own connection works it out, and passes the result to `tell`.
 pub fn Market.take_own_part(edit self, id: ClientId) -> OwnPart? {

@@ -40,7 +40,7 @@ fn quit(id: ClientId) {
 pub fn handle_connection(edit connection: listener.Connection) {
   guest = Guest { id: shared_state.change(Shared, (state, _) => state.connect()) }
   connection.send("{words.welcome}\n")
-  var typing = Typing {}
+  var typing = Typing {}, held: Command? = none
   loop {
     (outbox, awaits_reckoning, own_part) = shared_state.change(Shared, (state, _) => {
       (state.take_outbox(guest.id), state.awaits_reckoning(guest.id), state.take_own_part(guest.id))
@@ -68,13 +68,20 @@ pub fn handle_connection(edit connection: listener.Connection) {
     }
 
     // People make typing mistakes, so a bad line doesn't end the connection.
-    request = next_command(edit connection, edit typing, guest.id) catch Refusal(refusal) {
+    request = {
+      held.take() else next_command(edit connection, edit typing, guest.id)
+    } catch Refusal(refusal) {
       refuse(guest.id, refusal)
       continue
     }
 
-    // A line that was typed ahead on an old connection mustn't take the seat back.
-    if shared_state.read(Shared, state => state.has_moved(guest.id)) { continue }
+    // A line that was typed ahead on an old connection mustn't take the seat back, and one that
+    // arrived just as a game ended has to follow its reckoning.
+    if shared_state.read(Shared, state => state.has_moved(guest.id) or state.is_owed(guest.id)) {
+      held = request
+      continue
+    }
+
     match request {
       none => {}
       some(:quit) => {
@@ -137,9 +144,7 @@ fn next_command(
   line = connection.read_line_or(
     max_line_size,
     market.output_added_for(id),
-    () => shared_state.read(Shared, state => {
-      state.has_output(id) or state.awaits_reckoning(id) or state.has_own_part(id)
-    }),
+    () => shared_state.read(Shared, state => state.has_output(id) or state.is_owed(id)),
   ) catch :too_long {
     // It's dropped in pieces, since `skip_line` would hold back the news until the line ended.
     connection.skip(max_line_size)
