@@ -1,6 +1,6 @@
 // Runs the built server on what a simulation can't show: many of the longest games over real
-// sockets, all ending at once, a visitor during a slow reckoning, players who stop reading, and
-// house merchants who take time to think.
+// sockets, all ending at once, a visitor during a slow reckoning, players who stop reading,
+// house merchants who take time to think, and many players who give up at once.
 import exec
 import net
 import settings
@@ -35,7 +35,7 @@ fn seat(port: net.Port, name: Str, table_name: Str) -> Player {
 
 // Every turn has a weighing and a claim that rule out no deal, so the reckoning has to try each
 // deal against every event.
-fn play_longest_game(port: net.Port, table_name: Str, seat_count: Size) -> List<Player> {
+fn play_rounds(port: net.Port, table_name: Str, seat_count: Size, rounds: Int) -> List<Player> {
   var players = List<Player>()
   for index in 0..seat_count { players.push(seat(port, "p{index}", table_name)) }
   players[0].say("start")
@@ -43,7 +43,7 @@ fn play_longest_game(port: net.Port, table_name: Str, seat_count: Size) -> List<
   names = players[0].hear(".").split_text(", ").map(name => Text(name))
   _ = players[0].hear("New order: ")
   pounds = players[0].hear(" lb")
-  for _ in 0..round_count {
+  for _ in 0..rounds {
     for name in names {
       edit player = players.first_where(each => each.name == name) else panic("{name} isn't seated")
       _ = player.hear("your turn")
@@ -53,6 +53,10 @@ fn play_longest_game(port: net.Port, table_name: Str, seat_count: Size) -> List<
   }
 
   players
+}
+
+fn play_longest_game(port: net.Port, table_name: Str, seat_count: Size) -> List<Player> {
+  play_rounds(port, table_name, seat_count, round_count)
 }
 
 fn hear_reckoning(edit players: [Player]) {
@@ -194,13 +198,38 @@ fn outlast_the_masters(port: net.Port) {
   for idler in idlers { idler.say("start") }
   _ = tasks.all(
     () => tasks.each(edit idlers, (_, idler) => { _ = idler.idle(forever) }),
-    () => watch_the_clock(port),
+    () => watch_the_clock(port, "quiet"),
   )
 }
 
-fn watch_the_clock(port: net.Port) {
+// At eight tables, four of five merchants give up in the last round, so that their parts are all
+// worked out together. Two people at another table look and make no move.
+fn outlast_the_leavers(port: net.Port) {
+  rounds = round_count - 1
+  var tables = tasks.map_index(8, index => play_rounds(port, "weary{index}", 5, rounds))
+  _ = tasks.all(
+    () => tasks.each(edit tables, (_, players) => give_up(edit players[1..], rounds)),
+    () => watch_the_clock(port, "calm"),
+  )
+}
+
+fn give_up(edit players: [Player], claim_count: Int) {
+  for player in players { player.say("leave") }
+  for edit player in players {
+    _ = player.hear("== The reckoning ==")
+    player.say("look")
+    text = player.hear("You aren't at a table")
+    if text.count(" coins") != 1
+        or not text.contains("{player.name} has {-2 * claim_count} coins, but left.")
+        or text.count("Certain to fail from the start.") != claim_count {
+      panic("a wrong part: {text}")
+    }
+  }
+}
+
+fn watch_the_clock(port: net.Port, table_name: Str) {
   not_begun = Clock.monotonic()
-  var (looker, _rival) = start_pair(port, "quiet")
+  var (looker, _rival) = start_pair(port, table_name)
   begun = Clock.monotonic()
   var heard = ""
   while not heard.contains("time is up") {
@@ -247,5 +276,6 @@ fn main() {
   with_server(2, port => {
     outlast_a_staller(port)
     outlast_the_masters(port)
+    outlast_the_leavers(port)
   })
 }
