@@ -62,6 +62,14 @@ seen, and says when each claim became certain:
       Round 3: anise + saffron as 10 lb was exact.
         Certain since round 3, from ann's revealed palm: anise = 1
 
+If you `leave` during a game, or the clock puts you out while you're connected, you're sent your own
+part of the reckoning: the weights, your coins, your claims with their judgments, and any palm of
+yours that's still hidden. You can't win, and you're free to join another table. `quit` gets no part.
+
+Your part comes at once if your going ends the game, or leaves only house merchants. If other people
+play on, the weights are still a secret, so it waits until their game is over or abandoned. You miss
+it if you take another seat or disconnect first, or are dropped for 30 minutes of silence.
+
 ## House merchants
 At a waiting table, anyone seated may `invite` a merchant whom the server plays, or `dismiss` one by
 its name, such as `master1`. It takes a seat, plays by the same rules and clock, and knows only what
@@ -78,6 +86,7 @@ Either kind's offer is the one that's exact in the most sets, and a tie goes to 
 
 House merchants stay for the next game, but a person who joins a full table replaces the one who was
 invited last. When a table's last person loses their seat, it's freed, and its game is abandoned.
+The only reckoning is then the parts of those who gave up.
 
 They think on all but one of the machine's cores, and wait in line when those are busy. So on an
 overloaded server they lose turns, and may be put out, while people's replies and clocks carry on.

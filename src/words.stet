@@ -25,6 +25,9 @@ pub const help = """
   The richest merchant wins when the orders run out, or after {max_rounds} rounds.
   If you're cut off, you keep your seat, and your turns run on the clock. To come
   back, reconnect and rejoin with the key that you're told when the game begins.
+  If you leave a game or are put out, you're shown the weights and how sound your
+  claims were. If other people play on, that waits until their game is over, and
+  you miss it if you take another seat first.
   Before a game, you can invite house merchants, whom the server plays. They know
   only what a person in their seat would. An apprentice weighs single sacks by
   chance, and only claims when it's certain. A master picks weighings that tell it
