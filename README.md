@@ -102,7 +102,7 @@ overloaded server they lose turns, and may be put out, while people's replies an
 - An order is paid only for sacks of exactly its weight, and only once. A wrong claim costs 2 coins.
   The winners are the richest of those who stayed.
 - The turn goes to the next merchant who hasn't left. The game ends when the orders or the rounds
-  run out, or one merchant is left, and never sooner.
+  run out, or one merchant is left, and never sooner unless it's abandoned.
 - These start from a move that has reached the game. Reading it and passing it on are only tested.
   So are the limits of three open orders and 12 rounds, and that `start` can't replace a game.
 
@@ -156,6 +156,15 @@ overloaded server they lose turns, and may be put out, while people's replies an
 - This stops at the judgments. Putting them into words and sending them to the table are only
   tested.
 
+**Giving up** (src/market.stet, src/reckoning.stet)
+- A part of the reckoning is only made from a game that's over or abandoned. A game is only
+  abandoned when no person has a seat at it, and its table is freed in the same step.
+- A part is made from that table's own game, with its real weights and history, for the seat that
+  was noted for that client. It judges that seat's claims as the whole reckoning does.
+- Noting the right seat, the wording, that each part is sent once and before the next reply, and
+  what those who stay are told, are only tested. That it holds nobody up is measured by
+  test/run.stet.
+
 ## What's only tested
 - That a game is drawn by chance. All 60,480 deals come up about equally often, and so do the first
   orders and the orders of play. No sack's weight goes with an opening order or with who sits where.
@@ -172,4 +181,5 @@ overloaded server they lose turns, and may be put out, while people's replies an
 ## What's checked as it runs
 - A game begins with two to five merchants, and with no order listed twice.
 - A house merchant has no key and no connection.
-- A reckoning, which shows the weights, is only written for a game that's over.
+- A reckoning or a part of one, which shows the weights, is only written for a game that's over or
+  abandoned.

@@ -464,7 +464,13 @@ pub fn Game.depart(edit self, seat: Seat) {
 }
 
 // Ends a game that nobody will play on, so that its weights can be shown.
-pub fn Game.abandon(edit self) { @phase = :over }
+pub fn Game.abandon(edit self) {
+  claim @is_end_of(old self)
+
+  @phase = :over
+}
+
+pub spec fn Game.is_end_of(self, played: Game) -> Bool { self == Game { ..played, phase: :over } }
 
 fn Game.end_turn(edit self) {
   claim every seat: Seat { @earned(seat) == (old self).earned(seat) }

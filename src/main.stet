@@ -32,6 +32,10 @@ claim never uses market.Market.play_for_house except [steward.play]
 claim never uses game.Game.depart except [market.Market.vacate, market.Market.ring]
 claim never uses game.Game.time_out except [market.Market.ring]
 
+// The weights only leave by a reckoning, and a game is only cut short as its table is freed.
+claim never uses game.Game.final_weights except [reckoning.report, reckoning.own_part]
+claim never uses game.Game.abandon except [market.Market.wind_up]
+
 // A key is only put into words for its own merchant.
 claim never uses seat_key.SeatKey.instructions except [market.Market.send_key]
 

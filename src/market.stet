@@ -32,7 +32,8 @@ pub data Outbox { text: Text = "", has_overflowed: Bool = false, has_moved: Bool
 data OldSeat { table_name: Name, seat: Seat }
 
 // All that's needed to work out a merchant's own part of the reckoning.
-pub data OwnPart { game: Game, seat: Seat }
+pub type OwnPart { pub readonly game: Game, pub readonly seat: Seat }
+  claim @game.phase == :over
 
 data Client {
   table_name: Name? = none,
@@ -257,12 +258,43 @@ fn Market.unseat(edit self, edit tx: Tx, table_name: Name, name: Str) {
 // Once a table's game is over or abandoned, those who gave up can have their parts. Any sooner,
 // they could pass the weights to someone who's still playing. A table with no people is freed.
 fn Market.wind_up(edit self, edit tx: Tx, table_name: Name) {
+  // Nobody is given the weights while anyone can still play for them.
+  claim if @rooms.get(table_name)?.game is some(going) and going.phase != :over {
+    every id: ClientId { @clients.get(id) == (old @clients).get(id) }
+  }
+
+  // A game is only abandoned if no person has a seat at it, and then its table is freed.
+  claim before Game.abandon(_) {
+    (old @rooms).get(table_name) is some(was)
+      and every member in was.members { member.kind is not none }
+  }
+
+  claim if Game.abandon called { not @rooms.has(table_name) }
+
+  // A part is for the seat that its client gave up, and of that table's game.
+  claim every id: ClientId {
+    if @clients.get(id)?.own_part is some(given) and (old @clients).get(id)?.own_part != given {
+      (old @clients).get(id)?.old_seat == OldSeat { table_name, seat: given.seat }
+        and (old @rooms).get(table_name)?.game is some(played)
+        and given.game.is_end_of(played)
+    }
+  }
+
   edit room = @rooms.at_to_edit(table_name)
   is_deserted = room.is_deserted()
   if edit room.game is some(game) {
     if is_deserted { game.abandon() }
     if game.phase != :over { return }
     for id in replace(edit room.leavers, []) {
+      invariant every each: ClientId {
+        @clients.get(each) == (old @clients).get(each)
+          or ((old @clients).get(each)?.old_seat is some(held)
+            and held.table_name == table_name
+            and @clients.get(each) is some(served)
+            and served.old_seat is none
+            and served.own_part == OwnPart { game, seat: held.seat })
+      }
+
       edit client = @clients.get_to_edit(id) else continue
       if client.old_seat is some(was) and was.table_name == table_name {
         client.own_part = OwnPart { game, seat: was.seat }

@@ -18,6 +18,10 @@ pub fn report(game: Game) -> Text {
 
 // What a merchant who gave up is shown. It's slow too.
 pub fn own_part(game: Game, seat: Seat) -> Text {
+  // It's worked out as a whole reckoning is, for this merchant and no other.
+  claim account_of(seat: seat) called
+  claim before account_of(judged, whose) { judged == game and whose == seat }
+
   (heading(game) + account_of(game, seat)).join("\n")
 }
 
