@@ -43,6 +43,16 @@ fn Twins.act(self, player: Str, line: Str, other_line: Str) {
   expect hear("a{@watcher}") == hear("b{@watcher}")
 }
 
+// Someone who leaves could tell the watcher, so they mustn't learn the secrets either.
+fn Twins.leave(self, player: Str) {
+  for world in @worlds {
+    _ = hear("{world.name}{player}")
+    expect say("{world.name}{player}", "leave") == "You leave table {world.name}.\n"
+  }
+
+  expect hear("a{@watcher}") == hear("b{@watcher}")
+}
+
 // The watcher says all that they can without making a move, and so does someone without a seat.
 fn Twins.pry(self, may_weigh: Bool, may_claim: Bool) {
   var lines: List<Text> = [
@@ -139,7 +149,7 @@ test "nothing that a merchant is sent depends on the weights or a hidden palm" (
       if turn > last_turn { break }
       match Sim.below(10) {
         0 if not is_watcher and present.size > 2 => {
-          twins.act(player, "leave", "leave")
+          twins.leave(player)
           present.retain(name => name != player)
         }
         1..=5 => twins.claim_order(player)
