@@ -64,7 +64,8 @@ seen, and says when each claim became certain:
 
 If you `leave` during a game, or the clock puts you out while you're connected, you're sent your own
 part of the reckoning: the weights, your coins, your claims with their judgments, and any palm of
-yours that's still hidden. You can't win, and you're free to join another table. `quit` gets no part.
+yours that's still hidden. You can't win, and you're free to join another table. `quit` gets no
+part.
 
 Your part comes at once if your going ends the game, or leaves only house merchants. If other people
 play on, the weights are still a secret, so it waits until their game is over or abandoned. You miss
