@@ -93,7 +93,12 @@ They think on all but one of the machine's cores, and wait in line when those ar
 overloaded server they lose turns, and may be put out, while people's replies and clocks carry on.
 
 ## What's proved
-`stet prove --list-claims` lists the claims. They cover calls that return, and say nothing of timing.
+`stet prove --list-claims` lists the claims. These gaps apply to all that follows:
+- The proofs say nothing about how long a step takes, or about one that crashes.
+- They stop where a message is addressed to a player. That it reaches that player's connection, and
+  nobody else's, is only tested. This includes keys, hidden palms and the weights.
+- Most cover one step, such as a move or a check of the clock. That no other command replaces or
+  drops a game, stops its clock or takes away a seat is only tested.
 
 **The balance and the moves** (src/balance.stet, src/game.stet)
 - The balance tips by the true totals, including the palm, and a customer's verdict is always true.
@@ -105,7 +110,7 @@ overloaded server they lose turns, and may be put out, while people's replies an
 - The turn goes to the next merchant who hasn't left. The game ends when the orders or the rounds
   run out, or one merchant is left, and never sooner unless it's abandoned.
 - These start from a move that has reached the game. Reading it and passing it on are only tested.
-  So are the limits of three open orders and 12 rounds, and that `start` can't replace a game.
+  So are the limits of three open orders and 12 rounds.
 
 **The clock** (src/hourglass.stet, src/market.stet, src/game.stet)
 - When a table's clock is checked, its turn runs out if the deadline has come, and never otherwise.
@@ -116,24 +121,25 @@ overloaded server they lose turns, and may be put out, while people's replies an
   the warning, and that a second lost turn does put the merchant out.
 
 **Coming back** (src/seat_key.stet, src/market.stet)
-- Recording a lost connection takes nobody out of a game. Telling it from `quit` is only tested.
-- `rejoin` hands over one seat, whose key is the one that was given, and only while its game is
-  under way. Handing it over doesn't touch the game or its clock.
-- A key is only put into words in one place, which sends it to that merchant's connection.
-- That a key which is still good is always accepted, and that one ends when its merchant is out, are
-  only tested. So are drawing the keys, closing the old connection, and that `look` and `clues` show
-  a merchant who comes back what they would have shown had they stayed.
+- Being cut off doesn't count as leaving the game. That your seat is kept for you is only tested,
+  and so is telling a lost connection from `quit`.
+- `rejoin` only gives you the seat whose key you gave, and only while its game is under way.
+- Your key is only ever written in a message that's addressed to you.
+- That a good key always works, leaves the game and its clock as they were, and stops working when
+  you're out, is only tested. So are drawing the keys, closing the old connection, and that `look`
+  and `clues` show you what they would have if you'd stayed.
 
 **Secrets** (src/secrecy.stet, src/market.stet)
+- The news, `look` and `clues` are worded only from a merchant's *view*, which is what their seat
+  may know of the game.
 - A merchant's view has no rival's palm until a round later, and has the true one from then on.
 - Until the reckoning, a merchant's view is the same whatever the weights and their rivals' hidden
   palms are, so long as the tips and verdicts are the same. So is the game's reason for refusing a
-  move. The news, `look` and `clues` are worded from that view alone.
-- A client is given the view of the seat that has their name, and can only move or leave for that
-  seat. The compiler refuses any other use of a view, except for a house merchant's own turn and in
-  the reckoning.
-- This limits what a merchant may be told. That all their news reaches them is only tested. So are
-  the refusals that come from seating, and that names at a table differ.
+  move.
+- You get the view of the seat that has your name, and can only move or leave for that seat. The
+  only other views that are made are for a house merchant's own turn, and for the reckoning.
+- That you're told all of your news is only tested. So are the refusals that come from seating, and
+  that names at a table differ.
 
 **House merchants** (src/house.stet, src/steward.stet, src/market.stet)
 - A house merchant's move is worked out from its kind, its own seat's view and one number, and from
@@ -158,13 +164,14 @@ overloaded server they lose turns, and may be put out, while people's replies an
   tested.
 
 **Giving up** (src/market.stet, src/reckoning.stet)
-- A part of the reckoning is only made from a game that's over or abandoned. A game is only
+- Your part of the reckoning is only made from a game that's over or abandoned. A game is only
   abandoned when no person has a seat at it, and its table is freed in the same step.
-- A part is made from that table's own game, with its real weights and history, for the seat that
-  was noted for that client. It judges that seat's claims as the whole reckoning does.
-- Noting the right seat, the wording, that each part is sent once and before the next reply, and
-  what those who stay are told, are only tested. That it holds nobody up is measured by
-  test/run.stet.
+- A part judges a merchant's claims just as the whole reckoning does.
+- The game that's set aside for your part is the table's own, with its real weights and history.
+  That the part you're sent is about that game, and about your own seat, is only tested.
+- The wording, that a part is sent once and before your next reply, and what those who stay are
+  told, are only tested too. test/run.stet measures that parts don't hold up `look` or the clock at
+  another table. Parts do wait for each other, as REVIEWS.md describes.
 
 ## What's only tested
 - That a game is drawn by chance. All 60,480 deals come up about equally often, and so do the first
