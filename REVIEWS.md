@@ -62,3 +62,62 @@ README.md or NOTES.md names each of these gaps. Each could hurt a player.
 A scratch copy with five slips still passed `stet prove`, with all 149 claims: a lost connection
 loses its seat, every message goes to the first client, every part is about the first seat, `rejoin`
 stops the clock, and `look` drops the game. README.md now says that those are only tested.
+
+## 2027-01-07, a second review, at 21e68f2
+All of this was seen on the built server, with 4 cores. The code is as it was for the review above,
+so its two bugs are still open.
+
+### Bugs, worst first
+1. **Working out other tables' parts costs a house merchant its turn, and holds up whole
+   reckonings.** This goes beyond bug 2 above, where only leavers were seen to wait.
+   - Input: the server has `--turn-seconds 2`, and each client connects from a loopback address of
+     its own, as people on different machines would. At each of 40 tables, five people play 11
+     rounds. On every turn, each says `weigh a c g vs 1` and claims an open order with anise alone.
+     Then four at each table say `leave`. A tenth of a second later, u starts a game against one
+     master at another table. At a third, y says `quit` in a game of two, and x says `look`.
+   - Right answer: the master moves in time, and x gets the reckoning at once. With no leavers,
+     those take under 0.1 s. The ticket and rule 20 say that working out my part holds up nobody
+     else's replies or clock.
+   - What it did to the master: u was told "master1's time is up." in 6 runs of 6, though no other
+     house merchant was on the server. With the default clock, its first turn took 1.7 s behind 32
+     parts, 0.6 to 8.4 s behind 160, and 52 s behind 1,000. With every client at one address, as in
+     test/run.stet, no turn took over 0.4 s.
+   - What it did to x: the reckoning, which the reply to `look` has to follow, usually took 4 to 7
+     s. That happens at one address too, where it took 0.9 s behind 32 parts and 42 s behind 1,000.
+   - It takes many leavers at once, and these games' parts are about the slowest that there are.
+
+2. **A mistyped line is answered before a part that's due.** This is minor, and nothing is lost.
+   - Input: ann, bob and cy start a game, and cy says `leave`. Then bob says `leave`, which ends the
+     game, and straight after that cy sends `dance`.
+   - Right answer: cy's part, and then the refusal. NOTES.md says that the part comes "before the
+     reply to any later line". With `look` in place of `dance`, it did in 200 runs of 200.
+   - What it did: "! That isn't a command. Try: help" came first, in 195 runs of 200. The refusal of
+     `weigh a` does the same. A refusal also came between "bob is out of the game." and ann's whole
+     reckoning, and between the clock's "You leave table bazaar." and the part that follows it.
+
+### For the owner to decide
+README.md or NOTES.md names each of these gaps. Each could hurt a player.
+- **Someone who's cut off from a full server can't get back to their seat.** With 256 file
+  descriptors, it's full at 96 connections. ann was cut off, and a visitor took her connection's
+  place. Each `rejoin` got "The market is full. Try again later.", until the clock put her out and
+  bob won. Should room be kept for those who have a seat?
+- **Someone who comes back isn't told that they've lost a turn, or how long they have.** With
+  `--turn-seconds 3`, ann missed one turn and rejoined late in the next. She was told "your turn" as
+  usual, and was put out for good half a second later.
+
+### What else was tried, and found right
+- 975 drawn games at 20 tables, each played again and again with a clock of 1 s. They had 859 lost
+  connections, 2,840 rejoins and 2,400 lost turns, with invitations and dismissals between games. An
+  independent model agreed with every tip, verdict, purse and winner, with 13,178 judgments, and
+  with what each rejoiner was shown. All 314 parts matched the whole reckoning, and no key outlived
+  its game.
+- In those games, all 17,978 of the house's weighings, and each of its claims and passes, followed
+  the rules in NOTES.md. No house merchant lost a turn.
+- 150 tables of four masters, on four cores, two and one. They delayed a reckoning and a part by no
+  more than 0.04 s.
+- 100,000 invitations and dismissals in one burst, and 75,000 wrong keys with 2,000 games under way.
+  Nobody was dropped, and the clock was on time. Memory stayed at 8 MB over 20,000 abandoned games.
+- 30 restarts, each with a new deal and a refusal of the old key. SIGINT while a leaver was waiting
+  for their part, which gave away no weights.
+- First lines that resemble HTTP or TLS, odd ways to write a number, and bad or IPv6 options. No run
+  logged a panic.
