@@ -1,59 +1,12 @@
 // Runs the built server on what a simulation can't show: many of the longest games over real
 // sockets, all ending at once, a visitor during a slow reckoning, players who stop reading,
 // house merchants who take time to think, and many players who give up at once.
-import exec
 import net
-import settings
 import tasks
+import ./player { Player, give_up, play_rounds, seat, with_server }
 
 const table_count = 4
 const round_count = 12
-
-type Player { name: Text, socket: net.Conn, unread: Text = "" }
-
-fn Player.say(self, line: Str) { @socket.add("{line}\n".bytes) }
-
-// Returns all that arrives before the marker.
-fn Player.hear(edit self, marker: Str) -> Text {
-  while not @unread.contains(marker) {
-    bytes = @socket.next() else panic("{@name} was disconnected before `{marker}`")
-    @unread.add(bytes.utf8_lossy())
-  }
-
-  text = replace(edit @unread, "")
-  (before, after) = text.cut_text(marker)
-  @unread = after else panic("the marker has arrived")
-  before
-}
-
-fn seat(port: net.Port, name: Str, table_name: Str) -> Player {
-  var player = Player { name, socket: net.connect("127.0.0.1", port) }
-  player.say("join {name} {table_name}")
-  _ = player.hear("{name} joins table")
-  player
-}
-
-// Every turn has a weighing and a claim that rule out no deal, so the reckoning has to try each
-// deal against every event.
-fn play_rounds(port: net.Port, table_name: Str, seat_count: Size, rounds: Int) -> List<Player> {
-  var players = List<Player>()
-  for index in 0..seat_count { players.push(seat(port, "p{index}", table_name)) }
-  players[0].say("start")
-  _ = players[0].hear("Order of play: ")
-  names = players[0].hear(".").split_text(", ").map(name => Text(name))
-  _ = players[0].hear("New order: ")
-  pounds = players[0].hear(" lb")
-  for _ in 0..rounds {
-    for name in names {
-      edit player = players.first_where(each => each.name == name) else panic("{name} isn't seated")
-      _ = player.hear("your turn")
-      player.say("weigh anise cumin ginger mace pepper saffron vs 5\nclaim {pounds} mace")
-      _ = player.hear("Wrong!")
-    }
-  }
-
-  players
-}
 
 fn play_longest_game(port: net.Port, table_name: Str, seat_count: Size) -> List<Player> {
   play_rounds(port, table_name, seat_count, round_count)
@@ -105,20 +58,12 @@ fn start_pair(port: net.Port, table_name: Str) -> (Player, Player) {
   if ann.hear("The sacks").contains("Order of play: {ann.name}") { (ann, bob) } else { (bob, ann) }
 }
 
-fn Player.hear_key(edit self) -> Text {
-  _ = @hear("say: rejoin ")
-  @hear("\n")
-}
-
 fn rejoin(port: net.Port, name: Str, key: Str) -> Player {
   var player = Player { name, socket: net.connect("127.0.0.1", port) }
   player.say("rejoin {key}")
   _ = player.hear("{name} is back.")
   player
 }
-
-// Asks for more than the buffers hold, so that the server's task for this player is stuck sending.
-fn Player.stop_reading(self) { @say("help\n".repeat(12_000)) }
 
 // The sleeper's outbox overflows with news of a rival whose seat keeps moving.
 fn drop_a_merchant(port: net.Port) {
@@ -139,31 +84,6 @@ fn outlast_a_staller(port: net.Port) {
   _ = rival.hear("{staller.name}'s time is up.")
   elapsed = Clock.monotonic() - began
   if not (2s <= elapsed < 10s) { panic("a turn of 2 seconds took {elapsed}") }
-}
-
-fn Player.invite(edit self, kind: Str, count: Int) {
-  for number in 1..=count {
-    @say("invite {kind}")
-    _ = @hear("{kind}{number} joins table")
-  }
-}
-
-// Plays without learning anything, and returns all that was heard before the last line of the
-// reckoning. Each wait for a house merchant's turn has to be shorter than `patience`.
-fn Player.idle(edit self, patience: Duration) -> Text {
-  var heard = "", since = Clock.monotonic()
-  loop {
-    line = @hear("\n")
-    if line.starts_with("To play again") { return heard }
-    heard.add("{line}\n")
-    if line.starts_with("-- Round") or line.starts_with("== The reckoning") {
-      waited = Clock.monotonic() - since
-      if waited >= patience { panic("{@name} waited {waited} for: {line}") }
-      since = Clock.monotonic()
-    }
-
-    if line.contains("your turn") { @say("weigh a c g vs 1\npass") }
-  }
 }
 
 // A pass makes no news if it ends the game, so nothing else would wake the player's connection.
@@ -213,20 +133,6 @@ fn outlast_the_leavers(port: net.Port) {
   )
 }
 
-fn give_up(edit players: [Player], claim_count: Int) {
-  for player in players { player.say("leave") }
-  for edit player in players {
-    _ = player.hear("== The reckoning ==")
-    player.say("look")
-    text = player.hear("You aren't at a table")
-    if text.count(" coins") != 1
-        or not text.contains("{player.name} has {-2 * claim_count} coins, but left.")
-        or text.count("Certain to fail from the start.") != claim_count {
-      panic("a wrong part: {text}")
-    }
-  }
-}
-
 fn watch_the_clock(port: net.Port, table_name: Str) {
   not_begun = Clock.monotonic()
   var (looker, _rival) = start_pair(port, table_name)
@@ -245,18 +151,6 @@ fn watch_the_clock(port: net.Port, table_name: Str) {
   if ended - not_begun < 2s or ended - begun > 2250ms {
     panic("a turn of 2 seconds took {ended - begun}")
   }
-}
-
-fn with_server<E>(turn_seconds: Int, play: fn(net.Port) fails E) {
-  program = Env.get("PROGRAM") else panic("PROGRAM isn't set")
-  port = settings.port("PORT") else panic("PORT isn't set")
-  command =
-    exec.any_program(program, ["--listen", "127.0.0.1:{port}", "--turn-seconds", "{turn_seconds}"])
-  :started(server) = exec.start(command, exec.Start { output: :pipe, error: :inherit })
-    else panic("the server didn't start")
-  if Exec.stream(server, :output)?.next() is none { panic("the server didn't start") }
-  play(port)
-  if exec.stop(server, :term, 10s) is not :exited(0) { panic("the server didn't stop cleanly") }
 }
 
 fn main() {
