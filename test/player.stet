@@ -2,6 +2,7 @@
 import exec
 import net
 import settings
+import sockets { Sockets }
 
 pub data Player { name: Text, socket: net.Conn, unread: Text = "" }
 
@@ -28,8 +29,23 @@ pub fn Player.hear_key(edit self) -> Text {
 // Asks for more than the buffers hold, so that the server's task for this player is stuck sending.
 pub fn Player.stop_reading(self) { @say("help\n".repeat(12_000)) }
 
-pub fn seat(port: net.Port, name: Str, table_name: Str) -> Player {
-  var player = Player { name, socket: net.connect("127.0.0.1", port) }
+// The server's helper threads are shared out by address, so this affects who waits for whom.
+pub type Address = same | separate
+
+fn connect(port: net.Port, address: Address) -> net.Conn {
+  if address == :same { return net.connect("127.0.0.1", port) }
+  own = List.filled_by(3, _ => "{1 + Random.below(254)}").join(".")
+  :ok(socket) = Sockets.open(:ipv4) else panic("there's no socket")
+  if Sockets.bind(socket, net.any_host("127.{own}"), 0) is not :done
+      or Sockets.connect(socket, "127.0.0.1", port) is not :connected {
+    panic("couldn't connect from 127.{own}")
+  }
+
+  socket
+}
+
+pub fn seat(port: net.Port, name: Str, table_name: Str, address: Address = :same) -> Player {
+  var player = Player { name, socket: connect(port, address) }
   player.say("join {name} {table_name}")
   _ = player.hear("{name} joins table")
   player
@@ -37,9 +53,9 @@ pub fn seat(port: net.Port, name: Str, table_name: Str) -> Player {
 
 // Every turn has a weighing and a claim that rule out no deal, so the reckoning has to try each
 // deal against every event.
-pub fn play_rounds(port: net.Port, table_name: Str, seat_count: Size, rounds: Int) -> List<Player> {
+pub fn play_rounds(port: net.Port, table_name: Str, seat_count: Size, rounds: Int, address: Address = :same, weighing: Str = "weigh anise cumin ginger mace pepper saffron vs 5") -> List<Player> {
   var players = List<Player>()
-  for index in 0..seat_count { players.push(seat(port, "p{index}", table_name)) }
+  for index in 0..seat_count { players.push(seat(port, "p{index}", table_name, address)) }
   players[0].say("start")
   _ = players[0].hear("Order of play: ")
   names = players[0].hear(".").split_text(", ").map(name => Text(name))
@@ -49,7 +65,7 @@ pub fn play_rounds(port: net.Port, table_name: Str, seat_count: Size, rounds: In
     for name in names {
       edit player = players.first_where(each => each.name == name) else panic("{name} isn't seated")
       _ = player.hear("your turn")
-      player.say("weigh anise cumin ginger mace pepper saffron vs 5\nclaim {pounds} mace")
+      player.say("{weighing}\nclaim {pounds} mace")
       _ = player.hear("Wrong!")
     }
   }

@@ -3,6 +3,7 @@
 // house merchants who take time to think, and many players who give up at once.
 import net
 import tasks
+import ./crowd
 import ./player { Player, give_up, play_rounds, seat, with_server }
 
 const table_count = 4
@@ -171,5 +172,6 @@ fn main() {
     outlast_a_staller(port)
     outlast_the_masters(port)
     outlast_the_leavers(port)
+    crowd.outlast_a_crowd(port, :separate)
   })
 }
