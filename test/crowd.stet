@@ -3,6 +3,7 @@ import net
 import tasks
 import ./player { Address, Player, give_up, play_rounds, seat }
 
+const leaver_count = 160
 const rounds = 11
 const weighing = "weigh a c g vs 1"
 
@@ -10,12 +11,14 @@ const weighing = "weigh a c g vs 1"
 type Role = give_up | play_a_master | quit | change_tables
 type Party { role: Role, players: List<Player> }
 
-// Four of five merchants leave each of 40 tables. That's 160 parts, and 40 whole reckonings for
-// those who stay.
-pub fn outlast_a_crowd(port: net.Port, address: Address) {
-  var parties = tasks.map_index(40, index => Party {
+// All but one merchant leave each of the crowd's tables. So besides 160 parts, there's a whole
+// reckoning to work out for each table.
+pub fn outlast_a_crowd(port: net.Port, address: Address, seat_count: Size) {
+  require 2 <= seat_count <= 5
+
+  var parties = tasks.map_index(leaver_count.ceil_div(seat_count - 1), index => Party {
     role: :give_up,
-    players: play_rounds(port, "crowd{index}", 5, rounds, address, weighing),
+    players: play_rounds(port, "crowd{index}", seat_count, rounds, address, weighing),
   })
 
   parties.push(Party { role: :quit, players: play_rounds(port, "pair", 2, 1, address, weighing) })
@@ -25,7 +28,10 @@ pub fn outlast_a_crowd(port: net.Port, address: Address) {
   _ = v.hear("your turn")
   parties.push(Party { role: :play_a_master, players: [u] })
   parties.push(Party { role: :change_tables, players: [v] })
-  tasks.each(edit parties, (_, party) => act(party.role, edit party.players))
+  _ = tasks.all(
+    () => tasks.each(edit parties, (_, party) => act(party.role, edit party.players)),
+    () => play_to_the_end(port, address),
+  )
 }
 
 fn act(role: Role, edit players: [Player]) {
@@ -45,6 +51,12 @@ fn act(role: Role, edit players: [Player]) {
     }
     :change_tables => change_tables(edit players[0])
   }
+}
+
+fn play_to_the_end(port: net.Port, address: Address) {
+  _ = tasks.sleep(100ms)
+  var players = play_rounds(port, "patient", 2, rounds + 1, address, weighing)
+  _ = hear_promptly(edit players[0], "share the win.")
 }
 
 // This merchant has made no claim, so their part has nothing to judge.

@@ -1,0 +1,15 @@
+// Runs test/crowd.stet for every size of table, and for both kinds of address. It takes a few
+// minutes, so the gate doesn't run it:
+//
+//     stet build && PROGRAM=tmp/main PORT=9000 stet run slow/crowds.stet
+import ../test/crowd
+import ../test/player { Address, with_server }
+
+fn main() {
+  for address in Address.all {
+    for seat_count in 2..=5 {
+      Console.print("tables of {seat_count}, from {address.name} addresses")
+      with_server(2, port => crowd.outlast_a_crowd(port, address, seat_count))
+    }
+  }
+}
