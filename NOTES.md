@@ -35,8 +35,9 @@
 18. A house merchant's thinking holds up nobody's replies or clock, at any table.
 19. What I'm shown when I give up is true. It has the real weights, and it judges each of my claims
     just as a whole reckoning would.
-20. My part of the reckoning changes nothing that those who stay are told, and working it out holds
-    up nobody else's replies or clock.
+20. My part of the reckoning changes nothing that those who stay are told.
+21. However many people give up, no house merchant, clock or whole reckoning waits for their parts.
+    Only another part that has claims to judge may, along with its own leaver's later replies.
 
 ## Other rules that a player would notice
 - A player's evidence is the rules, and what the server has told them or would on their return.

@@ -71,6 +71,11 @@ Your part comes at once if your going ends the game, or leaves only house mercha
 play on, the weights are still a secret, so it waits until their game is over or abandoned. You miss
 it if you take another seat or disconnect first, or are dropped for 30 minutes of silence.
 
+Parts that have claims to judge are worked out one at a time. So if many people give up at once,
+such a part may wait for the others, and so do its own leaver's later replies. Nothing else waits
+for a part. Whole reckonings have a line of their own, where games with fewer leavers and less
+history go first.
+
 ## House merchants
 At a waiting table, anyone seated may `invite` a merchant whom the server plays, or `dismiss` one by
 its name, such as `master1`. It takes a seat, plays by the same rules and clock, and knows only what
@@ -170,8 +175,9 @@ overloaded server they lose turns, and may be put out, while people's replies an
 - The game that's set aside for your part is the table's own, with its real weights and history.
   That the part you're sent is about that game, and about your own seat, is only tested.
 - The wording, that a part is sent once and before your next reply, and what those who stay are
-  told, are only tested too. test/run.stet measures that parts don't hold up `look` or the clock at
-  another table. Parts do wait for each other, as REVIEWS.md describes.
+  told, are only tested too. test/run.stet measures that 160 leavers don't hold up another table's
+  master, reckoning or part with no claims, and that 32 don't hold up `look` or the clock.
+  slow/crowds.stet tries more kinds of crowd.
 
 ## What's only tested
 - That a game is drawn by chance. All 60,480 deals come up about equally often, and so do the first

@@ -56,6 +56,10 @@ pub spec fn has_true_odds(judgment: Judgment, seen: [Event], deals: [Weights]) -
     )
 }
 
+pub fn has_claims(seen: [Event], seat: Seat) -> Bool {
+  seen.any(event => event is :claimed(made) and made.turn.seat == seat)
+}
+
 // Judges the claims of the merchant in `seat`, who has seen these events.
 pub fn judge_claims(seen: [Event], seat: Seat) -> List<Judgment> {
   claim every judgment in result { is_fair(judgment, seen) }
@@ -72,7 +76,7 @@ pub fn judge_claims(seen: [Event], seat: Seat) -> List<Judgment> {
     }
   }
 
-  if not seen.any(event => event is :claimed(made) and made.turn.seat == seat) { return [] }
+  if not has_claims(seen, seat) { return [] }
   candidates = candidates_for(seen)
   var judgments = List<Judgment>()
   for at, event in seen {

@@ -3,9 +3,11 @@
 // Serves The Spice Merchants' Balance to players who connect with a line-by-line client.
 
 import cli
+import cores
 import net
 import tasks
 import server/listener
+import ./backlog { Backlog }
 import ./game
 import ./hourglass { TurnSeconds }
 import ./reckoning
@@ -46,7 +48,7 @@ data Options is cli.Cli {
 
 fn main() {
   Options { listen: address, turn_seconds } = cli.read<Options>("spice-balance")
-  with Shared = market.new(turn_seconds) {
+  with Shared = market.new(turn_seconds), Backlog = backlog.new(cores.count()) {
     has_listened = listener.serve(
       address.host,
       address.port,

@@ -1,28 +1,42 @@
 // The end of a game: the true weights, the winner, and when each claim became certain.
+import ./backlog { Place }
 import ./balance { Spice }
 import ./certainty { Judgment }
 import ./event { Claim, Event, Seat }
 import ./game { Game }
 import ./words
 
-// This tries every deal against each merchant's evidence, so keep it out of the shared state.
+// This waits for a helper thread, and fails if it's canceled first.
 pub fn report(game: Game) -> Text {
   // No merchant is left out.
-  claim every seat: Seat { seat >= game.merchants.size or account_of(seat: seat) called }
+  claim if succeeds {
+    every seat: Seat { seat >= game.merchants.size or account_of(seat: seat) called }
+  }
 
+  // A crowd that gives up ends many games at once. So that theirs don't hold up the rest, a
+  // reckoning is ranked by how much leavers' evidence it has to go through.
+  leaver_count = game.merchants.count(merchant => not merchant.is_present)
+  place = backlog.line_up(:wholes, rank: leaver_count * game.event_count())
   var lines = heading(game)
-  for seat in 0..game.merchants.size { lines.append(account_of(game, seat)) }
+  for seat in 0..game.merchants.size { lines.append(work_out_account(game, seat, place)) }
   lines.push(winners_line(game))
   lines.join("\n")
 }
 
-// What a merchant who gave up is shown. It's slow too.
+// What a merchant who gave up is shown. It waits too.
 pub fn own_part(game: Game, seat: Seat) -> Text {
   // It's worked out as a whole reckoning is, for this merchant and no other.
-  claim account_of(seat: seat) called
+  claim if succeeds { account_of(seat: seat) called }
   claim before account_of(judged, whose) { judged == game and whose == seat }
 
-  (heading(game) + account_of(game, seat)).join("\n")
+  place = backlog.line_up(:parts)
+  (heading(game) + work_out_account(game, seat, place)).join("\n")
+}
+
+// Judging claims tries every deal against the merchant's evidence. The rest takes no time.
+fn work_out_account(game: Game, seat: Seat, place: Place) -> List<Text> {
+  if not certainty.has_claims(game.seen_from(seat), seat) { return account_of(game, seat) }
+  place.work(() => account_of(game, seat))
 }
 
 fn heading(game: Game) -> List<Text> {

@@ -1,8 +1,11 @@
 import sim
+import ./backlog { Backlog }
 import ./balance { Palm, Pans, Weights }
 import ./command
 import ./order { Order }
 import ./plain { MerchantCount }
+
+with Backlog = backlog.new(core_count: 1)
 
 const sample: Weights = [1, 2, 4, 5, 7, 9]
 

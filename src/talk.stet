@@ -1,6 +1,5 @@
 // Handles one connection: it runs each line that the player types, and sends what's in their
 // outbox.
-import cores
 import net
 import shared_state { Tx }
 import tasks
@@ -106,7 +105,7 @@ fn reckon_or_wait(edit connection: listener.Connection, id: ClientId) {
   connection.flush()
   if shared_state.change(Shared, (state, _) => state.take_finished_game(id)) is some(game) {
     // This only comes to nothing if the listener has canceled the connection.
-    report = cores.compute(() => reckoning.report(game)) else fail listener.EndReason.aborted
+    report = reckoning.report(game) catch _ { fail listener.EndReason.aborted }
     shared_state.change(Shared, (state, tx) => state.tell_reckoning(edit tx, id, report))
   } else {
     _ = connection.wait_for(market.output_added_for(id), forever, () => has_output(id))
@@ -116,8 +115,7 @@ fn reckon_or_wait(edit connection: listener.Connection, id: ClientId) {
 // The client has no seat meanwhile, so no news can pile up for them, and no table waits for them.
 fn tell_own_part(edit connection: listener.Connection, id: ClientId, due: OwnPart) {
   connection.flush()
-  text =
-    cores.compute(() => reckoning.own_part(due.game, due.seat)) else fail listener.EndReason.aborted
+  text = reckoning.own_part(due.game, due.seat) catch _ { fail listener.EndReason.aborted }
   shared_state.change(Shared, (state, tx) => state.tell(edit tx, id, text))
 }
 

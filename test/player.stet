@@ -53,7 +53,14 @@ pub fn seat(port: net.Port, name: Str, table_name: Str, address: Address = :same
 
 // Every turn has a weighing and a claim that rule out no deal, so the reckoning has to try each
 // deal against every event.
-pub fn play_rounds(port: net.Port, table_name: Str, seat_count: Size, rounds: Int, address: Address = :same, weighing: Str = "weigh anise cumin ginger mace pepper saffron vs 5") -> List<Player> {
+pub fn play_rounds(
+  port: net.Port,
+  table_name: Str,
+  seat_count: Size,
+  rounds: Int,
+  address: Address = :same,
+  weighing: Str = "weigh anise cumin ginger mace pepper saffron vs 5",
+) -> List<Player> {
   var players = List<Player>()
   for index in 0..seat_count { players.push(seat(port, "p{index}", table_name, address)) }
   players[0].say("start")
