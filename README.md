@@ -175,9 +175,9 @@ overloaded server they lose turns, and may be put out, while people's replies an
 - The game that's set aside for your part is the table's own, with its real weights and history.
   That the part you're sent is about that game, and about your own seat, is only tested.
 - The wording, that a part is sent once and before your next reply, and what those who stay are
-  told, are only tested too. test/run.stet measures that 160 leavers don't hold up another table's
-  master, reckoning or part with no claims, and that 32 don't hold up `look` or the clock.
-  slow/crowds.stet tries more kinds of crowd.
+  told, are only tested too. test/run.stet measures that 32 leavers don't hold up another table's
+  `look`, clock, master, reckoning or part with no claims. slow/crowds.stet measures the last three
+  behind 160.
 
 ## What's only tested
 - That a game is drawn by chance. All 60,480 deals come up about equally often, and so do the first

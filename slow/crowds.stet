@@ -1,5 +1,5 @@
-// Runs test/crowd.stet for every size of table, and for both kinds of address. It takes a few
-// minutes, so the gate doesn't run it:
+// Runs test/crowd.stet with 160 leavers, for every size of table and both kinds of address. It
+// takes over a minute, so the gate doesn't run it:
 //
 //     stet build && PROGRAM=tmp/main PORT=9000 stet run slow/crowds.stet
 import ../test/crowd
@@ -9,7 +9,7 @@ fn main() {
   for address in Address.all {
     for seat_count in 2..=5 {
       Console.print("tables of {seat_count}, from {address.name} addresses")
-      with_server(2, port => crowd.outlast_a_crowd(port, address, seat_count))
+      with_server(2, port => crowd.outlast_a_crowd(port, address, 160, seat_count))
     }
   }
 }

@@ -3,7 +3,6 @@ import net
 import tasks
 import ./player { Address, Player, give_up, play_rounds, seat }
 
-const leaver_count = 160
 const rounds = 11
 const weighing = "weigh a c g vs 1"
 
@@ -11,9 +10,9 @@ const weighing = "weigh a c g vs 1"
 type Role = give_up | play_a_master | quit | change_tables
 type Party { role: Role, players: List<Player> }
 
-// All but one merchant leave each of the crowd's tables. So besides 160 parts, there's a whole
+// All but one merchant leave each of the crowd's tables. So besides their parts, there's a whole
 // reckoning to work out for each table.
-pub fn outlast_a_crowd(port: net.Port, address: Address, seat_count: Size) {
+pub fn outlast_a_crowd(port: net.Port, address: Address, leaver_count: Size, seat_count: Size) {
   require 2 <= seat_count <= 5
 
   var parties = tasks.map_index(leaver_count.ceil_div(seat_count - 1), index => Party {

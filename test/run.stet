@@ -172,6 +172,6 @@ fn main() {
     outlast_a_staller(port)
     outlast_the_masters(port)
     outlast_the_leavers(port)
-    crowd.outlast_a_crowd(port, :separate, 5)
+    crowd.outlast_a_crowd(port, :separate, leaver_count: 32, seat_count: 5)
   })
 }
