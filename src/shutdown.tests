@@ -1,0 +1,55 @@
+// Tests that a shutdown stops the games, through the real main.
+import tasks
+import server/scenarios { send_sigterm, wait, write_bytes }
+import ./scene { glance, lopsided, say, start_game, with_server }
+
+const shutting_down = "The server is shutting down. Goodbye.\n"
+
+// Sends these bytes, and returns all that arrives until the connection is closed.
+fn last_words(player: Str, typed: Str) -> Text {
+  var reply = write_bytes(player, typed, 10s), heard = reply.bytes().utf8_lossy()
+  while not reply.is_closed() {
+    reply = write_bytes(player, "", 10s)
+    heard.add(reply.bytes().utf8_lossy())
+  }
+
+  heard
+}
+
+// Both players are partway through a line at SIGTERM, and only the sender finishes theirs. Returns
+// what each is told from then on.
+fn finish_in_shutdown(sender: Str, line: Str, rival: Str) -> (Text, Text) {
+  for player in [sender, rival] { _ = glance(player) }
+  _ = write_bytes(sender, line[..2], 1ms)
+  _ = write_bytes(rival, "lo", 1ms)
+  tasks.all(send_sigterm, () => {
+    wait(300ms)
+    (last_words(sender, "{line[2..]}\n"), last_words(rival, ""))
+  }).1
+}
+
+test "a line that's finished during a shutdown doesn't move in a game or leave it" with scenarios {
+  line = each("leave", lopsided, "quit")
+  with_server(() => {
+    [first, second] = start_game(["ann", "bob"]) else panic("two play")
+    (reply, news) = finish_in_shutdown(first, line, second)
+    expect reply == if line == "quit" { "Goodbye.\n" } else { shutting_down }
+    expect news == shutting_down
+  })
+}
+
+test "a game's last pass names no winner during a shutdown" with scenarios {
+  with_server(() => {
+    players = start_game(["ann", "bob"])
+    for turn in 0..23 { _ = say(players[turn % 2], "{lopsided}\npass") }
+    _ = say(players[1], lopsided)
+    expect finish_in_shutdown(players[1], "pass", players[0]) == (shutting_down, shutting_down)
+  })
+}
+
+test "no game starts during a shutdown" with scenarios {
+  with_server(() => {
+    for player in ["ann", "bob"] { _ = say(player, "join {player}") }
+    expect finish_in_shutdown("ann", "start", "bob") == (shutting_down, shutting_down)
+  })
+}
