@@ -41,6 +41,26 @@ claim never uses game.Game.abandon except [market.Market.wind_up]
 // A key is only put into words for its own merchant.
 claim never uses seat_key.SeatKey.instructions except [market.Market.send_key]
 
+// Once a shutdown has begun, no person, house merchant or clock changes a game. None of these
+// functions waits, so a shutdown can't begin between its test and its change.
+claim before game.Game.new(_, _, _) inside talk.obey { is_open() }
+claim before game.Game.play(_, _, _) inside talk.obey, steward.make_move { is_open() }
+claim before game.Game.time_out(_) inside timekeeper.ring { is_open() }
+
+claim before game.Game.depart(_, _) inside talk.obey, talk.quit, talk.disconnect, timekeeper.ring {
+  is_open()
+}
+
+claim before game.Game.abandon(_) inside talk.obey,
+    talk.quit,
+    talk.disconnect,
+    steward.make_move,
+    timekeeper.ring {
+  is_open()
+}
+
+spec fn is_open() -> Bool { last listener.is_draining returned false }
+
 data Options is cli.Cli {
   listen: net.Address,                                    // where players connect
   turn_seconds: TurnSeconds = hourglass.default_seconds,  // how long a turn may last

@@ -29,7 +29,10 @@ fn play(cue: Cue) {
     answered == cue and any think(given) returned chosen { given == cue and chosen == made }
   }
 
-  move = think(cue) else return
+  if think(cue) is some(move) { make_move(cue, move) }
+}
+
+fn make_move(cue: Cue, move: Move) {
   if listener.is_draining() { return }
   shared_state.change(
     Shared,

@@ -87,14 +87,7 @@ pub fn handle_connection(edit connection: listener.Connection) {
         quit(guest.id)
         return connection.send("Goodbye.\n")
       }
-      some(given) => {
-        shared_state.change(
-          Shared,
-          (state, tx) => run(edit state, edit tx, guest.id, given),
-        ) catch refusal {
-          refuse(guest.id, refusal)
-        }
-      }
+      some(given) => obey(guest.id, given)
     }
   }
 }
@@ -154,6 +147,12 @@ fn next_command(
   text = (try line).utf8_lossy()
   if replace(edit typing, Typing {}).is_too_long { fail Refusal.line_too_long }
   if text.is_blank() { none } else { command.parse(text) }
+}
+
+fn obey(id: ClientId, given: Command) {
+  shared_state.change(Shared, (state, tx) => run(edit state, edit tx, id, given)) catch refusal {
+    refuse(id, refusal)
+  }
 }
 
 fn run(edit state: Market, edit tx: Tx, id: ClientId, given: Command) {
