@@ -23,7 +23,8 @@
    of the 60,480 deals is as likely as another.
 10. My move is recorded as I made it, and what has happened is never changed or forgotten.
 11. Time that the server spends on a reckoning never gets me dropped for falling behind.
-12. A shutdown abandons the games under way. It puts nobody out, and names no winner.
+12. A shutdown abandons the games under way. Once it has begun, no person, house merchant or clock
+    changes a game, so it puts nobody out and names no winner.
 13. Nobody can hold up a turn beyond its time, and nobody's turn runs out early.
 14. Only my key takes my seat, and nobody else is ever sent it.
 15. When I come back, I can learn just the evidence that I'd have had if I'd stayed, and the
@@ -53,6 +54,9 @@
   could have filled the order.
 - A turn that runs out is a lost turn even if its merchant had weighed. The clocks stop at a
   shutdown.
+- During a shutdown, `start`, any move, or `leave` during a game is answered only by the shutdown's
+  goodbye, which ends the connection. Other lines that were under way are answered as usual, and so
+  is the end of a game that was over already.
 - Palms that are still hidden when the game ends are shown in the reckoning.
 - Leaving, quitting or being put out is final for that game. That merchant can't win, and isn't sent
   the whole reckoning. Their last palm is still revealed on time. The game ends if only one merchant

@@ -125,6 +125,12 @@ overloaded server they lose turns, and may be put out, while people's replies an
 - That each clock is set as its turn is announced, and is checked on time, is only tested. So are
   the warning, and that a second lost turn does put the merchant out.
 
+**Shutting down** (src/main.stet)
+- Nothing starts a game, moves in one, ends a turn, puts a merchant out or abandons a game unless it
+  has just found that no shutdown has begun. That goes for people, house merchants and the clock.
+- That there's no wait between that test and the change isn't proved. What people are told during a
+  shutdown is only tested.
+
 **Coming back** (src/seat_key.stet, src/market.stet)
 - Being cut off doesn't count as leaving the game. That your seat is kept for you is only tested,
   and so is telling a lost connection from `quit`.
@@ -155,9 +161,8 @@ overloaded server they lose turns, and may be put out, while people's replies an
   that's every set for an apprentice or at least half for a master. Otherwise it passes.
 - An apprentice is never fined, and neither kind passes when some offer is sure to be exact.
 - Which weighings each kind draws from is only tested, against a plain model. So are inviting,
-  dismissing, giving up a seat and freeing a table, that each move is made without prompting, and
-  that a shutdown stops them. How long they think, and that it holds nobody up, is measured by
-  test/run.stet.
+  dismissing, giving up a seat and freeing a table, and that each move is made without prompting.
+  How long they think, and that it holds nobody up, is measured by test/run.stet.
 
 **The reckoning** (src/certainty.stet, src/reckoning.stet)
 - Each merchant's claims are judged on what that merchant saw, and none goes unjudged.
@@ -190,7 +195,7 @@ overloaded server they lose turns, and may be put out, while people's replies an
 - That every order can be filled, which is tried for every choice of six weights.
 - Reading commands, seating and leaving, races between players, dropped connections and players who
   stop reading.
-- That nobody is dropped for the time a reckoning takes, and that a shutdown names no winner.
+- That nobody is dropped for the time a reckoning takes.
 
 ## What's checked as it runs
 - A game begins with two to five merchants, and with no order listed twice.

@@ -124,6 +124,10 @@ fn Market.cut_off(edit self, edit tx: Tx, id: ClientId, table_name: Name) {
 
 pub fn Market.is_seated(self, id: ClientId) -> Bool { @clients.at(id).table_name is not none }
 
+pub fn Market.has_game(self, id: ClientId) -> Bool {
+  @clients.at(id).table_name is some(table_name) and @rooms.at(table_name).game is not none
+}
+
 pub fn Market.join(edit self, edit tx: Tx, id: ClientId, name: Name, table_name: Name) {
   if @is_seated(id) { fail Refusal.already_seated }
   edit room = @rooms.get_or_insert(table_name, Room {})
@@ -211,6 +215,8 @@ fn Room.hand_over(edit self, key: Str, id: ClientId) -> Member {
 }
 
 pub fn Market.leave(edit self, edit tx: Tx, id: ClientId) {
+  claim if not (old self).has_game(id) { Game.depart never called and Game.abandon never called }
+
   table_name = @table_of(id)
   @promise_own_part(id, table_name)
   @vacate(edit tx, id, table_name)

@@ -53,3 +53,15 @@ test "no game starts during a shutdown" with scenarios {
     expect finish_in_shutdown("ann", "start", "bob") == (shutting_down, shutting_down)
   })
 }
+
+test "a line that changes no game is still answered during a shutdown" with scenarios {
+  (line, reply) = each(
+    ("leave", "You leave table bazaar.\n"),
+    ("look", "Table bazaar is waiting for someone to say start. Seated: ann, bob.\n"),
+    ("dance", "! That isn't a command. Try: help\n"),
+  )
+  with_server(() => {
+    for player in ["ann", "bob"] { _ = say(player, "join {player}") }
+    expect finish_in_shutdown("ann", line, "bob").0 == reply + shutting_down
+  })
+}

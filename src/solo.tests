@@ -145,18 +145,17 @@ test "a person who's cut off keeps the table until the clock puts them out" with
   })
 }
 
-test "no house merchant moves during a shutdown, or holds it up" with scenarios {
+test "no house merchant is given the turn during a shutdown, or holds it up" with scenarios {
   with_server(() => {
     _ = say("ann", "join ann\ninvite apprentice\nstart")
     _ = write_bytes("ann", "{lopsided}\npa", 1s)
     since = checkpoint()
     (_, heard) = tasks.all(send_sigterm, () => {
       wait(100ms)
-      write_bytes("ann", "ss\nloo", 1s).bytes().utf8_lossy() + hear("ann") + say("ann", "k")
+      write_bytes("ann", "ss\nloo", 1s).bytes().utf8_lossy()
     })
 
-    expect heard.contains("apprentice1's turn.\n") and not heard.contains("apprentice1 weighs")
-    expect heard.ends_with("apprentice1's turn.\nThe server is shutting down. Goodbye.\n")
+    expect heard == "The server is shutting down. Goodbye.\n"
     expect since.exit_codes() == [0]
   })
 }

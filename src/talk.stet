@@ -5,6 +5,7 @@ import shared_state { Tx }
 import tasks
 import server/listener
 import ./command { Command }
+import ./game { Game }
 import ./market { ClientId, Market, OwnPart, Shared }
 import ./reckoning
 import ./refusal { Refusal }
@@ -12,6 +13,7 @@ import ./words
 
 const max_line_size = 1024
 const unseated_timeout = 30m
+const shutting_down = "The server is shutting down. Goodbye.\n"
 
 pub const options: listener.Options = listener.Options {
   idle_timeout: unseated_timeout,
@@ -87,7 +89,7 @@ pub fn handle_connection(edit connection: listener.Connection) {
         quit(guest.id)
         return connection.send("Goodbye.\n")
       }
-      some(given) => obey(guest.id, given)
+      some(given) => if not obey(guest.id, given) { return connection.send(shutting_down) }
     }
   }
 }
@@ -149,13 +151,31 @@ fn next_command(
   if text.is_blank() { none } else { command.parse(text) }
 }
 
-fn obey(id: ClientId, given: Command) {
-  shared_state.change(Shared, (state, tx) => run(edit state, edit tx, id, given)) catch refusal {
+// Returns false, having done nothing, if the command would change a game during a shutdown.
+fn obey(id: ClientId, given: Command) -> Bool {
+  is_draining = listener.is_draining()
+  shared_state.change(
+    Shared,
+    (state, tx) => run(edit state, edit tx, id, given, is_draining),
+  ) catch refusal {
     refuse(id, refusal)
+    true
   }
 }
 
-fn run(edit state: Market, edit tx: Tx, id: ClientId, given: Command) {
+fn changes_game(state: Market, id: ClientId, given: Command) -> Bool {
+  match given {
+    :start | :play(_) => true
+    :leave | :quit => state.has_game(id)
+    :join(_, _) | :rejoin(_) | :invite(_) | :dismiss(_) | :look | :clues | :help => false
+  }
+}
+
+fn run(edit state: Market, edit tx: Tx, id: ClientId, given: Command, is_draining: Bool) -> Bool {
+  claim before Game.depart(_, _) { not is_draining }
+  claim before Game.abandon(_) { not is_draining }
+
+  if is_draining and changes_game(state, id, given) { return false }
   match given {
     :join(name, table_name) => state.join(edit tx, id, name, table_name)
     :rejoin(key) => state.rejoin(edit tx, id, key)
@@ -169,6 +189,8 @@ fn run(edit state: Market, edit tx: Tx, id: ClientId, given: Command) {
     :help => state.tell(edit tx, id, words.help)
     :quit => panic("the connection's loop handles quit")
   }
+
+  true
 }
 
 fn refuse(id: ClientId, refusal: Refusal) {
@@ -179,7 +201,7 @@ fn refuse(id: ClientId, refusal: Refusal) {
 pub fn send_goodbye(socket: net.Conn, reason: listener.EndReason) {
   match reason {
     :full => _ = Net.write(socket, "The market is full. Try again later.\n")
-    :draining => _ = Net.write(socket, "The server is shutting down. Goodbye.\n")
+    :draining => _ = Net.write(socket, shutting_down)
     :idle => _ = Net.write(socket, "You've been silent for too long. Goodbye.\n")
     :too_long | :stopped(_) | :closed | :aborted => {}
   }
