@@ -3,11 +3,12 @@ import tasks
 import server/scenarios { close, wait }
 import ./balance { Weights }
 import ./scene {
-  between, farewell, glance, heading_for, hear, key_in, lopsided, rehearse, say, start_with,
+  between, farewell, glance, heading_for, hear, key_in, lopsided, notice, rehearse, say, start_with,
   with_server, with_turns_of, your_turn,
 }
 
 const parting = "You leave table bazaar.\n"
+const dropped = "You've been silent for too long. Goodbye.\n"
 
 // `heard` is what ann has been told since the game began.
 data Dealt { weights: Weights, players: List<Text>, heard: Text }
@@ -230,5 +231,49 @@ test "a join that races the game's end comes after the part, or forgoes it" with
 
     joined = "ann joins table docks. Seated: ann.\n"
     expect heard == joined or parting + heard == farewell("ann", dealt.weights) + joined
+  })
+}
+
+test "a merchant whose part has to wait is told so, and one whose part doesn't isn't"
+    with scenarios {
+  with_server(() => {
+    dealt = deal_to(["bob", "cy"], each(0..3))
+    expect say("ann", "leave") == parting + notice
+    _ = hear("bob")
+    expect say("bob", "leave") == farewell("bob", dealt.weights)
+    expect parting + hear("ann") == farewell("ann", dealt.weights)
+  })
+}
+
+test "a merchant whom the clock puts out is told that their part has to wait" with scenarios {
+  with_turns_of(2, () => {
+    dealt = deal_to(["bob", "cy"], each(0..3))
+    for turn in 0..36 {
+      player = dealt.players[turn % 3]
+      if player != "ann" {
+        _ = say(player, "weigh a c g vs 1\npass")
+      } else if turn < 6 {
+        wait(2s)
+        expect glance("ann").ends_with("ann's time is up.\n{parting}{notice}") == (turn >= 3)
+      }
+    }
+
+    expect parting + hear("ann") == farewell("ann", dealt.weights)
+  })
+}
+
+test "a merchant isn't dropped while they wait for their part, and has half an hour after it"
+    with scenarios {
+  with_turns_of(3600, () => {
+    dealt = deal_to(["bob", "cy"], 0)
+    _ = say("ann", "leave")
+    wait(40m)
+    expect glance("ann") == ""
+    _ = say("bob", "leave")
+    expect parting + glance("ann") == farewell("ann", dealt.weights)
+    wait(30m - 1s)
+    expect glance("ann") == ""
+    wait(2s)
+    expect glance("ann") == dropped
   })
 }

@@ -88,4 +88,7 @@ pub fn farewell(player: Str, weights: Weights) -> Text {
   "You leave table bazaar.\n{heading_for(weights)}{player} has 0 coins, but left.\n"
 }
 
+pub const notice =
+  "Your part of the reckoning comes when this game is over, unless you take another seat first.\n"
+
 pub fn names_of(sacks: [Spice]) -> Text { sacks.map(sack => sack.name).join(" ") }
