@@ -1,10 +1,11 @@
 // Tests what a merchant who gives up is shown, through the real main.
+import sim
 import tasks
-import server/scenarios { close, wait }
+import server/scenarios { close, now, wait, write_bytes }
 import ./balance { Weights }
 import ./scene {
   between, farewell, glance, heading_for, hear, key_in, lopsided, notice, rehearse, say, start_with,
-  with_server, with_turns_of, your_turn,
+  wait_until, with_server, with_turns_of, your_turn,
 }
 
 const parting = "You leave table bazaar.\n"
@@ -274,6 +275,49 @@ test "a merchant isn't dropped while they wait for their part, and has half an h
     wait(30m - 1s)
     expect glance("ann") == ""
     wait(2s)
+    expect glance("ann") == dropped
+  })
+}
+
+// ann may type something, which may not be a whole line. Returns what she's told.
+fn fidget(edit last_input: Int) -> Text {
+  typed = sim.one_of<Text>(["", "", "look\n", "join\n", "\n", "lo", "x".repeat(2000)])
+  if not typed.is_empty() { last_input = now() }
+  write_bytes("ann", typed, 1ms).bytes().utf8_lossy()
+}
+
+test "however a merchant goes and waits, they get their part, and then 30 minutes of silence" (
+  is_put_out: Bool,
+) with scenarios {
+  with_turns_of(3600, () => {
+    dealt = deal_to(["bob", "cy"], Sim.below(6))
+    var heard = if is_put_out { "" } else { say("ann", "leave") }, last_input = now()
+    if is_put_out {
+      for player in dealt.players + dealt.players {
+        if player == "ann" { wait(1h) } else { _ = say(player, "{lopsided}\npass") }
+      }
+
+      heard = glance("ann")
+    }
+
+    expect heard.ends_with(parting + notice)
+    for _ in 0..Sim.below(4) {
+      wait(1m * Sim.below(45))
+      heard.add(fidget(edit last_input))
+    }
+
+    heard.add(glance("ann"))
+    expect not heard.contains("The reckoning") and not heard.contains(dropped)
+    ended = now()
+    _ = say("bob", sim.one_of<Text>(["leave", "quit"]))
+    expect parting + glance("ann") == farewell("ann", dealt.weights)
+
+    wait(1m * Sim.below(29))
+    _ = fidget(edit last_input)
+    silence_ends = max(ended, last_input) + 30m.ms()
+    wait_until(silence_ends - 1000)
+    expect not glance("ann").contains(dropped)
+    wait_until(silence_ends + 1000)
     expect glance("ann") == dropped
   })
 }
