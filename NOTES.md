@@ -1,12 +1,7 @@
 # Notes
 
 ## Open questions about the spec
-- What should someone who gives up be sent while the game goes on without them? Their part of the
-  reckoning has the weights, which they could pass to someone who's still playing, or use from a
-  second seat of their own. The weights can also give away a rival's hidden palm. That would break
-  rules 4 and 8, so for now their part waits until the game is over or abandoned, and they forgo it
-  if they take another seat first. Their own lines give nothing away, and could be sent at once if
-  the owner wants them without the weights.
+None.
 
 ## Rules that must always hold
 1. The balance tips by the true totals, including the palmed weight.
@@ -39,6 +34,8 @@
 20. My part of the reckoning changes nothing that those who stay are told.
 21. However many people give up, no house merchant, clock or whole reckoning waits for their parts.
     Only another part that has claims to judge may, along with its own leaver's later replies.
+22. If I give up, stay connected and take no other seat, I get my part when the game ends, before
+    any later reply.
 
 ## Other rules that a player would notice
 - A player's evidence is the rules, and what the server has told them or would on their return.
@@ -64,6 +61,7 @@
 - A person who says `leave` during a game, or whom the clock puts out while they're connected, is
   sent their own part of the reckoning: its heading, the weights and the lines about them. It comes
   once the game is over or abandoned, and before the reply to any later line.
+- Someone whose part has to wait for other people is told so, even if those people are cut off.
 - Someone who's waiting for their part has no seat. They forgo it if they take one, since it could
   pass for the new table's, or if their connection ends, as it does at a shutdown.
 - A `leave` that arrives between a game's last turn and its reckoning is answered after the whole
@@ -97,5 +95,5 @@
   `apprentice1` to `apprentice4`, or `master1` to `master4`.
 - A refused line gets a reply that begins with `!`. It doesn't cost the turn or close the connection.
 - A line may have 1,024 bytes. A longer one is refused when it ends.
-- A client is dropped if it falls 64 KB behind in reading, or is silent for 30 minutes without a
-  seat.
+- A client is dropped if it falls 64 KB behind in reading, or is silent for 30 minutes while it
+  has no seat and no part to come.

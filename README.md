@@ -68,8 +68,9 @@ yours that's still hidden. You can't win, and you're free to join another table.
 part.
 
 Your part comes at once if your going ends the game, or leaves only house merchants. If other people
-play on, the weights are still a secret, so it waits until their game is over or abandoned. You miss
-it if you take another seat or disconnect first, or are dropped for 30 minutes of silence.
+play on, the weights are still a secret, so you're told that it waits until their game is over or
+abandoned. You miss it if you take another seat or disconnect first. You aren't dropped for silence
+while you wait, and your 30 minutes begin afresh when it's sent.
 
 Parts that have claims to judge are worked out one at a time. So if many people give up at once,
 such a part may wait for the others, and so do its own leaver's later replies. Nothing else waits
@@ -195,7 +196,7 @@ overloaded server they lose turns, and may be put out, while people's replies an
 - That every order can be filled, which is tried for every choice of six weights.
 - Reading commands, seating and leaving, races between players, dropped connections and players who
   stop reading.
-- That nobody is dropped for the time a reckoning takes.
+- That nobody is dropped for the time a reckoning takes, or while they wait for their part.
 
 ## What's checked as it runs
 - A game begins with two to five merchants, and with no order listed twice.

@@ -113,7 +113,7 @@ test "while others play on, a merchant's part waits, however the game then ends"
   ending = each("leave", "quit", "rounds")
   with_server(() => {
     dealt = deal_to(["bob", "cy"], each(0..3))
-    expect say("ann", "leave") == parting
+    expect say("ann", "leave") == parting + notice
     stayers = dealt.players.filter(player => player != "ann")
     for turn in 0..23 { _ = say(stayers[turn % 2], "{lopsided}\npass") }
     expect hear("ann") == ""
@@ -132,7 +132,7 @@ test "a merchant who's cut off may yet play on, so a part waits until the game i
     dealt = deal_to(["bob", "master", "master"], 0)
     close("bob")
     _ = hear("ann")
-    expect say("ann", "leave") == parting
+    expect say("ann", "leave") == parting + notice
     wait(100s)
     expect glance("ann") == ""
     wait(150s)
@@ -143,7 +143,8 @@ test "a merchant who's cut off may yet play on, so a part waits until the game i
 test "a merchant who takes another seat isn't shown an earlier table's weights" with scenarios {
   with_server(() => {
     _ = deal_to(["bob", "cy"], 0)
-    expect say("ann", "leave\njoin ann docks") == "{parting}ann joins table docks. Seated: ann.\n"
+    expect say("ann", "leave\njoin ann docks")
+      == "{parting}{notice}ann joins table docks. Seated: ann.\n"
     for player in ["di", "ed"] { _ = say(player, "join {player} docks") }
     _ = say("ann", each("look", "leave", "start", "start\nleave"))
     expect say("bob", "leave").contains("bob has 0 coins, but left.")
@@ -163,7 +164,7 @@ test "a person with two seats can't give up one to learn the weights for the oth
 test "a game ends as usual if a merchant who was waiting for their part has gone" with scenarios {
   with_server(() => {
     dealt = deal_to(["bob", "cy"], 0)
-    expect say("ann", "leave\nquit") == "{parting}Goodbye.\n"
+    expect say("ann", "leave\nquit") == "{parting}{notice}Goodbye.\n"
     _ = hear("bob")
     expect say("bob", "leave") == farewell("bob", dealt.weights)
     expect hear("cy").ends_with("cy wins!\nTo play again, say: start\n")
@@ -191,7 +192,8 @@ test "the clock doesn't give the weights away while others play on" with scenari
     }
 
     // For a merchant who was cut off, this is a new connection.
-    expect hear("ann").ends_with(if is_cut_off { "say: help\n" } else { "time is up.\n{parting}" })
+    expect hear("ann")
+      .ends_with(if is_cut_off { "say: help\n" } else { "time is up.\n{parting}{notice}" })
     _ = say("bob", "quit")
     heard = hear("ann")
     if is_cut_off {
@@ -214,8 +216,11 @@ test "of merchants who leave at once, each gets one reckoning, and the last gets
 
     expect heard.all(text => text.count(heading_for(dealt.weights)) == 1)
     expect heard.count(text => text.ends_with("wins!\nTo play again, say: start\n{parting}")) == 1
+    expect heard.count(text => text.contains(parting + notice)) == rivals.size - 1
     leavers = dealt.players.filter(
-      player => heard.any(text => text.ends_with(farewell(player, dealt.weights)))
+      player => heard.any(
+        text => text.replace(notice, "").ends_with(farewell(player, dealt.weights))
+      )
     )
     expect leavers.size == rivals.size
   })
@@ -319,5 +324,16 @@ test "however a merchant goes and waits, they get their part, and then 30 minute
     expect not glance("ann").contains(dropped)
     wait_until(silence_ends + 1000)
     expect glance("ann") == dropped
+  })
+}
+
+test "a line that's begun late in that half hour can be finished after it" with scenarios {
+  with_server(() => {
+    _ = deal_to(["apprentice"], 0)
+    _ = say("ann", "leave")
+    wait(29m)
+    _ = write_bytes("ann", "jo", 1ms)
+    wait(29m)
+    expect say("ann", "in ann\nquit") == "ann joins table bazaar. Seated: ann.\nGoodbye.\n"
   })
 }

@@ -220,7 +220,13 @@ pub fn Market.leave(edit self, edit tx: Tx, id: ClientId) {
   table_name = @table_of(id)
   @promise_own_part(id, table_name)
   @vacate(edit tx, id, table_name)
+  @see_off(edit tx, id, table_name)
+}
+
+// Call this once the client has lost their seat, when it's known whether their part has to wait.
+fn Market.see_off(edit self, edit tx: Tx, id: ClientId, table_name: Name) {
   @tell(edit tx, id, words.parting(table_name))
+  if @clients.at(id).old_seat is not none { @tell(edit tx, id, words.part_to_come) }
 }
 
 // Call this before the client loses their seat. `wind_up` keeps the promise.
@@ -535,7 +541,7 @@ pub fn Market.ring(edit self, edit tx: Tx, table_name: Name, now: MonotonicTime)
       if not @time_out(edit tx, table_name) { return }
       if mover is some(id) { @promise_own_part(id, table_name) }
       @unseat(edit tx, table_name, name)
-      if mover is some(id) { @tell(edit tx, id, words.parting(table_name)) }
+      if mover is some(id) { @see_off(edit tx, id, table_name) }
     }
   }
 }
@@ -579,6 +585,12 @@ pub fn Market.tell_reckoning(edit self, edit tx: Tx, reckoner: ClientId, report:
 // Whether a reckoning, or their own part of one, has to be sent before this client's next reply.
 pub fn Market.is_owed(self, id: ClientId) -> Bool {
   @awaits_reckoning(id) or @clients.at(id).own_part is not none
+}
+
+// Whether they have a seat, or have yet to be sent their part of a game that they gave up.
+pub fn Market.has_stake(self, id: ClientId) -> Bool {
+  client = @clients.at(id)
+  client.table_name is not none or client.old_seat is not none or client.own_part is not none
 }
 
 // The client's own connection works it out, and passes the result to `tell`.

@@ -4,8 +4,8 @@ import tasks
 import server/scenarios { close, now, wait, write_bytes }
 import ./plain { MerchantCount }
 import ./scene {
-  Opening, between, glance, hear, key_in, lopsided, names_of, open_game, refused, say, start_with,
-  wait_until, with_server, with_turns_of,
+  Opening, between, glance, hear, key_in, lopsided, names_of, notice, open_game, refused, say,
+  start_with, wait_until, with_server, with_turns_of,
 }
 
 test "a brief loss of the connection doesn't lose the game" with scenarios {
@@ -231,7 +231,7 @@ test "coming back doesn't forgive a lost turn, and a key ends when its merchant 
     if comes_back { _ = say(a, rejoin) }
     wait(5s)
     if comes_back {
-      expect glance(a) == "{a}'s time is up.\nYou leave table bazaar.\n"
+      expect glance(a) == "{a}'s time is up.\nYou leave table bazaar.\n{notice}"
     }
 
     expect glance(players[2]).ends_with("""

@@ -65,6 +65,7 @@ pub fn handle_connection(edit connection: listener.Connection) {
 
     if own_part is some(due) {
       tell_own_part(edit connection, guest.id, due)
+      typing.begin_grace()
       continue
     }
 
@@ -119,8 +120,10 @@ fn has_output(id: ClientId) -> Bool { shared_state.read(Shared, state => state.h
 // How things stand with the line that a client has yet to finish.
 type Typing {
   is_too_long: Bool = false,
-  seated_wait: Duration = 0s,  // how long it has been waited for while they had a seat
+  grace_ends: MonotonicTime? = none,  // They aren't dropped for silence before this.
 }
+
+fn Typing.begin_grace(edit self) { @grace_ends = Clock.monotonic() + unseated_timeout }
 
 // Returns none for a blank line, or if there may be something to send before a line arrives.
 fn next_command(
@@ -128,27 +131,45 @@ fn next_command(
   edit typing: Typing,
   id: ClientId,
 ) -> Command? {
-  // A seated merchant may be thinking, or waiting for one who is. TCP keepalive drops a dead one.
-  // The timeout counts from their last input, which may be long before the clock put them out.
-  is_seated = shared_state.read(Shared, state => state.is_seated(id))
-  connection.idle_timeout = if is_seated { forever } else { unseated_timeout + typing.seated_wait }
-  connection.mark_idle()
-  began = Clock.monotonic()
-  line = connection.read_line_or(
-    max_line_size,
-    market.output_added_for(id),
-    () => shared_state.read(Shared, state => state.has_output(id) or state.is_owed(id)),
-  ) catch :too_long {
+  // A seated merchant may be thinking or waiting for one who is, and a leaver waiting for their
+  // part. TCP keepalive drops a dead one.
+  has_stake = shared_state.read(Shared, state => state.has_stake(id))
+  grace = if has_stake {
+    forever
+  } else {
+    typing.grace_ends.map(ends => ends - Clock.monotonic()) else 0s
+  }
+
+  line = read_line(edit connection, id, grace) catch :too_long {
     // It's dropped in pieces, since `skip_line` would hold back the news until the line ended.
     connection.skip(max_line_size)
     typing.is_too_long = true
     none
   }
 
-  if is_seated { typing.seated_wait += Clock.monotonic() - began }
+  if has_stake { typing.begin_grace() }
   text = (try line).utf8_lossy()
-  if replace(edit typing, Typing {}).is_too_long { fail Refusal.line_too_long }
+  if replace(edit typing.is_too_long, false) { fail Refusal.line_too_long }
   if text.is_blank() { none } else { command.parse(text) }
+}
+
+// The listener's timeout counts from the client's last input, which may be long before the clock
+// put them out or their part was sent. So it's off for the `grace`, and this returns none after it.
+fn read_line(edit connection: listener.Connection, id: ClientId, grace: Duration) -> List<u8>? {
+  has_grace = grace > 0s
+  connection.idle_timeout = if has_grace { forever } else { unseated_timeout }
+  connection.mark_idle()
+  tasks.limit_waits(
+    if has_grace { grace } else { forever },
+    () => connection.read_line_or(
+      max_line_size,
+      market.output_added_for(id),
+      () => shared_state.read(Shared, state => state.has_output(id) or state.is_owed(id)),
+    ),
+  ) catch :idle {
+    if not has_grace { fail listener.EndReason.idle }
+    none
+  }
 }
 
 // Returns false, having done nothing, if the command would change a game during a shutdown.

@@ -63,6 +63,9 @@ pub fn leaving(name: Str) -> Text { "{name} leaves the table." }
 
 pub fn parting(table_name: Str) -> Text { "You leave table {table_name}." }
 
+pub const part_to_come =
+  "Your part of the reckoning comes when this game is over, unless you take another seat first."
+
 // `news` is what has happened after the first `told` events.
 pub type Topic = news(told: Size) | overview | clues
 
