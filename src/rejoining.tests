@@ -285,3 +285,38 @@ test "look marks who is out, for a merchant who missed it too, but not who is cu
     expect say(c, "rejoin {key_in(heard[c])}").contains(coins)
   })
 }
+
+const ran_out = "Your last turn ran out. Two in a row put you out.\n"
+
+test "a merchant who comes back late in a second turn is warned, and nobody else is"
+    with scenarios {
+  with_turns_of(3, () => {
+    Opening { players, began, heard } = open_game(["ann", "bob"])
+    (a, b, rejoin) = (players[0], players[1], "rejoin {key_in(heard[players[0]])}")
+    close(a)
+    wait_until(began + 3050)
+    _ = say(b, "weigh a c g vs 1")
+    passed = now()
+    _ = say(b, "pass")
+    wait_until(passed + 2500)
+    expect say(a, rejoin).ends_with("The left pan sinks.\n{ran_out}1 second left.\n")
+    expect glance(b) == "{a} is back.\n"
+    _ = say(a, "{lopsided}\npass")
+    expect say("new", rejoin).ends_with("(only you know this)\n")
+  })
+}
+
+test "a merchant who comes back after weighing is told their time, or that it ran out"
+    with scenarios {
+  with_turns_of(10, () => {
+    Opening { players, began, heard } = open_game(["ann", "bob"])
+    rejoin = "rejoin {key_in(heard[players[0]])}"
+    clue = "anise + cumin + ginger > 2  (only you know this)\n"
+    _ = say(players[0], lopsided)
+    wait_until(began + 3500)
+    expect say("new", rejoin).ends_with("{clue}7 seconds left.\n")
+    expect not say("new", "look").contains("seconds left")
+    wait_until(began + 10_500)
+    expect say("newer", rejoin).ends_with(clue + ran_out)
+  })
+}
