@@ -4,7 +4,7 @@ import tasks
 import server/scenarios { close, now, wait, write_bytes }
 import ./plain { MerchantCount }
 import ./scene {
-  Opening, between, glance, hear, key_in, lopsided, names_of, notice, open_game, refused, say,
+  Opening, between, glance, hear, key_in, lopsided, names_of, notice, open_game, ran_out, refused, say,
   start_with, wait_until, with_server, with_turns_of,
 }
 
@@ -285,8 +285,6 @@ test "look marks who is out, for a merchant who missed it too, but not who is cu
     expect say(c, "rejoin {key_in(heard[c])}").contains(coins)
   })
 }
-
-const ran_out = "Your last turn ran out. Two in a row put you out.\n"
 
 test "a merchant who comes back late in a second turn is warned, and nobody else is"
     with scenarios {

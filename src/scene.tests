@@ -91,4 +91,6 @@ pub fn farewell(player: Str, weights: Weights) -> Text {
 pub const notice =
   "Your part of the reckoning comes when this game is over, unless you take another seat first.\n"
 
+pub const ran_out = "Your last turn ran out. Two in a row put you out.\n"
+
 pub fn names_of(sacks: [Spice]) -> Text { sacks.map(sack => sack.name).join(" ") }

@@ -4,8 +4,8 @@ import tasks
 import server/scenarios { close, now, run_command, send_sigterm, wait, write_bytes }
 import ./plain { MerchantCount }
 import ./scene {
-  Opening, between, glance, hear, key_in, lopsided, open_game, refused, say, start_game, wait_until,
-  with_server, with_turns_of, your_turn,
+  Opening, between, glance, hear, key_in, lopsided, open_game, ran_out, refused, say, start_game,
+  wait_until, with_server, with_turns_of, your_turn,
 }
 
 test "a merchant who is losing can't win by never moving" with scenarios {
@@ -57,7 +57,16 @@ test "whatever anyone does, a turn lasts until its merchant ends it or its time 
         if fidgeter != "stranger" and Sim.below(3) == 0 {
           close(fidgeter)
           wait(sim.one_of([1ms, 3s]))
-          expect say(fidgeter, "rejoin {key_in(opening.heard[fidgeter])}").contains("is back.")
+
+          // Halfway through a second, a task that wakes a moment late can't change the rounding.
+          wait_until(now() + (began + 500 - now()).floor_mod(1000))
+          ms_left = if fidgeter == mover { began + turn_ms - now() } else { none }
+          expect_told_of_clock(
+            fidgeter,
+            key_in(opening.heard[fidgeter]),
+            late.has(fidgeter),
+            ms_left,
+          )
         }
       }
 
@@ -86,6 +95,16 @@ test "whatever anyone does, a turn lasts until its merchant ends it or its time 
       expect heard.contains("{watcher} wins!") == (present.size == 1)
     }
   })
+}
+
+// Someone who comes back has to learn how soon the clock could put them out. The test that calls
+// this goes on to see that it does so.
+fn expect_told_of_clock(player: Str, key: Str, is_late: Bool, ms_left: Int?) {
+  reply = say(player, "rejoin {key}")
+  var expected = "{player} is back.\n{say(player, "look\nclues")}"
+  if is_late { expected.add(ran_out) }
+  if ms_left is some(ms) { expected.add("{ms.ceil_div(1000)} seconds left.\n") }
+  expect reply == expected
 }
 
 // How the mover is told of the turn that follows this one.
