@@ -68,7 +68,10 @@ None.
   reckoning, since that merchant stayed to the end.
 - `look` writes " (out)" after the coins of anyone who is out of the game.
 - A merchant who comes back gets every clue, the orders, the coins, who is out and whose turn it is.
-  Other news that they missed isn't repeated, such as a warning or who made a claim.
+  They're also told where they stand with the clock. Other news that they missed isn't repeated,
+  such as who made a claim.
+- Someone who comes back on their turn is told of at least 1 second, even if the clock is about to
+  end it.
 - A connection that's lost before a game, or once its last turn has ended, frees its seat.
 - Anyone may join a table that has a free seat and no game under way. A game lasts until its
   reckoning is sent. The merchants stay seated after that, and may start another.

@@ -34,10 +34,11 @@ and a weighing that you made stands. If that happens on two of your turns in a r
 as if you had said `leave`.
 
 When a game begins, you're privately told a key. If you're cut off, you keep your seat, and your
-turns run on the clock. Reconnect and say `rejoin KEY`, and you're shown `look` and `clues`. That
-also works while your old connection seems open, and closes it. A key lasts until you're out or the
-game is over, and `leave` and `quit` are final. If you're still cut off at the end you can win, but
-you lose your seat and don't get the reckoning.
+turns run on the clock. Reconnect and say `rejoin KEY`, and you're shown `look` and `clues`. You're
+then warned if your last turn ran out, and if it's your turn, told how many seconds are left.
+Rejoining also works while your old connection seems open, and closes it. A key lasts until you're
+out or the game is over, and `leave` and `quit` are final. If you're still cut off at the end you
+can win, but you lose your seat and don't get the reckoning.
 
 | Say | To |
 |-|-|
@@ -138,8 +139,8 @@ overloaded server they lose turns, and may be put out, while people's replies an
 - `rejoin` only gives you the seat whose key you gave, and only while its game is under way.
 - Your key is only ever written in a message that's addressed to you.
 - That a good key always works, leaves the game and its clock as they were, and stops working when
-  you're out, is only tested. So are drawing the keys, closing the old connection, and that `look`
-  and `clues` show you what they would have if you'd stayed.
+  you're out, is only tested. So are drawing the keys, closing the old connection, what you're
+  told of the clock, and that `look` and `clues` show you what they would have if you'd stayed.
 
 **Secrets** (src/secrecy.stet, src/market.stet)
 - The news, `look` and `clues` are worded only from a merchant's *view*, which is what their seat
@@ -189,8 +190,8 @@ overloaded server they lose turns, and may be put out, while people's replies an
 - That a game is drawn by chance. All 60,480 deals come up about equally often, and so do the first
   orders and the orders of play. No sack's weight goes with an opening order or with who sits where.
 - That the whole server keeps the secrets. src/leaks.tests plays a game with two sets of weights and
-  hidden palms, and compares every byte that one merchant is sent but their key, refusals
-  included.
+  hidden palms, and compares every byte that one merchant is sent but their key and the count of
+  seconds after a `rejoin`, refusals included.
 - What each seat is told, at tables of two to five, and all the wording. The rounds and the odds in
   the reckoning are compared with a plain model, for every seat of drawn games.
 - That every order can be filled, which is tried for every choice of six weights.

@@ -32,6 +32,12 @@ pub fn time_to_first_alarm(seconds: TurnSeconds) -> Duration {
   Duration.from_seconds(if seconds > warning_seconds { seconds - warning_seconds } else { seconds })
 }
 
+// This is rounded up. A turn lasts until its alarm is rung, which may be a moment late, so it
+// always has some time left.
+pub fn Hourglass.seconds_left(self, now: MonotonicTime) -> Int {
+  max((@ends - now).micros().ceil_div(1_000_000), 1)
+}
+
 // Returns the alarm that's due, if any. A warning is only given once.
 pub fn Hourglass.ring(edit self, now: MonotonicTime) -> Alarm? {
   claim (result == :time_up) == (now >= @ends)

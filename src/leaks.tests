@@ -1,6 +1,6 @@
 // Plays one game in two worlds, as two tables of the real server. They have different weights and
 // different hidden palms, but the same tips and verdicts. All that one merchant is sent has to be
-// the same in both, byte for byte, apart from their key.
+// the same in both, byte for byte, apart from their key and the seconds that they have left.
 import sim
 import server/scenarios
 import ./balance { Palm, Pans, Spice, Weights }
@@ -36,6 +36,12 @@ fn Twins.new(count: Size) -> Twins {
 }
 
 fn without_key(opening: Str) -> Text { opening.replace(key_in(opening), "KEY") }
+
+// The worlds are played one after the other, so their turns don't begin at the same moment.
+fn without_seconds(reply: Str) -> Text {
+  counted = reply.strip_suffix(" seconds left.\n") else return reply
+  "{counted.cut_last('\n').0}\nN seconds left.\n"
+}
 
 fn Twins.act(self, player: Str, line: Str, other_line: Str) {
   (reply, other_reply) = (say("a{player}", line), say("b{player}", other_line))
@@ -76,7 +82,8 @@ fn Twins.pry(self, may_weigh: Bool, may_claim: Bool) {
 // The watcher's seat moves to another connection, and then back to one with the usual name.
 fn Twins.rejoin(self) {
   for (from, to) in [(@watcher[..], "spare"), ("spare", @watcher[..])] {
-    expect say("a{to}", "rejoin {@keys[0]}") == say("b{to}", "rejoin {@keys[1]}")
+    expect without_seconds(say("a{to}", "rejoin {@keys[0]}"))
+      == without_seconds(say("b{to}", "rejoin {@keys[1]}"))
     expect hear("a{from}") == hear("b{from}")
     for world in @worlds { scenarios.close("{world.name}{from}") }
   }

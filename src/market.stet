@@ -190,6 +190,8 @@ pub fn Market.rejoin(edit self, edit tx: Tx, id: ClientId, key: Str) {
   @tell_table(edit tx, table_name, "{was.name} is back.")
   @brief(edit tx, table_name, id, :overview)
   @brief(edit tx, table_name, id, :clues)
+  seconds = @rooms.at(table_name).hourglass?.seconds_left(Clock.monotonic())
+  @brief(edit tx, table_name, id, :clock(seconds))
 }
 
 fn Room.find_key(self, key: Str) -> Size? {

@@ -4,8 +4,8 @@ import tasks
 import server/scenarios { close, now, wait, write_bytes }
 import ./plain { MerchantCount }
 import ./scene {
-  Opening, between, glance, hear, key_in, lopsided, names_of, notice, open_game, ran_out, refused, say,
-  start_with, wait_until, with_server, with_turns_of,
+  Opening, between, glance, hear, key_in, lopsided, names_of, notice, open_game, ran_out, refused,
+  say, start_with, wait_until, with_server, with_turns_of,
 }
 
 test "a brief loss of the connection doesn't lose the game" with scenarios {
@@ -45,12 +45,20 @@ fn Roamer.lose_connection(edit self) {
   close(connection)
 }
 
-// They have to be shown just what their twin at the steady table is.
-fn Roamer.come_back(edit self) {
+// They have to be shown just what their twin at the steady table is, and on their turn, their time.
+fn Roamer.come_back(edit self, is_mover: Bool) {
   if @connection is not none { return }
   @connect()
   _ = glance(@name)
-  expect @say("rejoin {key_in(@heard)}") == "{@name} is back.\n{say(@name, "look\nclues")}"
+  reply = @say("rejoin {key_in(@heard)}")
+  shown = "{@name} is back.\n{say(@name, "look\nclues")}"
+  time = if is_mover {
+    "{between(reply, shown, " ").to_int() else 0} seconds left.\n"
+  } else {
+    ""
+  }
+
+  expect reply == shown + time
 }
 
 fn drawn_move(is_weighing: Bool, look: Str) -> Text {
@@ -82,7 +90,8 @@ test "however connections come and go, the game and its reckoning are as if ever
       if Sim.below(4) == 0 { roamers[Sim.below(count)].lose_connection() }
       is_last = step == 24 * count - 1
       for seat, edit roamer in roamers {
-        if is_last or seat == step / 2 % count or Sim.below(10) == 0 { roamer.come_back() }
+        is_mover = seat == step / 2 % count
+        if is_last or is_mover or Sim.below(10) == 0 { roamer.come_back(is_mover) }
       }
 
       edit mover = roamers[step / 2 % count]

@@ -3,8 +3,8 @@ import tasks
 import server/scenarios { checkpoint, close, now, send_sigterm, wait, write_bytes }
 import ./balance { Spice }
 import ./scene {
-  between, farewell, glance, hear, key_in, lopsided, refused, rehearse, say, start_with, wait_until,
-  with_server, with_turns_of, your_turn,
+  between, farewell, glance, hear, key_in, lopsided, ran_out, refused, rehearse, say, start_with,
+  wait_until, with_server, with_turns_of, your_turn,
 }
 
 const play_again = "To play again, say: start\n"
@@ -134,7 +134,9 @@ test "a person who's cut off keeps the table until the clock puts them out" with
     expect say("cy", "join cy") == refused(:table_busy)
     if each(true, false) {
       (_, after) = say("ann", rejoin).cut_text("-- Round 2 of 12: {your_turn}\n")
-      clues = (after else panic("it isn't her turn in round 2")).lines()
+      (listed, time) = (after else panic("it isn't her turn in round 2")).cut_text(ran_out)
+      expect time == "2 seconds left.\n"
+      clues = listed.lines()
       expect clues.size == if opening.contains("Order of play: ann") { 1 } else { 2 }
       expect clues.last() is some(clue) and clue.contains("with a hidden palm")
     } else {

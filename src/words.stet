@@ -57,7 +57,11 @@ pub fn opening(names: [Text], order_count: Int, turn_seconds: TurnSeconds) -> Te
     """
 }
 
-pub const warning = "{hourglass.warning_seconds} seconds left."
+pub const warning: Text = seconds_left(hourglass.warning_seconds)
+
+fn seconds_left(seconds: Int) -> Text {
+  "{seconds} {if seconds == 1 { "second" } else { "seconds" }} left."
+}
 
 pub fn leaving(name: Str) -> Text { "{name} leaves the table." }
 
@@ -66,8 +70,10 @@ pub fn parting(table_name: Str) -> Text { "You leave table {table_name}." }
 pub const part_to_come =
   "Your part of the reckoning comes when this game is over, unless you take another seat first."
 
-// `news` is what has happened after the first `told` events.
-pub type Topic = news(told: Size) | overview | clues
+// `news` is what has happened after the first `told` events. `clock` is for a merchant who comes
+// back, and has the seconds that are left of the turn that's under way, unless its clock has
+// stopped.
+pub type Topic = news(told: Size) | overview | clues | clock(seconds: Int?)
 
 // All that a merchant is told about a game before its reckoning.
 pub fn briefing(view: View, topic: Topic) -> List<Text> {
@@ -75,7 +81,19 @@ pub fn briefing(view: View, topic: Topic) -> List<Text> {
     :news(told) => view.seen[told..].map(event => narrate(event, view.names, view.seat))
     :overview => [overview(view)]
     :clues => [clues(view.seen, view.names)]
+    :clock(seconds) => clock_lines(view, seconds)
   }
+}
+
+fn clock_lines(view: View, seconds: Int?) -> List<Text> {
+  var lines = List<Text>()
+  last_round = if view.seat < view.turn.seat { view.turn.round } else { view.turn.round - 1 }
+  if last_round > 0 and view.seen.has(:timed_out(Turn { round: last_round, seat: view.seat })) {
+    lines.push("Your last turn ran out. Two in a row put you out.")
+  }
+
+  if view.turn.seat == view.seat and seconds is some(left) { lines.push(seconds_left(left)) }
+  lines
 }
 
 // Tells an event to the merchant in `listener`'s seat, who has to be one that saw it.
