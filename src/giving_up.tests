@@ -3,9 +3,10 @@ import sim
 import tasks
 import server/scenarios { close, now, wait, write_bytes }
 import ./balance { Weights }
+import ./refusal { Refusal }
 import ./scene {
-  between, farewell, glance, heading_for, hear, key_in, lopsided, notice, rehearse, say, start_with,
-  wait_until, with_server, with_turns_of, your_turn,
+  between, farewell, glance, heading_for, hear, key_in, lopsided, notice, refused, rehearse, say,
+  start_with, wait_until, with_server, with_turns_of, your_turn,
 }
 
 const parting = "You leave table bazaar.\n"
@@ -335,5 +336,28 @@ test "a line that's begun late in that half hour can be finished after it" with 
     _ = write_bytes("ann", "jo", 1ms)
     wait(29m)
     expect say("ann", "in ann\nquit") == "ann joins table bazaar. Seated: ann.\nGoodbye.\n"
+  })
+}
+
+test "a mistyped line that arrives as a game ends is refused after a part, as `look` is"
+    with scenarios {
+  (line, refusal) = each(
+    (Text("look"), Refusal.not_seated),
+    (Text("dance"), Refusal.unknown_command),
+    (Text("weigh a"), Refusal.bad_weighing),
+    ("x".repeat(2000), Refusal.line_too_long),
+  )
+  with_server(() => {
+    dealt = deal_to(["bob", "cy"], 0)
+    _ = say("cy", "leave")
+    for player in ["ann", "bob"] { _ = hear(player) }
+
+    // The lines arrive together. `look` shows that in this order, the server reads bob's first.
+    heard = tasks.map(["ann", "bob", "cy"], player => {
+      say(player, if player == "bob" { "leave" } else { line })
+    })
+
+    expect heard[0].starts_with("bob is out of the game.\n== The reckoning ==")
+    expect parting + heard[2] == farewell("cy", dealt.weights) + refused(refusal)
   })
 }
