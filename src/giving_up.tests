@@ -5,8 +5,9 @@ import server/scenarios { close, now, wait, write_bytes }
 import ./balance { Weights }
 import ./refusal { Refusal }
 import ./scene {
-  between, farewell, glance, heading_for, hear, key_in, lopsided, notice, refused, rehearse, say,
-  start_with, wait_until, with_server, with_turns_of, your_turn,
+  Opening, between, farewell, glance, heading_for, hear, key_in, last_words, lopsided, notice,
+  open_game, refused, rehearse, say, start_game, start_with, wait_until, with_server, with_turns_of,
+  your_turn,
 }
 
 const parting = "You leave table bazaar.\n"
@@ -359,5 +360,57 @@ test "a mistyped line that arrives as a game ends is refused after a part, as `l
 
     expect heard[0].starts_with("bob is out of the game.\n== The reckoning ==")
     expect parting + heard[2] == farewell("cy", dealt.weights) + refused(refusal)
+  })
+}
+
+// Each way in which a line is answered: by a reply, by a refusal from the table or from reading the
+// line, and by a goodbye.
+fn any_line() -> Text {
+  sim.one_of<Text>([
+    "look",
+    "help",
+    "start",
+    "join x",
+    "dance",
+    "claim 9 a",
+    "x".repeat(2000),
+    "quit",
+  ])
+}
+
+test "whatever line races the end of a game, no reply comes between that news and its reckoning"
+    with scenarios {
+  ending = each("leave", "quit", "clock")
+  with_turns_of(10, () => {
+    Opening { players, began, .. } = open_game(["ann", "bob"])
+    loser = players[0]
+    wait_until(began + 29_000)
+    for player in players { _ = glance(player) }
+    heard = simulate(only: [], () => tasks.map(players, player => {
+      if ending == "clock" { wait_until(began + 29_999 + Sim.below(3)) }
+      line = if player == loser and ending != "clock" { Text(ending) } else { any_line() }
+      write_bytes(player, "{line}\n", 2s).bytes().utf8_lossy()
+    }))
+
+    for (text, news) in [(heard[0], Text(parting)), (heard[1], "{loser} is out of the game.\n")] {
+      if text.cut_text(news).1 is some(rest) { expect rest.starts_with("== The reckoning ==") }
+    }
+  })
+}
+
+// Some of these counts leave the connection stuck sending its last reply before `quit`.
+test "a merchant who is slow to read gets a reckoning that's due before their goodbye"
+    with scenarios {
+  help_count = each(20..50)
+  with_server(() => {
+    players = start_game(["ann", "bob"])
+    for turn in 0..23 { _ = say(players[turn % 2], "{lopsided}\npass") }
+    _ = hear(players[0])
+    _ = write_bytes(players[0], "{"help\n".repeat(help_count)}quit\n", 0s)
+    wait(1s)
+    ending = say(players[1], "{lopsided}\npass")
+    heard = last_words(players[0], "")
+    expect heard.ends_with("Goodbye.\n")
+    expect heard.contains("share the win.") == ending.contains("share the win.")
   })
 }

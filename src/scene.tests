@@ -24,6 +24,17 @@ pub fn hear(player: Str) -> Text { write_bytes(player, "", 1s).bytes().utf8_loss
 // Returns what has arrived already.
 pub fn glance(player: Str) -> Text { write_bytes(player, "", 1ms).bytes().utf8_lossy() }
 
+// Sends these bytes, and returns all that arrives until the connection is closed.
+pub fn last_words(player: Str, typed: Str) -> Text {
+  var reply = write_bytes(player, typed, 10s), heard = reply.bytes().utf8_lossy()
+  while not reply.is_closed() {
+    reply = write_bytes(player, "", 10s)
+    heard.add(reply.bytes().utf8_lossy())
+  }
+
+  heard
+}
+
 pub fn wait_until(ms: Int) { scenarios.wait(Duration.from_ms(ms - scenarios.now())) }
 
 pub fn between(text: Str, before: Str, after: Str) -> Text {

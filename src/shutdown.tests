@@ -1,20 +1,9 @@
 // Tests that a shutdown stops the games, through the real main.
 import tasks
 import server/scenarios { send_sigterm, wait, write_bytes }
-import ./scene { glance, lopsided, say, start_game, with_server }
+import ./scene { glance, last_words, lopsided, say, start_game, with_server }
 
 const shutting_down = "The server is shutting down. Goodbye.\n"
-
-// Sends these bytes, and returns all that arrives until the connection is closed.
-fn last_words(player: Str, typed: Str) -> Text {
-  var reply = write_bytes(player, typed, 10s), heard = reply.bytes().utf8_lossy()
-  while not reply.is_closed() {
-    reply = write_bytes(player, "", 10s)
-    heard.add(reply.bytes().utf8_lossy())
-  }
-
-  heard
-}
 
 // Both players are partway through a line at SIGTERM, and only the sender finishes theirs. Returns
 // what each is told from then on.
