@@ -97,6 +97,8 @@ None.
   digits, and a merchant's is unique at its table. A person can't be named `you`,
   `apprentice1` to `apprentice4`, or `master1` to `master4`.
 - A refused line gets a reply that begins with `!`. It doesn't cost the turn or close the connection.
+- Every reply follows a part or a reckoning that's due. That includes the refusal of a mistyped or
+  overlong line, and the goodbye for `quit`.
 - A line may have 1,024 bytes. A longer one is refused when it ends.
 - A client is dropped if it falls 64 KB behind in reading, or is silent for 30 minutes while it
   has no seat and no part to come.

@@ -393,7 +393,11 @@ test "whatever line races the end of a game, no reply comes between that news an
     }))
 
     for (text, news) in [(heard[0], Text(parting)), (heard[1], "{loser} is out of the game.\n")] {
-      if text.cut_text(news).1 is some(rest) { expect rest.starts_with("== The reckoning ==") }
+      // If the rival quit first, the game's end was that news, and this merchant stayed for it.
+      (before, after) = text.cut_text(news)
+      if after is some(rest) and not before.contains("To play again") {
+        expect rest.starts_with("== The reckoning ==")
+      }
     }
   })
 }

@@ -41,7 +41,7 @@ fn quit(id: ClientId) {
 pub fn handle_connection(edit connection: listener.Connection) {
   guest = Guest { id: shared_state.change(Shared, (state, _) => state.connect()) }
   connection.send("{words.welcome}\n")
-  var typing = Typing {}, held: Command? = none
+  var typing = Typing {}, held: Request? = none
   loop {
     (outbox, awaits_reckoning, own_part) = shared_state.change(Shared, (state, _) => {
       (state.take_outbox(guest.id), state.awaits_reckoning(guest.id), state.take_own_part(guest.id))
@@ -69,13 +69,7 @@ pub fn handle_connection(edit connection: listener.Connection) {
       continue
     }
 
-    // People make typing mistakes, so a bad line doesn't end the connection.
-    request = {
-      held.take() else next_command(edit connection, edit typing, guest.id)
-    } catch Refusal(refusal) {
-      refuse(guest.id, refusal)
-      continue
-    }
+    request = held.take() else next_request(edit connection, edit typing, guest.id)
 
     // A line that was typed ahead on an old connection mustn't take the seat back, and one that
     // arrived just as a game ended has to follow its reckoning.
@@ -86,13 +80,22 @@ pub fn handle_connection(edit connection: listener.Connection) {
 
     match request {
       none => {}
-      some(:quit) => {
+      some(:mistake(refusal)) => refuse(guest.id, refusal)
+      some(:command(:quit)) => {
         quit(guest.id)
-        return connection.send("Goodbye.\n")
+        return send_last(edit connection, guest.id, "Goodbye.\n")
       }
-      some(given) => if not obey(guest.id, given) { return connection.send(shutting_down) }
+      some(:command(given)) => {
+        if not obey(guest.id, given) { return send_last(edit connection, guest.id, shutting_down) }
+      }
     }
   }
+}
+
+// A goodbye is a reply too, so it follows whatever has been queued, such as a reckoning.
+fn send_last(edit connection: listener.Connection, id: ClientId, goodbye: Str) {
+  outbox = shared_state.change(Shared, (state, _) => state.take_outbox(id))
+  connection.send(outbox.text + goodbye)
 }
 
 // Works out the table's reckoning, or waits for news if another member's connection is doing that.
@@ -125,12 +128,16 @@ type Typing {
 
 fn Typing.begin_grace(edit self) { @grace_ends = Clock.monotonic() + unseated_timeout }
 
+// People make typing mistakes, so a bad line doesn't end the connection. It's a value and not a
+// failure, so that its refusal waits for a reckoning like any other reply.
+type Request = command(Command) | mistake(Refusal)
+
 // Returns none for a blank line, or if there may be something to send before a line arrives.
-fn next_command(
+fn next_request(
   edit connection: listener.Connection,
   edit typing: Typing,
   id: ClientId,
-) -> Command? {
+) -> Request? {
   // A seated merchant may be thinking or waiting for one who is, and a leaver waiting for their
   // part. TCP keepalive drops a dead one.
   has_stake = shared_state.read(Shared, state => state.has_stake(id))
@@ -149,8 +156,10 @@ fn next_command(
 
   if has_stake { typing.begin_grace() }
   text = (try line).utf8_lossy()
-  if replace(edit typing.is_too_long, false) { fail Refusal.line_too_long }
-  if text.is_blank() { none } else { command.parse(text) }
+  if replace(edit typing.is_too_long, false) { return :mistake(:line_too_long) }
+  if text.is_blank() { return none }
+  given = command.parse(text) catch refusal { return :mistake(refusal) }
+  :command(given)
 }
 
 // The listener's timeout counts from the client's last input, which may be long before the clock
