@@ -1,7 +1,10 @@
 # Notes
 
 ## Open questions about the spec
-None.
+- Must the whole reckonings of a crowd's own tables come within a second too? For now only other
+  tables' do. When 160 people give up 40 long games at once, those 40 reckonings wait for each
+  other, though for no part, and on four cores the last takes about 6 seconds. To get that under
+  a second, judging claims would have to be several times faster.
 
 ## Rules that must always hold
 1. The balance tips by the true totals, including the palmed weight.

@@ -75,8 +75,8 @@ while you wait, and your 30 minutes begin afresh when it's sent.
 
 Parts that have claims to judge are worked out one at a time. So if many people give up at once,
 such a part may wait for the others, and so do its own leaver's later replies. Nothing else waits
-for a part. Whole reckonings have a line of their own, where games with fewer leavers and less
-history go first.
+for a part. Whole reckonings have a line of their own, so they can wait for each other if many
+games end at once. Games with fewer leavers and less history go first.
 
 ## House merchants
 At a waiting table, anyone seated may `invite` a merchant whom the server plays, or `dismiss` one by
