@@ -69,9 +69,12 @@ yours that's still hidden. You can't win, and you're free to join another table.
 part.
 
 Your part comes at once if your going ends the game, or leaves only house merchants. If other people
-play on, the weights are still a secret, so you're told that it waits until their game is over or
-abandoned. You miss it if you take another seat or disconnect first. You aren't dropped for silence
-while you wait, and your 30 minutes begin afresh when it's sent.
+still have seats, even ones who are cut off, the weights are still a secret. So you're told that
+your part waits until their game is over or abandoned. You have no seat meanwhile, and you miss the
+part if you take another or your connection ends, as it does at a shutdown.
+
+If you have no seat and no part to come, you're dropped after 30 minutes of silence. Those minutes
+begin afresh when your part is sent.
 
 Parts that have claims to judge are worked out one at a time. So if many people give up at once,
 such a part may wait for the others, and so do its own leaver's later replies. Nothing else waits
