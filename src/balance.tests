@@ -1,4 +1,4 @@
-const sample: Weights = [1, 2, 4, 5, 7, 9]
+import ./plain { sample }
 
 test "the palmed weight can level the balance, or tip it against the sacks" {
   pans = Pans { left: [:anise, :mace], right: [:saffron] }  // 6 against 9

@@ -1,8 +1,7 @@
 import sim
 import ./balance { Spice }
-import ./plain { MerchantCount }
+import ./plain { MerchantCount, sample }
 
-const sample: Weights = [1, 2, 4, 5, 7, 9]
 const ginger_alone = Pans { left: [:ginger], right: [] }
 const four_right = Palm { brass: 4, side: :right }
 

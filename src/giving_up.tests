@@ -287,7 +287,7 @@ test "a merchant isn't dropped while they wait for their part, and has half an h
 }
 
 // ann may type something, which may not be a whole line. Returns what she's told.
-fn fidget(edit last_input: Int) -> Text {
+fn type_or_stay_silent(edit last_input: Int) -> Text {
   typed = sim.one_of<Text>(["", "", "look\n", "join\n", "\n", "lo", "x".repeat(2000)])
   if not typed.is_empty() { last_input = now() }
   write_bytes("ann", typed, 1ms).bytes().utf8_lossy()
@@ -310,7 +310,7 @@ test "however a merchant goes and waits, they get their part, and then 30 minute
     expect heard.ends_with(parting + notice)
     for _ in 0..Sim.below(4) {
       wait(1m * Sim.below(45))
-      heard.add(fidget(edit last_input))
+      heard.add(type_or_stay_silent(edit last_input))
     }
 
     heard.add(glance("ann"))
@@ -320,7 +320,7 @@ test "however a merchant goes and waits, they get their part, and then 30 minute
     expect parting + glance("ann") == farewell("ann", dealt.weights)
 
     wait(1m * Sim.below(29))
-    _ = fidget(edit last_input)
+    _ = type_or_stay_silent(edit last_input)
     silence_ends = max(ended, last_input) + 30m.ms()
     wait_until(silence_ends - 1000)
     expect not glance("ann").contains(dropped)

@@ -3,9 +3,7 @@ import ./balance { Tip }
 import ./command
 import ./event { Event }
 import ./game { Game }
-import ./plain { MerchantCount }
-
-const sample: Weights = [1, 2, 4, 5, 7, 9]
+import ./plain { MerchantCount, sample }
 
 // The first of two merchants makes these weighings, and has yet to claim after the last.
 fn view_after(weighings: [Str], orders: [Order]) -> View {
@@ -57,7 +55,7 @@ fn drawn_game(count: MerchantCount, turns: Int) -> Game {
   for at in 0..orders.size { orders.swap(at, Sim.below(at + 1)) }
   var state = Game.new(List.filled_by(count, seat => "m{seat}"), weights, orders)
   for _ in 0..turns {
-    state.play(state.turn.seat, :weigh(plain.drawn_pans(), plain.drawn_palm()))
+    state.play(state.turn.seat, plain.drawn_weighing())
     order = sim.one_of(state.open_orders())
     is_claiming = Sim.below(4) == 0 and state.unfilled_count() > 1
     state.play(
@@ -71,7 +69,7 @@ fn drawn_game(count: MerchantCount, turns: Int) -> Game {
 
 test "each kind claims or passes as a plain model does" (count: MerchantCount) {
   var state = drawn_game(count, Sim.below(20))
-  state.play(state.turn.seat, :weigh(plain.drawn_pans(), plain.drawn_palm()))
+  state.play(state.turn.seat, plain.drawn_weighing())
   view = state.view_from(state.turn.seat)
   sets = plain_sets(view.seen)
   best = view.open_orders

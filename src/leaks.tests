@@ -65,7 +65,10 @@ fn Twins.pry(self, may_weigh: Bool, may_claim: Bool) {
     "look", "clues", "help", "start", "join spy", "rejoin x", "weigh salt vs 1", "invite master",
     "dismiss m0",
   ]
-  if not may_weigh { lines.push(weighing_line(drawn_pans(), plain.drawn_palm())) }
+  if not may_weigh {
+    lines.push(weighing_line(drawn_pans_with_a_sack(), plain.drawn_palm()))
+  }
+
   if not may_claim { lines.push("pass") }
   open = @open_orders()
   for pounds in 10..=21 {
@@ -96,7 +99,7 @@ fn Twins.open_orders(self) -> List<Int> {
 
 fn Twins.weigh(self, player: Str, is_hidden: Bool) {
   loop {
-    (pans, palm) = (drawn_pans(), plain.drawn_palm())
+    (pans, palm) = (drawn_pans_with_a_sack(), plain.drawn_palm())
     other_palm = if is_hidden { plain.drawn_palm() } else { palm }
     if plain.tip_for(@worlds[0].weights, pans, palm)
         == plain.tip_for(@worlds[1].weights, pans, other_palm) {
@@ -121,8 +124,8 @@ fn Twins.claim_order(self, player: Str) {
   @act(player, line, line)
 }
 
-// A weighing needs at least one sack.
-fn drawn_pans() -> Pans {
+// The server refuses a weighing that has no sack.
+fn drawn_pans_with_a_sack() -> Pans {
   loop {
     pans = plain.drawn_pans()
     if pans.left.size + pans.right.size > 0 { return pans }

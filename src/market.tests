@@ -1,15 +1,12 @@
 import sim
 import ./balance
-import ./plain { MerchantCount }
+import ./plain { MerchantCount, drawn_weighing }
 
 // Seats clients 0, 1 and so on at one table, as m0, m1 and so on, and starts their game.
-fn market_of(count: Size) -> Market {
+fn market_of(people: Size, invited: [Kind] = []) -> Market {
   var state = Market {}, tx = Tx.for_test()
-  for index in 0..count {
-    id = state.connect()
-    state.join(edit tx, id, "m{index}", "bazaar")
-  }
-
+  for index in 0..people { state.join(edit tx, state.connect(), "m{index}", "bazaar") }
+  for kind in invited { state.invite(edit tx, ClientId(0), kind) }
   state.start(edit tx, ClientId(0))
   state
 }
@@ -78,7 +75,7 @@ fn Market.play_to_the_end(edit self, edit tx: Tx) {
   for turn in 0..12 * names.size {
     mover = members.first_where(member => member.name == names[turn % names.size])?.id
       else panic("nobody has left")
-    @play(edit tx, mover, :weigh(plain.drawn_pans(), plain.drawn_palm()))
+    @play(edit tx, mover, drawn_weighing())
     @play(edit tx, mover, :pass)
   }
 }
@@ -87,7 +84,7 @@ fn Market.do_anything(edit self, edit tx: Tx, id: ClientId) {
   match Sim.below(10) {
     0 => @join(edit tx, id, sim.one_of<Name>(["x", "y"]), "bazaar")
     1 => @start(edit tx, id)
-    2 => @play(edit tx, id, :weigh(plain.drawn_pans(), plain.drawn_palm()))
+    2 => @play(edit tx, id, drawn_weighing())
     3 => @play(edit tx, id, :pass)
     4 => @look(edit tx, id)
     5 => @list_clues(edit tx, id)
@@ -149,12 +146,14 @@ test "one member works out the reckoning, and another takes over if they're lost
   expect state.take_finished_game(third) is not none
 }
 
+fn Market.run_out(edit self, edit tx: Tx) { @ring(edit tx, "bazaar", Clock.monotonic() + 120s) }
+
 test "nothing is kept of a game that everyone was cut off from" (count: MerchantCount) {
   var state = market_of(count), tx = Tx.for_test()
   for index in 0..count { state.disconnect(edit tx, ClientId(index)) }
   for _ in 0..2 * count - 1 {
     expect state.rooms.has("bazaar")
-    state.ring(edit tx, "bazaar", Clock.monotonic() + 120s)
+    state.run_out(edit tx)
   }
 
   expect state.rooms.is_empty() and state.clients.is_empty()
@@ -163,19 +162,12 @@ test "nothing is kept of a game that everyone was cut off from" (count: Merchant
 // Seats the people, as in `market_of`, and one master, in a game where it's the master's turn.
 fn market_with_master(people: Size) -> Market {
   loop {
-    var state = Market {}, tx = Tx.for_test()
-    for index in 0..people { state.join(edit tx, state.connect(), "m{index}", "bazaar") }
-    state.invite(edit tx, ClientId(0), :master)
-    state.start(edit tx, ClientId(0))
+    state = market_of(people, [:master])
     if state.game().names()[0] == "master1" { return state }
   }
 }
 
 fn Market.next_cue(edit self) -> Cue { @take_cue() else panic("no house merchant is due to move") }
-
-fn drawn_weighing() -> Move { :weigh(plain.drawn_pans(), plain.drawn_palm()) }
-
-fn Market.run_out(edit self, edit tx: Tx) { @ring(edit tx, "bazaar", Clock.monotonic() + 120s) }
 
 fn Market.expect_dropped(edit self, edit tx: Tx, cue: Cue, move: Move) {
   was = copy @rooms.get("bazaar")

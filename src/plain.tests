@@ -1,9 +1,12 @@
 // Helpers for tests: drawn moves, and a plain balance that shares no code with the real one.
 import sim
 import ./balance { Palm, Pans, Spice, Tip, Weight, Weights }
+import ./game { Move }
 import ./order { Order }
 
 pub type MerchantCount = Int where 2 <= it <= 5
+
+pub const sample: Weights = [1, 2, 4, 5, 7, 9]
 
 pub fn pounds_of(weights: Weights, sacks: [Spice]) -> Int {
   sacks.sum(sack => Int(weights[Int(sack)]))
@@ -36,6 +39,8 @@ pub fn drawn_pans() -> Pans {
   left = drawn_sacks()
   Pans { left, right: drawn_sacks().filter(sack => not left.has(sack)) }
 }
+
+pub fn drawn_weighing() -> Move { :weigh(drawn_pans(), drawn_palm()) }
 
 // Half of the claims are made exact, since chance would seldom do that.
 pub fn drawn_offer(weights: Weights, order: Order) -> List<Spice> {

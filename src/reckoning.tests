@@ -3,11 +3,9 @@ import ./backlog { Backlog }
 import ./balance { Palm, Pans, Weights }
 import ./command
 import ./order { Order }
-import ./plain { MerchantCount }
+import ./plain { MerchantCount, sample }
 
 with Backlog = backlog.new(core_count: 1)
-
-const sample: Weights = [1, 2, 4, 5, 7, 9]
 
 // Plays each line for the merchant whose turn it is.
 fn played(names: [Text], lines: Str) -> Game {
