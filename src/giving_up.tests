@@ -5,13 +5,13 @@ import server/scenarios { close, now, wait, write_bytes }
 import ./balance { Weights }
 import ./refusal { Refusal }
 import ./scene {
-  Opening, between, farewell, glance, heading_for, hear, key_in, last_words, lopsided, notice,
-  open_game, refused, rehearse, say, start_game, start_with, wait_until, with_server, with_turns_of,
-  your_turn,
+  Opening, between, glance, hear, key_in, last_words, lopsided, open_game, refused, rehearse, say,
+  start_game, start_with, wait_until, with_server, with_turns_of,
 }
-
-const parting = "You leave table bazaar.\n"
-const dropped = "You've been silent for too long. Goodbye.\n"
+import ./wording {
+  cy_alone, goodbye, heading_for, leaving_with_part, part_must_wait, play_again, silent_too_long,
+  you_leave, your_turn,
+}
 
 // `heard` is what ann has been told since the game began.
 data Dealt { weights: Weights, players: List<Text>, heard: Text }
@@ -37,8 +37,8 @@ test "a merchant who gives up against the house is shown the weights, and frees 
   with_server(() => {
     dealt = deal_to(["apprentice"], each(0..4))
     expect dealt.heard.ends_with("{your_turn}\n")
-    expect say("ann", "leave") == farewell("ann", dealt.weights)
-    expect say("ann", "join cy") == "cy joins table bazaar. Seated: cy.\n"
+    expect say("ann", "leave") == leaving_with_part("ann", dealt.weights)
+    expect say("ann", "join cy") == cy_alone
   })
 }
 
@@ -52,7 +52,7 @@ test "a merchant who gives up has their claims judged, and hears nothing of thei
     expect say("ann", "weigh a vs 5").contains(": anise {sign} 5\n")
     expect say("ann", "claim {pounds} anise").ends_with("-- Round 2 of 12: {your_turn}\n")
     expect say("ann", "leave") == """
-      {parting}{heading_for(dealt.weights)}ann has -2 coins, but left.
+      {you_leave}{heading_for(dealt.weights)}ann has -2 coins, but left.
         Round 1: anise as {pounds} lb was wrong.
           Certain to fail from the start.
 
@@ -71,7 +71,7 @@ test "the merchant who stays gets the whole reckoning, which agrees with the lea
     _ = hear("bob")
 
     palmed = "  Still palmed from round 1: anise + cumin + ginger > 1\n"
-    expect say("ann", "leave") == farewell("ann", dealt.weights) + palmed
+    expect say("ann", "leave") == leaving_with_part("ann", dealt.weights) + palmed
     hers = "ann has 0 coins, but left.\n{palmed}"
     accounts = if is_bob_first {
       "bob has 0 coins.\n{palmed}{hers}"
@@ -82,8 +82,7 @@ test "the merchant who stays gets the whole reckoning, which agrees with the lea
     expect hear("bob") == """
       ann is out of the game.
       {heading_for(dealt.weights)}{accounts}bob wins!
-      To play again, say: start
-
+      {play_again}
       """
     expect hear("ann") == ""
   })
@@ -91,10 +90,10 @@ test "the merchant who stays gets the whole reckoning, which agrees with the lea
 
 test "a line that's typed ahead of a merchant's part is answered after it" with scenarios {
   (line, reply) =
-    each(("join ann docks", "ann joins table docks. Seated: ann.\n"), ("quit", "Goodbye.\n"))
+    each(("join ann docks", "ann joins table docks. Seated: ann.\n"), ("quit", goodbye))
   with_server(() => {
     dealt = deal_to(["master"], each(0..2))
-    expect say("ann", "leave\n{line}") == farewell("ann", dealt.weights) + reply
+    expect say("ann", "leave\n{line}") == leaving_with_part("ann", dealt.weights) + reply
   })
 }
 
@@ -103,10 +102,10 @@ test "there's no part for quitting, or for leaving after the reckoning" with sce
   with_server(() => {
     var heard = deal_to(["master"], 0).heard
     if each(true, false) {
-      expect say("ann", "quit") == "Goodbye.\n"
+      expect say("ann", "quit") == goodbye
     } else {
       while not heard.contains("To play again") { heard = say("ann", "weigh a c g vs 1\npass") }
-      expect say("ann", "leave") == parting
+      expect say("ann", "leave") == you_leave
     }
   })
 }
@@ -115,12 +114,12 @@ test "while others play on, a merchant's part waits, however the game then ends"
   ending = each("leave", "quit", "rounds")
   with_server(() => {
     dealt = deal_to(["bob", "cy"], each(0..3))
-    expect say("ann", "leave") == parting + notice
+    expect say("ann", "leave") == you_leave + part_must_wait
     stayers = dealt.players.filter(player => player != "ann")
     for turn in 0..23 { _ = say(stayers[turn % 2], "{lopsided}\npass") }
     expect hear("ann") == ""
     _ = say(stayers[1], if ending == "rounds" { "{lopsided}\npass" } else { ending })
-    expect parting + hear("ann") == farewell("ann", dealt.weights)
+    expect you_leave + hear("ann") == leaving_with_part("ann", dealt.weights)
 
     // It's only sent once.
     _ = say(stayers[0], "invite apprentice\nstart\nleave")
@@ -134,11 +133,11 @@ test "a merchant who's cut off may yet play on, so a part waits until the game i
     dealt = deal_to(["bob", "master", "master"], 0)
     close("bob")
     _ = hear("ann")
-    expect say("ann", "leave") == parting + notice
+    expect say("ann", "leave") == you_leave + part_must_wait
     wait(100s)
     expect glance("ann") == ""
     wait(150s)
-    expect parting + glance("ann") == farewell("ann", dealt.weights)
+    expect you_leave + glance("ann") == leaving_with_part("ann", dealt.weights)
   })
 }
 
@@ -146,7 +145,7 @@ test "a merchant who takes another seat isn't shown an earlier table's weights" 
   with_server(() => {
     _ = deal_to(["bob", "cy"], 0)
     expect say("ann", "leave\njoin ann docks")
-      == "{parting}{notice}ann joins table docks. Seated: ann.\n"
+      == "{you_leave}{part_must_wait}ann joins table docks. Seated: ann.\n"
     for player in ["di", "ed"] { _ = say(player, "join {player} docks") }
     _ = say("ann", each("look", "leave", "start", "start\nleave"))
     expect say("bob", "leave").contains("bob has 0 coins, but left.")
@@ -159,17 +158,17 @@ test "a person with two seats can't give up one to learn the weights for the oth
     dealt = deal_to(["bob", "master"], 0)
     key = key_in(hear("bob"))
     expect not say("ann", "leave\nrejoin {key}\nlook\nclues").contains("The sacks weighed")
-    expect say("ann", "leave") == farewell("bob", dealt.weights)
+    expect say("ann", "leave") == leaving_with_part("bob", dealt.weights)
   })
 }
 
 test "a game ends as usual if a merchant who was waiting for their part has gone" with scenarios {
   with_server(() => {
     dealt = deal_to(["bob", "cy"], 0)
-    expect say("ann", "leave\nquit") == "{parting}{notice}Goodbye.\n"
+    expect say("ann", "leave\nquit") == "{you_leave}{part_must_wait}{goodbye}"
     _ = hear("bob")
-    expect say("bob", "leave") == farewell("bob", dealt.weights)
-    expect hear("cy").ends_with("cy wins!\nTo play again, say: start\n")
+    expect say("bob", "leave") == leaving_with_part("bob", dealt.weights)
+    expect hear("cy").ends_with("cy wins!\n{play_again}")
   })
 }
 
@@ -179,7 +178,7 @@ test "a merchant whom the clock puts out is shown their part, without asking" wi
     wait(5s)
     heard = dealt.heard + glance("ann")
     expect heard.count("ann's time is up.") == 2
-    expect heard.ends_with("ann's time is up.\n{farewell("ann", dealt.weights)}")
+    expect heard.ends_with("ann's time is up.\n{leaving_with_part("ann", dealt.weights)}")
   })
 }
 
@@ -194,14 +193,15 @@ test "the clock doesn't give the weights away while others play on" with scenari
     }
 
     // For a merchant who was cut off, this is a new connection.
-    expect hear("ann")
-      .ends_with(if is_cut_off { "say: help\n" } else { "time is up.\n{parting}{notice}" })
+    expect hear("ann").ends_with(
+      if is_cut_off { "say: help\n" } else { "time is up.\n{you_leave}{part_must_wait}" }
+    )
     _ = say("bob", "quit")
     heard = hear("ann")
     if is_cut_off {
       expect heard == ""
     } else {
-      expect parting + heard == farewell("ann", dealt.weights)
+      expect you_leave + heard == leaving_with_part("ann", dealt.weights)
     }
   })
 }
@@ -217,11 +217,11 @@ test "of merchants who leave at once, each gets one reckoning, and the last gets
     }))
 
     expect heard.all(text => text.count(heading_for(dealt.weights)) == 1)
-    expect heard.count(text => text.ends_with("wins!\nTo play again, say: start\n{parting}")) == 1
-    expect heard.count(text => text.contains(parting + notice)) == rivals.size - 1
+    expect heard.count(text => text.ends_with("wins!\n{play_again}{you_leave}")) == 1
+    expect heard.count(text => text.contains(you_leave + part_must_wait)) == rivals.size - 1
     leavers = dealt.players.filter(
       player => heard.any(
-        text => text.replace(notice, "").ends_with(farewell(player, dealt.weights))
+        text => text.replace(part_must_wait, "").ends_with(leaving_with_part(player, dealt.weights))
       )
     )
     expect leavers.size == rivals.size
@@ -238,7 +238,7 @@ test "a join that races the game's end comes after the part, or forgoes it" with
     )
 
     joined = "ann joins table docks. Seated: ann.\n"
-    expect heard == joined or parting + heard == farewell("ann", dealt.weights) + joined
+    expect heard == joined or you_leave + heard == leaving_with_part("ann", dealt.weights) + joined
   })
 }
 
@@ -246,10 +246,10 @@ test "a merchant whose part has to wait is told so, and one whose part doesn't i
     with scenarios {
   with_server(() => {
     dealt = deal_to(["bob", "cy"], each(0..3))
-    expect say("ann", "leave") == parting + notice
+    expect say("ann", "leave") == you_leave + part_must_wait
     _ = hear("bob")
-    expect say("bob", "leave") == farewell("bob", dealt.weights)
-    expect parting + hear("ann") == farewell("ann", dealt.weights)
+    expect say("bob", "leave") == leaving_with_part("bob", dealt.weights)
+    expect you_leave + hear("ann") == leaving_with_part("ann", dealt.weights)
   })
 }
 
@@ -262,11 +262,12 @@ test "a merchant whom the clock puts out is told that their part has to wait" wi
         _ = say(player, "weigh a c g vs 1\npass")
       } else if turn < 6 {
         wait(2s)
-        expect glance("ann").ends_with("ann's time is up.\n{parting}{notice}") == (turn >= 3)
+        expect glance("ann").ends_with("ann's time is up.\n{you_leave}{part_must_wait}")
+          == (turn >= 3)
       }
     }
 
-    expect parting + hear("ann") == farewell("ann", dealt.weights)
+    expect you_leave + hear("ann") == leaving_with_part("ann", dealt.weights)
   })
 }
 
@@ -278,11 +279,11 @@ test "a merchant isn't dropped while they wait for their part, and has half an h
     wait(40m)
     expect glance("ann") == ""
     _ = say("bob", "leave")
-    expect parting + glance("ann") == farewell("ann", dealt.weights)
+    expect you_leave + glance("ann") == leaving_with_part("ann", dealt.weights)
     wait(30m - 1s)
     expect glance("ann") == ""
     wait(2s)
-    expect glance("ann") == dropped
+    expect glance("ann") == silent_too_long
   })
 }
 
@@ -307,25 +308,25 @@ test "however a merchant goes and waits, they get their part, and then 30 minute
       heard = glance("ann")
     }
 
-    expect heard.ends_with(parting + notice)
+    expect heard.ends_with(you_leave + part_must_wait)
     for _ in 0..Sim.below(4) {
       wait(1m * Sim.below(45))
       heard.add(type_or_stay_silent(edit last_input))
     }
 
     heard.add(glance("ann"))
-    expect not heard.contains("The reckoning") and not heard.contains(dropped)
+    expect not heard.contains("The reckoning") and not heard.contains(silent_too_long)
     ended = now()
     _ = say("bob", sim.one_of<Text>(["leave", "quit"]))
-    expect parting + glance("ann") == farewell("ann", dealt.weights)
+    expect you_leave + glance("ann") == leaving_with_part("ann", dealt.weights)
 
     wait(1m * Sim.below(29))
     _ = type_or_stay_silent(edit last_input)
     silence_ends = max(ended, last_input) + 30m.ms()
     wait_until(silence_ends - 1000)
-    expect not glance("ann").contains(dropped)
+    expect not glance("ann").contains(silent_too_long)
     wait_until(silence_ends + 1000)
-    expect glance("ann") == dropped
+    expect glance("ann") == silent_too_long
   })
 }
 
@@ -336,7 +337,7 @@ test "a line that's begun late in that half hour can be finished after it" with 
     wait(29m)
     _ = write_bytes("ann", "jo", 1ms)
     wait(29m)
-    expect say("ann", "in ann\nquit") == "ann joins table bazaar. Seated: ann.\nGoodbye.\n"
+    expect say("ann", "in ann\nquit") == "ann joins table bazaar. Seated: ann.\n{goodbye}"
   })
 }
 
@@ -359,7 +360,7 @@ test "a mistyped line that arrives as a game ends is refused after a part, as `l
     })
 
     expect heard[0].starts_with("bob is out of the game.\n== The reckoning ==")
-    expect parting + heard[2] == farewell("cy", dealt.weights) + refused(refusal)
+    expect you_leave + heard[2] == leaving_with_part("cy", dealt.weights) + refused(refusal)
   })
 }
 
@@ -392,7 +393,7 @@ test "whatever line races the end of a game, no reply comes between that news an
       write_bytes(player, "{line}\n", 2s).bytes().utf8_lossy()
     }))
 
-    for (text, news) in [(heard[0], Text(parting)), (heard[1], "{loser} is out of the game.\n")] {
+    for (text, news) in [(heard[0], Text(you_leave)), (heard[1], "{loser} is out of the game.\n")] {
       // If the rival quit first, the game's end was that news, and this merchant stayed for it.
       (before, after) = text.cut_text(news)
       if after is some(rest) and not before.contains("To play again") {
@@ -414,7 +415,7 @@ test "a merchant who is slow to read gets a reckoning that's due before their go
     wait(1s)
     ending = say(players[1], "{lopsided}\npass")
     heard = last_words(players[0], "")
-    expect heard.ends_with("Goodbye.\n")
+    expect heard.ends_with(goodbye)
     expect heard.contains("share the win.") == ending.contains("share the win.")
   })
 }

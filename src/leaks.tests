@@ -5,7 +5,8 @@ import sim
 import server/scenarios
 import ./balance { Palm, Pans, Spice, Weights }
 import ./plain { MerchantCount }
-import ./scene { between, hear, key_in, names_of, notice, rehearse, say, start_with, with_server }
+import ./scene { between, hear, key_in, names_of, rehearse, say, start_with, with_server }
+import ./wording { part_must_wait }
 
 // A merchant's connection is named after their world and then themselves.
 data World { name: Text, weights: Weights }
@@ -53,7 +54,7 @@ fn Twins.act(self, player: Str, line: Str, other_line: Str) {
 fn Twins.leave(self, player: Str) {
   for world in @worlds {
     _ = hear("{world.name}{player}")
-    expect say("{world.name}{player}", "leave") == "You leave table {world.name}.\n{notice}"
+    expect say("{world.name}{player}", "leave") == "You leave table {world.name}.\n{part_must_wait}"
   }
 
   expect hear("a{@watcher}") == hear("b{@watcher}")

@@ -5,18 +5,21 @@ import server/scenarios { checkpoint, close, send_sigterm, wait, write_bytes }
 import ./order { Order }
 import ./plain { MerchantCount }
 import ./refusal { Refusal }
+import ./words
 import ./scene {
   between, glance, hear, lopsided, names_of, refused, rehearse, say, start_game, start_with,
   with_server,
 }
-import ./words
+import ./wording {
+  claim_prompt, goodbye, play_again, shutting_down, silent_too_long, you_leave, your_turn,
+}
 
 test "merchants hear who comes and goes at their own table" with scenarios {
   with_server(() => {
     expect say("ann", "join ann") == "ann joins table bazaar. Seated: ann.\n"
     expect say("cy", "join cy docks\r") == "cy joins table docks. Seated: cy.\n"
     expect say("bob", "join bob") == "bob joins table bazaar. Seated: ann, bob.\n"
-    expect say("bob", "leave") == "You leave table bazaar.\n"
+    expect say("bob", "leave") == you_leave
     expect hear("ann") == "bob joins table bazaar. Seated: ann, bob.\nbob leaves the table.\n"
     expect hear("cy") == ""
   })
@@ -27,7 +30,7 @@ test "a name is held until its connection ends" with scenarios {
     _ = say("first", "join ann")
     expect say("first", "join bob docks") == refused(:already_seated)
     expect say("second", "join ANN") == refused(:name_taken)
-    if each(true, false) { close("first") } else { expect say("first", "quit") == "Goodbye.\n" }
+    if each(true, false) { close("first") } else { expect say("first", "quit") == goodbye }
     wait(1s)
     expect say("second", "join ann") == "ann joins table bazaar. Seated: ann.\n"
   })
@@ -73,13 +76,13 @@ test "a rival is told the palm a round later, and not before" with scenarios {
     [first, second] = start_game(["ann", "bob"]) else panic("two play")
     expect say(first, lopsided) == """
       You weigh. The left pan sinks: anise + cumin + ginger > 2
-      Now pass, or claim an order, as in: claim 14 cumin mace
+      {claim_prompt}
 
       """
     expect say(first, "pass") == "-- Round 1 of 12: {second}'s turn.\n"
     expect hear(second) == """
       {first} weighs anise + cumin + ginger vs nothing, with a hidden palm. The left pan sinks.
-      -- Round 1 of 12: your turn. Weigh, as in: weigh cumin mace vs pepper 3
+      -- Round 1 of 12: {your_turn}
 
       """
     expect say(second, "weigh vs mace 5")
@@ -98,7 +101,6 @@ fn brass_on(turn: Int) -> Int { 1 + turn % 5 }
 fn equation_on(turn: Int) -> Text { "anise + cumin + ginger > {brass_on(turn)}" }
 
 const watched = "anise + cumin + ginger vs nothing, with a hidden palm. The left pan sinks."
-const prompt = "Now pass, or claim an order, as in: claim 14 cumin mace"
 
 // What `player` should be told by `clues`, just after the weighing of turn `now`.
 fn clues_for(player: Str, players: [Text], now: Int) -> Text {
@@ -123,13 +125,13 @@ test "every seat is told its own palm at once, and each rival's a round later" w
     for turn in 0..2 * count {
       (weigher, next) = (players[turn % count], players[(turn + 1) % count])
       expect say(weigher, "weigh anise cumin ginger vs {brass_on(turn)}")
-        == "You weigh. The left pan sinks: {equation_on(turn)}\n{prompt}\n"
+        == "You weigh. The left pan sinks: {equation_on(turn)}\n{claim_prompt}\n"
       for player in players {
         is_weigher = player == weigher
         expect hear(player) == if is_weigher { "" } else { "{weigher} weighs {watched}\n" }
         expect say(player, "clues") == clues_for(player, players, turn)
         expect say(player, "look")
-          .ends_with(if is_weigher { "{prompt}\n" } else { "{weigher}'s turn.\n" })
+          .ends_with(if is_weigher { "{claim_prompt}\n" } else { "{weigher}'s turn.\n" })
         if not is_weigher { expect say(player, "pass") == refused(:not_your_turn) }
       }
 
@@ -143,11 +145,7 @@ test "every seat is told its own palm at once, and each rival's a round later" w
       reply = say(weigher, "pass")
       for player in players {
         heard = if player == weigher { copy reply } else { hear(player) }
-        whose = if player == next {
-          "your turn. Weigh, as in: weigh cumin mace vs pepper 3"
-        } else {
-          "{next}'s turn."
-        }
+        whose = if player == next { your_turn } else { "{next}'s turn." }
 
         expect heard == "{revealed}-- Round {round} of 12: {whose}\n"
       }
@@ -205,12 +203,12 @@ test "clues and look keep a palm secret too" with scenarios {
 
     overview = say(first, "look")
     expect overview.count("Order: ") == 3
-    expect overview.ends_with("Now pass, or claim an order, as in: claim 14 cumin mace\n")
+    expect overview.ends_with("{claim_prompt}\n")
     pounds = between(overview, "Order: ", " lb")
     _ = say(first, "claim {pounds} mace")
     expect say(second, "look").ends_with("""
       Orders left to fill: 5. Coins: {first} -2, {second} 0.
-      -- Round 1 of 12: your turn. Weigh, as in: weigh cumin mace vs pepper 3
+      -- Round 1 of 12: {your_turn}
 
       """)
 
@@ -236,13 +234,13 @@ test "after the last round everyone gets the same reckoning, and they can play a
     report = between(ending + hear(players[1]), "== The reckoning ==", "To play again")
     expect report.contains("as {pounds} lb was wrong.\n    Certain to fail from the start.\n")
     expect report.ends_with("{players[1]} wins!\n")
-    expect hear(players[0]).ends_with("{report}To play again, say: start\n")
+    expect hear(players[0]).ends_with("{report}{play_again}")
     expect say("ann", "start").starts_with("The game begins.")
   })
 }
 
 test "a line that's typed ahead of the reckoning is answered after it" with scenarios {
-  (line, reply) = each(("start", "The game begins."), ("quit", "Goodbye."), ("leave", "You leave"))
+  (line, reply) = each(("start", "The game begins."), ("quit", goodbye), ("leave", you_leave))
   with_server(() => {
     players = start_game(["ann", "bob", "cy"])
     for turn in 0..35 { _ = say(players[turn % 3], "{lopsided}\npass") }
@@ -252,7 +250,7 @@ test "a line that's typed ahead of the reckoning is answered after it" with scen
     }))
 
     expect heard.all(text => text.count("== The reckoning ==") == 1)
-    expect heard[2].contains("share the win.\nTo play again, say: start\n{reply}")
+    expect heard[2].contains("share the win.\n{play_again}{reply}")
   })
 }
 
@@ -297,7 +295,7 @@ test "five merchants fill every order, and each hears every verdict and the reck
     }
 
     report = between(heard[0], "== The reckoning ==", "To play again")
-    expect heard.all(text => text.ends_with("{report}To play again, say: start\n"))
+    expect heard.all(text => text.ends_with("{report}{play_again}"))
 
     // Each account ends with that merchant's last palm, which the others had yet to see.
     accounts = report.split_text("\nm").map(text => "m{text}")[1..]
@@ -340,7 +338,7 @@ test "quitting passes the turn on, and the last merchant keeps the table" with s
     _ = say(first, "quit")
     expect hear(second).starts_with("{first} is out of the game.\n-- Round 1 of 12: your turn.")
     _ = say(second, "leave")
-    expect hear(third).ends_with("To play again, say: start\n")
+    expect hear(third).ends_with(play_again)
     expect say("di", "join di") == "di joins table bazaar. Seated: {third}, di.\n"
   })
 }
@@ -361,8 +359,8 @@ test "only a client without a seat is dropped for silence" with scenarios {
     _ = say("ann", "join ann")
     _ = say("bob", "help")
     wait(2h)
-    expect hear("bob") == "You've been silent for too long. Goodbye.\n"
-    expect say("ann", "leave") == "You leave table bazaar.\n"
+    expect hear("bob") == silent_too_long
+    expect say("ann", "leave") == you_leave
   })
 }
 
@@ -374,7 +372,7 @@ test "a shutdown doesn't wait for an idle client" with scenarios {
     expect since.exit_codes() == [0]
     elapsed_ms = checkpoint().at - since.at
     expect elapsed_ms < 1000
-    expect hear("ann") == "The server is shutting down. Goodbye.\n"
+    expect hear("ann") == shutting_down
   })
 }
 
@@ -387,7 +385,7 @@ test "a shutdown doesn't hand the game to a merchant who is still typing" with s
       write_bytes(first, " anise cumin ginger vs 2\npa", 1s).bytes().utf8_lossy()
     })
 
-    expect heard == "The server is shutting down. Goodbye.\n"
+    expect heard == shutting_down
   })
 }
 
@@ -399,7 +397,7 @@ test "a merchant who quits during a shutdown doesn't hand the game to the other"
       [say("ann", "t"), say("bob", "t")]
     })
 
-    expect heard.all(text => text == "Goodbye.\n")
+    expect heard.all(text => text == goodbye)
   })
 }
 

@@ -4,9 +4,10 @@ import tasks
 import server/scenarios { close, now, wait, write_bytes }
 import ./plain { MerchantCount }
 import ./scene {
-  Opening, between, glance, hear, key_in, lopsided, names_of, notice, open_game, ran_out, refused,
-  say, start_with, wait_until, with_server, with_turns_of,
+  Opening, between, glance, hear, key_in, last_words, lopsided, names_of, open_game, refused, say,
+  start_with, wait_until, with_server, with_turns_of,
 }
+import ./wording { cy_alone, goodbye, part_must_wait, play_again, ran_out, seat_moved, you_leave }
 
 test "a brief loss of the connection doesn't lose the game" with scenarios {
   with_server(() => {
@@ -104,13 +105,11 @@ test "however connections come and go, the game and its reckoning are as if ever
     for edit roamer in roamers { roamer.listen() }
     report = between(roamers[count - 1].heard, "== The reckoning ==", "To play again")
     for roamer in roamers {
-      expect roamer.heard.ends_with("{report}To play again, say: start\n")
+      expect roamer.heard.ends_with("{report}{play_again}")
       expect roamers.count(each => each.heard.contains(key_in(roamer.heard))) == 1
     }
   })
 }
-
-const moved = "Your seat has moved to another connection. Goodbye.\n"
 
 test "each merchant is told their own key after the line about the clock" with scenarios {
   with_server(() => {
@@ -137,7 +136,7 @@ test "a key takes the seat from a connection that's still open" with scenarios {
 
     expect say("new", rejoin).starts_with("{a} is back.\n")
     last_words = write_bytes(a, "", 1s)
-    expect last_words.bytes().utf8_lossy() == moved
+    expect last_words.bytes().utf8_lossy() == seat_moved
     expect last_words.is_closed() or write_bytes(a, "", 5s).is_closed()
     for rival in [b, c] { expect hear(rival) == "{a} is back.\n" }
 
@@ -145,7 +144,7 @@ test "a key takes the seat from a connection that's still open" with scenarios {
     expect say("new", "pass") == "-- Round 1 of 12: {b}'s turn.\n"
     _ = hear(b)
     expect say(b, each(rejoin, "rejoin x")) == refused(:already_seated)
-    expect say("new", "quit") == "Goodbye.\n"
+    expect say("new", "quit") == goodbye
     expect glance(b) == "{a} is out of the game.\n"
     expect say("newer", rejoin) == refused(:no_such_key)
   })
@@ -179,7 +178,7 @@ test "of connections that race for one seat, one has it, and the rest are closed
       say(racer, "{rejoin}\n".repeat(5) + rejoin)
     }))
 
-    expect heard.count(text => text.ends_with(moved)) == 3
+    expect heard.count(text => text.ends_with(seat_moved)) == 3
     expect hear("bob") == "ann is back.\n".repeat(3)
   })
 }
@@ -209,7 +208,7 @@ test "a merchant who comes back learns what they missed, and no more" with scena
       """)
 
     for turn in 2..36 { _ = say(["new", b, c][turn % 3], "{lopsided}\npass") }
-    expect hear("new").ends_with("share the win.\nTo play again, say: start\n")
+    expect hear("new").ends_with("share the win.\n{play_again}")
   })
 }
 
@@ -224,7 +223,7 @@ test "a game goes on with everyone cut off, and then frees its table" with scena
       expect say("cy", "rejoin {key_in(text)}") == refused(:no_such_key)
     }
 
-    expect say("cy", "join cy") == "cy joins table bazaar. Seated: cy.\n"
+    expect say("cy", "join cy") == cy_alone
   })
 }
 
@@ -240,7 +239,7 @@ test "coming back doesn't forgive a lost turn, and a key ends when its merchant 
     if comes_back { _ = say(a, rejoin) }
     wait(5s)
     if comes_back {
-      expect glance(a) == "{a}'s time is up.\nYou leave table bazaar.\n{notice}"
+      expect glance(a) == "{a}'s time is up.\n{you_leave}{part_must_wait}"
     }
 
     expect glance(players[2]).ends_with("""
@@ -264,7 +263,7 @@ test "a merchant who is cut off can win, and then loses their seat without a wor
     ending = say(b, "{lopsided}\nclaim {pounds} mace")
     expect ending.contains("2 coins.\n== The reckoning ==")
       and ending.contains("{a} has 0 coins.\n")
-    expect ending.ends_with("{a} wins!\nTo play again, say: start\n")
+    expect ending.ends_with("{a} wins!\n{play_again}")
     expect say(a, "rejoin {key_in(heard[a])}") == refused(:no_such_key)
     expect say(a, "join {a}") == "{a} joins table bazaar. Seated: {b}, {a}.\n"
   })
@@ -275,7 +274,7 @@ test "a table is freed if the last merchant who isn't cut off leaves" with scena
     _ = open_game(["ann", "bob"])
     close("ann")
     _ = say("bob", each("leave", "quit"))
-    expect say("cy", "join cy") == "cy joins table bazaar. Seated: cy.\n"
+    expect say("cy", "join cy") == cy_alone
   })
 }
 

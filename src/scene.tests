@@ -66,8 +66,6 @@ pub fn open_game(players: [Str]) -> Opening {
 // No deal can make this go any other way.
 pub const lopsided = "weigh anise cumin ginger vs 2"
 
-pub const your_turn = "your turn. Weigh, as in: weigh cumin mace vs pepper 3"
-
 // These seed the order of play, the orders and the deal.
 pub fn start_with(player: Str, seeds: [Int]) -> Text {
   for seed in seeds { Random.below.answer_next(seed) }
@@ -87,21 +85,5 @@ pub fn rehearse(seeds: [Int]) -> Weights {
 
   weights
 }
-
-// How a reckoning, or a part of one, begins.
-pub fn heading_for(weights: Weights) -> Text {
-  sacks = Spice.all.map(spice => "{spice.name} {weights[Int(spice)]}")
-  "== The reckoning ==\nThe sacks weighed: {sacks.join(", ")}.\n"
-}
-
-// All that a merchant is told for giving up at the default table without a claim or a hidden palm.
-pub fn farewell(player: Str, weights: Weights) -> Text {
-  "You leave table bazaar.\n{heading_for(weights)}{player} has 0 coins, but left.\n"
-}
-
-pub const notice =
-  "Your part of the reckoning comes when this game is over, unless you take another seat first.\n"
-
-pub const ran_out = "Your last turn ran out. Two in a row put you out.\n"
 
 pub fn names_of(sacks: [Spice]) -> Text { sacks.map(sack => sack.name).join(" ") }

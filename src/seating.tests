@@ -1,9 +1,8 @@
 // Tests how house merchants come to a table and go from it, through the real main.
 import tasks
 import server/scenarios { close, wait }
-import ./scene { farewell, glance, hear, refused, rehearse, say, start_with, with_server }
-
-const cy_alone = "cy joins table bazaar. Seated: cy.\n"
+import ./scene { glance, hear, refused, rehearse, say, start_with, with_server }
+import ./wording { cy_alone, goodbye, leaving_with_part, you_leave }
 
 test "an invited merchant is announced, and is numbered within its kind and its table"
     with scenarios {
@@ -56,8 +55,8 @@ test "a table is freed when its last person goes, with no reckoning but their pa
     _ = say("ann", "join ann\ninvite master\ninvite master")
     if has_started { _ = start_with("ann", seeds) }
     _ = hear("ann")
-    parting = if has_started { farewell("ann", weights) } else { "You leave table bazaar.\n" }
-    (line, reply) = each(("leave", parting), ("quit", "Goodbye.\n"))
+    left = if has_started { leaving_with_part("ann", weights) } else { you_leave }
+    (line, reply) = each(("leave", left), ("quit", goodbye))
     expect say("ann", line) == reply
     expect say("cy", "join cy") == cy_alone
     wait(5m)

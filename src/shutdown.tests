@@ -2,8 +2,7 @@
 import tasks
 import server/scenarios { send_sigterm, wait, write_bytes }
 import ./scene { glance, last_words, lopsided, say, start_game, with_server }
-
-const shutting_down = "The server is shutting down. Goodbye.\n"
+import ./wording { goodbye, shutting_down, you_leave }
 
 // Both players are partway through a line at SIGTERM, and only the sender finishes theirs. Returns
 // what each is told from then on.
@@ -22,7 +21,7 @@ test "a line that's finished during a shutdown doesn't move in a game or leave i
   with_server(() => {
     [first, second] = start_game(["ann", "bob"]) else panic("two play")
     (reply, news) = finish_in_shutdown(first, line, second)
-    expect reply == if line == "quit" { "Goodbye.\n" } else { shutting_down }
+    expect reply == if line == "quit" { goodbye } else { shutting_down }
     expect news == shutting_down
   })
 }
@@ -45,7 +44,7 @@ test "no game starts during a shutdown" with scenarios {
 
 test "a line that changes no game is still answered during a shutdown" with scenarios {
   (line, reply) = each(
-    ("leave", "You leave table bazaar.\n"),
+    ("leave", you_leave),
     ("look", "Table bazaar is waiting for someone to say start. Seated: ann, bob.\n"),
     ("dance", "! That isn't a command. Try: help\n"),
   )

@@ -3,11 +3,10 @@ import tasks
 import server/scenarios { checkpoint, close, now, send_sigterm, wait, write_bytes }
 import ./balance { Spice }
 import ./scene {
-  between, farewell, glance, hear, key_in, lopsided, ran_out, refused, rehearse, say, start_with,
-  wait_until, with_server, with_turns_of, your_turn,
+  between, glance, hear, key_in, lopsided, refused, rehearse, say, start_with, wait_until,
+  with_server, with_turns_of,
 }
-
-const play_again = "To play again, say: start\n"
+import ./wording { cy_alone, leaving_with_part, play_again, ran_out, shutting_down, your_turn }
 
 // Returns all that the player hears, from this opening to the end of the reckoning.
 fn idle(player: Str, opening: Str) -> Text {
@@ -103,8 +102,6 @@ test "a house merchant's palm is hidden for a round, like a person's" with scena
   })
 }
 
-const cy_alone = "cy joins table bazaar. Seated: cy.\n"
-
 test "a game goes on while one person is left, and is abandoned when they leave" with scenarios {
   with_server(() => {
     seeds = [1, 2, 3]
@@ -118,7 +115,7 @@ test "a game goes on while one person is left, and is abandoned when they leave"
       expect say("ann", "{lopsided}\npass").ends_with("-- Round {round} of 12: {your_turn}\n")
     }
 
-    expect say("ann", "leave") == farewell("ann", weights)
+    expect say("ann", "leave") == leaving_with_part("ann", weights)
     expect say("cy", "join cy") == cy_alone
   })
 }
@@ -157,7 +154,7 @@ test "no house merchant is given the turn during a shutdown, or holds it up" wit
       write_bytes("ann", "ss\nloo", 1s).bytes().utf8_lossy()
     })
 
-    expect heard == "The server is shutting down. Goodbye.\n"
+    expect heard == shutting_down
     expect since.exit_codes() == [0]
   })
 }

@@ -4,9 +4,10 @@ import tasks
 import server/scenarios { close, now, run_command, send_sigterm, wait, write_bytes }
 import ./plain { MerchantCount }
 import ./scene {
-  Opening, between, glance, hear, key_in, lopsided, open_game, ran_out, refused, say, start_game,
-  wait_until, with_server, with_turns_of, your_turn,
+  Opening, between, glance, hear, key_in, lopsided, open_game, refused, say, start_game, wait_until,
+  with_server, with_turns_of,
 }
+import ./wording { ran_out, silent_too_long, you_leave, your_turn }
 
 test "a merchant who is losing can't win by never moving" with scenarios {
   with_server(() => {
@@ -134,8 +135,7 @@ test "a merchant who lets two turns in a row run out is put out, as if they had 
     weights = between(ending, "The sacks weighed: ", "\n")
     expect glance(a) == """
       {a}'s time is up.
-      You leave table bazaar.
-      == The reckoning ==
+      {you_leave}== The reckoning ==
       The sacks weighed: {weights}
       {a} has 0 coins, but left.
 
@@ -281,11 +281,11 @@ test "a merchant who is put out has half an hour to speak, like one who has left
     for _ in 0..12 { wait(5m) }
     wait_until(began + 3_601_000)
     heard = glance(players[0])
-    expect heard.contains("You leave table bazaar.\n") and heard.ends_with(", but left.\n")
+    expect heard.contains(you_leave) and heard.ends_with(", but left.\n")
     wait(29m)
     expect glance(players[0]) == ""
     wait(2m)
-    expect glance(players[0]) == "You've been silent for too long. Goodbye.\n"
+    expect glance(players[0]) == silent_too_long
   })
 }
 
