@@ -2,41 +2,21 @@
 import sim
 import tasks
 import server/scenarios { close, now, wait, write_bytes }
-import ./balance { Weights }
 import ./refusal { Refusal }
 import ./scene {
-  Opening, between, glance, hear, key_in, last_words, lopsided, open_game, refused, rehearse, say,
-  start_game, start_with, wait_until, with_server, with_turns_of,
+  Opening, between, glance, hear, key_in, last_words, lopsided, refused, say, start_game,
+  start_rehearsed, wait_until, with_server, with_turns_of,
 }
 import ./wording {
   cy_alone, goodbye, heading_for, leaving_with_part, part_must_wait, play_again, silent_too_long,
   you_leave, your_turn,
 }
 
-// `heard` is what ann has been told since the game began.
-data Dealt { weights: Weights, players: List<Text>, heard: Text }
-
-// Seats ann and her rivals, who are people or kinds of house merchant, and starts their game. The
-// seed picks the order of play.
-fn deal_to(rivals: [Str], seed: Int) -> Dealt {
-  seeds = [seed, 2, 3]
-  weights = rehearse(seeds)
-  _ = say("ann", "join ann")
-  for rival in rivals {
-    is_house = rival is "apprentice" | "master"
-    _ = if is_house { say("ann", "invite {rival}") } else { say(rival, "join {rival}") }
-  }
-
-  heard = start_with("ann", seeds)
-  players = between(heard, "Order of play: ", ".").split_text(", ").map(name => Text(name))
-  Dealt { weights, players, heard }
-}
-
 test "a merchant who gives up against the house is shown the weights, and frees the table"
     with scenarios {
   with_server(() => {
-    dealt = deal_to(["apprentice"], each(0..4))
-    expect dealt.heard.ends_with("{your_turn}\n")
+    dealt = start_rehearsed(["ann", "apprentice"], each(0..4))
+    expect dealt.heard["ann"].ends_with("{your_turn}\n")
     expect say("ann", "leave") == leaving_with_part("ann", dealt.weights)
     expect say("ann", "join cy") == cy_alone
   })
@@ -45,7 +25,7 @@ test "a merchant who gives up against the house is shown the weights, and frees 
 test "a merchant who gives up has their claims judged, and hears nothing of their rivals"
     with scenarios {
   with_server(() => {
-    dealt = deal_to(["master", "master"], each(0..3))
+    dealt = start_rehearsed(["ann", "master", "master"], each(0..3))
     pounds = between(say("ann", "look"), "Order: ", " lb")
     anise = dealt.weights[0]
     sign = if anise < 5 { "<" } else if anise == 5 { "=" } else { ">" }
@@ -63,7 +43,7 @@ test "a merchant who gives up has their claims judged, and hears nothing of thei
 test "the merchant who stays gets the whole reckoning, which agrees with the leaver's part"
     with scenarios {
   with_server(() => {
-    dealt = deal_to(["bob"], each(0..4))
+    dealt = start_rehearsed(["ann", "bob"], each(0..4))
     is_bob_first = dealt.players[0] == "bob"
     if is_bob_first { _ = say("bob", "weigh a c g vs 1\npass") }
     _ = hear("ann")
@@ -92,7 +72,7 @@ test "a line that's typed ahead of a merchant's part is answered after it" with 
   (line, reply) =
     each(("join ann docks", "ann joins table docks. Seated: ann.\n"), ("quit", goodbye))
   with_server(() => {
-    dealt = deal_to(["master"], each(0..2))
+    dealt = start_rehearsed(["ann", "master"], each(0..2))
     expect say("ann", "leave\n{line}") == leaving_with_part("ann", dealt.weights) + reply
   })
 }
@@ -100,7 +80,7 @@ test "a line that's typed ahead of a merchant's part is answered after it" with 
 test "there's no part for quitting, or for leaving after the reckoning" with scenarios {
   set_time_limit(120s)
   with_server(() => {
-    var heard = deal_to(["master"], 0).heard
+    var heard = start_rehearsed(["ann", "master"]).heard["ann"]
     if each(true, false) {
       expect say("ann", "quit") == goodbye
     } else {
@@ -113,7 +93,7 @@ test "there's no part for quitting, or for leaving after the reckoning" with sce
 test "while others play on, a merchant's part waits, however the game then ends" with scenarios {
   ending = each("leave", "quit", "rounds")
   with_server(() => {
-    dealt = deal_to(["bob", "cy"], each(0..3))
+    dealt = start_rehearsed(["ann", "bob", "cy"], each(0..3))
     expect say("ann", "leave") == you_leave + part_must_wait
     stayers = dealt.players.filter(player => player != "ann")
     for turn in 0..23 { _ = say(stayers[turn % 2], "{lopsided}\npass") }
@@ -130,7 +110,7 @@ test "while others play on, a merchant's part waits, however the game then ends"
 test "a merchant who's cut off may yet play on, so a part waits until the game is abandoned"
     with scenarios {
   with_server(() => {
-    dealt = deal_to(["bob", "master", "master"], 0)
+    dealt = start_rehearsed(["ann", "bob", "master", "master"])
     close("bob")
     _ = hear("ann")
     expect say("ann", "leave") == you_leave + part_must_wait
@@ -143,7 +123,7 @@ test "a merchant who's cut off may yet play on, so a part waits until the game i
 
 test "a merchant who takes another seat isn't shown an earlier table's weights" with scenarios {
   with_server(() => {
-    _ = deal_to(["bob", "cy"], 0)
+    _ = start_rehearsed(["ann", "bob", "cy"])
     expect say("ann", "leave\njoin ann docks")
       == "{you_leave}{part_must_wait}ann joins table docks. Seated: ann.\n"
     for player in ["di", "ed"] { _ = say(player, "join {player} docks") }
@@ -155,8 +135,8 @@ test "a merchant who takes another seat isn't shown an earlier table's weights" 
 
 test "a person with two seats can't give up one to learn the weights for the other" with scenarios {
   with_server(() => {
-    dealt = deal_to(["bob", "master"], 0)
-    key = key_in(hear("bob"))
+    dealt = start_rehearsed(["ann", "bob", "master"])
+    key = key_in(dealt.heard["bob"])
     expect not say("ann", "leave\nrejoin {key}\nlook\nclues").contains("The sacks weighed")
     expect say("ann", "leave") == leaving_with_part("bob", dealt.weights)
   })
@@ -164,7 +144,7 @@ test "a person with two seats can't give up one to learn the weights for the oth
 
 test "a game ends as usual if a merchant who was waiting for their part has gone" with scenarios {
   with_server(() => {
-    dealt = deal_to(["bob", "cy"], 0)
+    dealt = start_rehearsed(["ann", "bob", "cy"])
     expect say("ann", "leave\nquit") == "{you_leave}{part_must_wait}{goodbye}"
     _ = hear("bob")
     expect say("bob", "leave") == leaving_with_part("bob", dealt.weights)
@@ -174,9 +154,9 @@ test "a game ends as usual if a merchant who was waiting for their part has gone
 
 test "a merchant whom the clock puts out is shown their part, without asking" with scenarios {
   with_turns_of(2, () => {
-    dealt = deal_to(["apprentice"], each(0..4))
+    dealt = start_rehearsed(["ann", "apprentice"], each(0..4))
     wait(5s)
-    heard = dealt.heard + glance("ann")
+    heard = dealt.heard["ann"] + glance("ann")
     expect heard.count("ann's time is up.") == 2
     expect heard.ends_with("ann's time is up.\n{leaving_with_part("ann", dealt.weights)}")
   })
@@ -185,7 +165,7 @@ test "a merchant whom the clock puts out is shown their part, without asking" wi
 test "the clock doesn't give the weights away while others play on" with scenarios {
   is_cut_off = each(false, true)
   with_server(() => {
-    dealt = deal_to(["bob", "cy"], 0)
+    dealt = start_rehearsed(["ann", "bob", "cy"])
     if is_cut_off { close("ann") }
     for turn in 0..6 {
       player = dealt.players[turn % 3]
@@ -208,29 +188,28 @@ test "the clock doesn't give the weights away while others play on" with scenari
 
 test "of merchants who leave at once, each gets one reckoning, and the last gets all of it"
     with scenarios {
-  rivals: List<Text> = each(["bob"], ["bob", "cy"])
+  count = each(2, 3)
   with_server(() => {
-    dealt = deal_to(rivals.map(rival => rival[..]), 0)
-    for player in rivals { _ = hear(player) }
+    dealt = start_rehearsed(["ann", "bob", "cy"][..count])
     heard = simulate(only: [], () => tasks.map(dealt.players, player => {
       say(player, "leave") + hear(player)
     }))
 
     expect heard.all(text => text.count(heading_for(dealt.weights)) == 1)
     expect heard.count(text => text.ends_with("wins!\n{play_again}{you_leave}")) == 1
-    expect heard.count(text => text.contains(you_leave + part_must_wait)) == rivals.size - 1
+    expect heard.count(text => text.contains(you_leave + part_must_wait)) == count - 2
     leavers = dealt.players.filter(
       player => heard.any(
         text => text.replace(part_must_wait, "").ends_with(leaving_with_part(player, dealt.weights))
       )
     )
-    expect leavers.size == rivals.size
+    expect leavers.size == count - 1
   })
 }
 
 test "a join that races the game's end comes after the part, or forgoes it" with scenarios {
   with_server(() => {
-    dealt = deal_to(["bob", "cy"], 0)
+    dealt = start_rehearsed(["ann", "bob", "cy"])
     _ = say("ann", "leave")
     (_, heard) = simulate(
       only: [],
@@ -245,7 +224,7 @@ test "a join that races the game's end comes after the part, or forgoes it" with
 test "a merchant whose part has to wait is told so, and one whose part doesn't isn't"
     with scenarios {
   with_server(() => {
-    dealt = deal_to(["bob", "cy"], each(0..3))
+    dealt = start_rehearsed(["ann", "bob", "cy"], each(0..3))
     expect say("ann", "leave") == you_leave + part_must_wait
     _ = hear("bob")
     expect say("bob", "leave") == leaving_with_part("bob", dealt.weights)
@@ -255,7 +234,7 @@ test "a merchant whose part has to wait is told so, and one whose part doesn't i
 
 test "a merchant whom the clock puts out is told that their part has to wait" with scenarios {
   with_turns_of(2, () => {
-    dealt = deal_to(["bob", "cy"], each(0..3))
+    dealt = start_rehearsed(["ann", "bob", "cy"], each(0..3))
     for turn in 0..36 {
       player = dealt.players[turn % 3]
       if player != "ann" {
@@ -274,7 +253,7 @@ test "a merchant whom the clock puts out is told that their part has to wait" wi
 test "a merchant isn't dropped while they wait for their part, and has half an hour after it"
     with scenarios {
   with_turns_of(3600, () => {
-    dealt = deal_to(["bob", "cy"], 0)
+    dealt = start_rehearsed(["ann", "bob", "cy"])
     _ = say("ann", "leave")
     wait(40m)
     expect glance("ann") == ""
@@ -298,7 +277,7 @@ test "however a merchant goes and waits, they get their part, and then 30 minute
   is_put_out: Bool,
 ) with scenarios {
   with_turns_of(3600, () => {
-    dealt = deal_to(["bob", "cy"], Sim.below(6))
+    dealt = start_rehearsed(["ann", "bob", "cy"], Sim.below(6))
     var heard = if is_put_out { "" } else { say("ann", "leave") }, last_input = now()
     if is_put_out {
       for player in dealt.players + dealt.players {
@@ -332,7 +311,7 @@ test "however a merchant goes and waits, they get their part, and then 30 minute
 
 test "a line that's begun late in that half hour can be finished after it" with scenarios {
   with_server(() => {
-    _ = deal_to(["apprentice"], 0)
+    _ = start_rehearsed(["ann", "apprentice"])
     _ = say("ann", "leave")
     wait(29m)
     _ = write_bytes("ann", "jo", 1ms)
@@ -350,16 +329,16 @@ test "a mistyped line that arrives as a game ends is refused after a part, as `l
     ("x".repeat(2000), Refusal.line_too_long),
   )
   with_server(() => {
-    dealt = deal_to(["bob", "cy"], 0)
+    dealt = start_rehearsed(["ann", "bob", "cy"])
     _ = say("cy", "leave")
     for player in ["ann", "bob"] { _ = hear(player) }
 
     // The lines arrive together. `look` shows that in this order, the server reads bob's first.
-    heard = tasks.map(["ann", "bob", "cy"], player => {
+    heard = tasks.map(["bob", "ann", "cy"], player => {
       say(player, if player == "bob" { "leave" } else { line })
     })
 
-    expect heard[0].starts_with("bob is out of the game.\n== The reckoning ==")
+    expect heard[1].starts_with("bob is out of the game.\n== The reckoning ==")
     expect you_leave + heard[2] == leaving_with_part("cy", dealt.weights) + refused(refusal)
   })
 }
@@ -383,7 +362,7 @@ test "whatever line races the end of a game, no reply comes between that news an
     with scenarios {
   ending = each("leave", "quit", "clock")
   with_turns_of(10, () => {
-    Opening { players, began, .. } = open_game(["ann", "bob"])
+    Opening { players, began, .. } = start_game(["ann", "bob"])
     loser = players[0]
     wait_until(began + 29_000)
     for player in players { _ = glance(player) }
@@ -408,7 +387,7 @@ test "a merchant who is slow to read gets a reckoning that's due before their go
     with scenarios {
   help_count = each(20..50)
   with_server(() => {
-    players = start_game(["ann", "bob"])
+    players = start_game(["ann", "bob"]).players
     for turn in 0..23 { _ = say(players[turn % 2], "{lopsided}\npass") }
     _ = hear(players[0])
     _ = write_bytes(players[0], "{"help\n".repeat(help_count)}quit\n", 0s)

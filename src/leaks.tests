@@ -5,35 +5,32 @@ import sim
 import server/scenarios
 import ./balance { Palm, Pans, Spice, Weights }
 import ./plain { MerchantCount }
-import ./scene { between, hear, key_in, names_of, rehearse, say, start_with, with_server }
+import ./scene { Opening, hear, key_in, names_of, rehearse, say, start_game, with_server }
 import ./wording { part_must_wait }
 
-// A merchant's connection is named after their world and then themselves.
+// A merchant's connection is named after them and then their world, as in "m0-a".
 data World { name: Text, weights: Weights }
 
 type Twins { worlds: List<World>, players: List<Text>, watcher: Text, keys: List<Text> }
 
 fn Twins.new(count: Size) -> Twins {
   (play_seed, order_seed) = (Sim.below(1000), Sim.below(1000))
-  var worlds = List<World>(), openings = List<Text>()
+  var worlds = List<World>(), openings = List<Opening>()
   for index, name in ["a", "b"] {
     seeds = [play_seed, order_seed, 1000 * index + Sim.below(1000)]
     worlds.push(World { name, weights: rehearse(seeds) })
-    for seat in 0..count { _ = say("{name}m{seat}", "join m{seat} {name}") }
-    for seat in 0..count { _ = hear("{name}m{seat}") }
-    openings.push(start_with("{name}m0", seeds))
+    connections = List.filled_by(count, seat => "m{seat}-{name}")
+    openings.push(start_game(connections.map(each => each[..]), seeds, name))
   }
 
-  expect without_key(openings[0]) == without_key(openings[1])
-  players = between(openings[0], "Order of play: ", ".").split_text(", ").map(name => Text(name))
-  watcher = sim.one_of(players)
-  for player in players.filter(name => name != "m0") {
-    heard = worlds.map(world => hear("{world.name}{player}"))
-    expect without_key(heard[0]) == without_key(heard[1])
-    if player == watcher { openings = heard }
+  (a, b) = (openings[0], openings[1])
+  for player in a.players {
+    expect without_key(a.heard["{player}-a"]) == without_key(b.heard["{player}-b"])
   }
 
-  Twins { worlds, players, watcher, keys: openings.map(opening => key_in(opening)) }
+  watcher = sim.one_of(a.players)
+  keys: List<Text> = [key_in(a.heard["{watcher}-a"]), key_in(b.heard["{watcher}-b"])]
+  Twins { worlds, players: a.players, watcher, keys }
 }
 
 fn without_key(opening: Str) -> Text { opening.replace(key_in(opening), "KEY") }
@@ -45,19 +42,20 @@ fn without_seconds(reply: Str) -> Text {
 }
 
 fn Twins.act(self, player: Str, line: Str, other_line: Str) {
-  (reply, other_reply) = (say("a{player}", line), say("b{player}", other_line))
+  (reply, other_reply) = (say("{player}-a", line), say("{player}-b", other_line))
   if player == @watcher { expect reply == other_reply }
-  expect hear("a{@watcher}") == hear("b{@watcher}")
+  expect hear("{@watcher}-a") == hear("{@watcher}-b")
 }
 
 // Someone who leaves could tell the watcher, so they mustn't learn the secrets either.
 fn Twins.leave(self, player: Str) {
   for world in @worlds {
-    _ = hear("{world.name}{player}")
-    expect say("{world.name}{player}", "leave") == "You leave table {world.name}.\n{part_must_wait}"
+    _ = hear("{player}-{world.name}")
+    expect say("{player}-{world.name}", "leave")
+      == "You leave table {world.name}.\n{part_must_wait}"
   }
 
-  expect hear("a{@watcher}") == hear("b{@watcher}")
+  expect hear("{@watcher}-a") == hear("{@watcher}-b")
 }
 
 // The watcher says all that they can without making a move, and so does someone without a seat.
@@ -86,15 +84,15 @@ fn Twins.pry(self, may_weigh: Bool, may_claim: Bool) {
 // The watcher's seat moves to another connection, and then back to one with the usual name.
 fn Twins.rejoin(self) {
   for (from, to) in [(@watcher[..], "spare"), ("spare", @watcher[..])] {
-    expect without_seconds(say("a{to}", "rejoin {@keys[0]}"))
-      == without_seconds(say("b{to}", "rejoin {@keys[1]}"))
-    expect hear("a{from}") == hear("b{from}")
-    for world in @worlds { scenarios.close("{world.name}{from}") }
+    expect without_seconds(say("{to}-a", "rejoin {@keys[0]}"))
+      == without_seconds(say("{to}-b", "rejoin {@keys[1]}"))
+    expect hear("{from}-a") == hear("{from}-b")
+    for world in @worlds { scenarios.close("{from}-{world.name}") }
   }
 }
 
 fn Twins.open_orders(self) -> List<Int> {
-  look = say("a{@watcher}", "look")
+  look = say("{@watcher}-a", "look")
   look.lines().filter_map(line => line.strip_prefix("Order: ")?.first_bytes(2).to_int())
 }
 
@@ -171,11 +169,11 @@ test "nothing that a merchant is sent depends on the weights or a hidden palm" (
     // This shows that the worlds had the weights that the moves were chosen for.
     for world in twins.worlds {
       for player in present.filter(name => name != twins.watcher) {
-        _ = say("{world.name}{player}", "leave")
+        _ = say("{player}-{world.name}", "leave")
       }
 
       sacks = Spice.all.map(spice => "{spice.name} {world.weights[Int(spice)]}")
-      expect hear("{world.name}{twins.watcher}").contains("The sacks weighed: {sacks.join(", ")}.")
+      expect hear("{twins.watcher}-{world.name}").contains("The sacks weighed: {sacks.join(", ")}.")
     }
   })
 }

@@ -7,8 +7,8 @@ import ./plain { MerchantCount }
 import ./refusal { Refusal }
 import ./words
 import ./scene {
-  between, glance, hear, lopsided, names_of, refused, rehearse, say, start_game, start_with,
-  with_server,
+  Dealt, Opening, between, glance, hear, lopsided, names_of, refused, say, start_game,
+  start_rehearsed, with_server,
 }
 import ./wording {
   claim_prompt, goodbye, play_again, shutting_down, silent_too_long, you_leave, your_turn,
@@ -73,7 +73,7 @@ test "of seven who join at once, five get a seat" with scenarios {
 
 test "a rival is told the palm a round later, and not before" with scenarios {
   with_server(() => {
-    [first, second] = start_game(["ann", "bob"]) else panic("two play")
+    [first, second] = start_game(["ann", "bob"]).players else panic("two play")
     expect say(first, lopsided) == """
       You weigh. The left pan sinks: anise + cumin + ginger > 2
       {claim_prompt}
@@ -121,7 +121,7 @@ fn clues_for(player: Str, players: [Text], now: Int) -> Text {
 test "every seat is told its own palm at once, and each rival's a round later" with scenarios {
   count = each(2..6)
   with_server(() => {
-    players = start_game(["ann", "bob", "cy", "di", "ed"][..count])
+    players = start_game(["ann", "bob", "cy", "di", "ed"][..count]).players
     for turn in 0..2 * count {
       (weigher, next) = (players[turn % count], players[(turn + 1) % count])
       expect say(weigher, "weigh anise cumin ginger vs {brass_on(turn)}")
@@ -156,7 +156,7 @@ test "every seat is told its own palm at once, and each rival's a round later" w
 test "when a merchant leaves, the others keep their own seats' secrets" with scenarios {
   leaver = each(0..5)
   with_server(() => {
-    var players = start_game(["ann", "bob", "cy", "di", "ed"])
+    var players = start_game(["ann", "bob", "cy", "di", "ed"]).players
     gone = players.remove(leaver)
     _ = say(gone, "leave")
     for weigher in players {
@@ -175,11 +175,9 @@ test "when a merchant leaves, the others keep their own seats' secrets" with sce
 
 test "everyone hears a claim and its verdict" with scenarios {
   with_server(() => {
-    _ = say("ann", "join ann")
-    _ = say("bob", "join bob")
-    opening = say("ann", "start")
+    Opening { players, heard, .. } = start_game(["ann", "bob"])
+    (first, opening) = (players[0], heard["ann"])
     expect opening.count("New order: ") == 3
-    first = between(opening, "Order of play: ", ",")
     pounds = between(opening, "New order: ", " lb")
     customer = between(opening, " lb for the ", ",")
     _ = say(first, lopsided)
@@ -187,13 +185,13 @@ test "everyone hears a claim and its verdict" with scenarios {
     // No order is as light as a single sack.
     verdict = "{first} offers mace as {pounds} lb. Wrong! The {customer} fines them 2 coins.\n"
     expect say(first, "claim {pounds} mace").starts_with(verdict)
-    expect hear(if first == "ann" { "bob" } else { "ann" }).contains(verdict)
+    expect hear(players[1]).contains(verdict)
   })
 }
 
 test "clues and look keep a palm secret too" with scenarios {
   with_server(() => {
-    [first, second] = start_game(["ann", "bob"]) else panic("two play")
+    [first, second] = start_game(["ann", "bob"]).players else panic("two play")
     expect say(first, "clues") == "You have no clues yet.\n"
     _ = say(first, lopsided)
     _ = hear(second)
@@ -225,7 +223,7 @@ test "clues and look keep a palm secret too" with scenarios {
 test "after the last round everyone gets the same reckoning, and they can play again"
     with scenarios {
   with_server(() => {
-    players = start_game(["ann", "bob"])
+    players = start_game(["ann", "bob"]).players
     pounds = between(say(players[0], "look"), "Order: ", " lb")
     _ = say(players[0], "{lopsided}\nclaim {pounds} mace")
     var ending = ""
@@ -242,7 +240,7 @@ test "after the last round everyone gets the same reckoning, and they can play a
 test "a line that's typed ahead of the reckoning is answered after it" with scenarios {
   (line, reply) = each(("start", "The game begins."), ("quit", goodbye), ("leave", you_leave))
   with_server(() => {
-    players = start_game(["ann", "bob", "cy"])
+    players = start_game(["ann", "bob", "cy"]).players
     for turn in 0..35 { _ = say(players[turn % 3], "{lopsided}\npass") }
     heard = simulate(only: [], () => tasks.map_index(3, seat => {
       say(players[seat], if seat == 2 { "{lopsided}\npass\n{line}" } else { "" })
@@ -257,12 +255,7 @@ test "a line that's typed ahead of the reckoning is answered after it" with scen
 test "five merchants fill every order, and each hears every verdict and the reckoning"
     with scenarios {
   with_server(() => {
-    seeds = [1, 2, 3]
-    weights = rehearse(seeds)
-    for index in 0..5 { _ = say("m{index}", "join m{index}") }
-    players = between(start_with("m0", seeds), "Order of play: ", ".")
-      .split_text(", ")
-      .map(name => Text(name))
+    Dealt { weights, players, .. } = start_rehearsed(["m0", "m1", "m2", "m3", "m4"], 1)
     var coins = [0; 5], heard = List<Text>()
 
     // There are eight orders, and the fourth merchant's claim is wrong.
@@ -333,7 +326,7 @@ test "when everyone says start at once, one game begins" with scenarios {
 
 test "quitting passes the turn on, and the last merchant keeps the table" with scenarios {
   with_server(() => {
-    [first, second, third] = start_game(["ann", "bob", "cy"]) else panic("three play")
+    [first, second, third] = start_game(["ann", "bob", "cy"]).players else panic("three play")
     expect say(second, lopsided) == refused(:not_your_turn)
     _ = say(first, "quit")
     expect hear(second).starts_with("{first} is out of the game.\n-- Round 1 of 12: your turn.")
@@ -378,7 +371,7 @@ test "a shutdown doesn't wait for an idle client" with scenarios {
 
 test "a shutdown doesn't hand the game to a merchant who is still typing" with scenarios {
   with_server(() => {
-    first = start_game(["ann", "bob"])[0]
+    first = start_game(["ann", "bob"]).players[0]
     _ = write_bytes(first, "weigh", 1s)
     (_, heard) = tasks.all(send_sigterm, () => {
       wait(100ms)
@@ -391,7 +384,7 @@ test "a shutdown doesn't hand the game to a merchant who is still typing" with s
 
 test "a merchant who quits during a shutdown doesn't hand the game to the other" with scenarios {
   with_server(() => {
-    for player in start_game(["ann", "bob"]) { _ = write_bytes(player, "qui", 1ms) }
+    for player in start_game(["ann", "bob"]).players { _ = write_bytes(player, "qui", 1ms) }
     (_, heard) = tasks.all(send_sigterm, () => {
       wait(100ms)
       [say("ann", "t"), say("bob", "t")]
@@ -405,7 +398,7 @@ test "whatever merchants are doing, a shutdown puts none of them out and ends no
   count: MerchantCount,
 ) with scenarios {
   with_server(() => {
-    players = start_game(["ann", "bob", "cy", "di", "ed"][..count])
+    players = start_game(["ann", "bob", "cy", "di", "ed"][..count]).players
 
     // Each merchant sends some of this before the shutdown, and more in two pieces during it.
     typed = "look\n{lopsided}\npass\nclues\n"

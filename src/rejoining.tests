@@ -4,14 +4,14 @@ import tasks
 import server/scenarios { close, now, wait, write_bytes }
 import ./plain { MerchantCount }
 import ./scene {
-  Opening, between, glance, hear, key_in, last_words, lopsided, names_of, open_game, refused, say,
-  start_with, wait_until, with_server, with_turns_of,
+  Opening, between, glance, hear, key_in, lopsided, names_of, refused, say, start_game, wait_until,
+  with_server, with_turns_of,
 }
 import ./wording { cy_alone, goodbye, part_must_wait, play_again, ran_out, seat_moved, you_leave }
 
 test "a brief loss of the connection doesn't lose the game" with scenarios {
   with_server(() => {
-    heard = open_game(["ann", "bob"]).heard
+    heard = start_game(["ann", "bob"]).heard
     close("ann")
     expect hear("bob") == "ann is cut off.\n"
     key = key_in(heard["ann"])
@@ -20,7 +20,7 @@ test "a brief loss of the connection doesn't lose the game" with scenarios {
 }
 
 // A merchant at the table whose connections come and go. `heard` is all that any of them was sent.
-type Roamer { name: Text, connection: Text? = none, connection_count: Int = 0, heard: Text = "" }
+type Roamer { name: Text, connection: Text?, heard: Text, connection_count: Int = 1 }
 
 fn Roamer.connect(edit self) {
   @connection_count += 1
@@ -76,17 +76,13 @@ test "however connections come and go, the game and its reckoning are as if ever
   count: MerchantCount,
 ) with scenarios {
   with_server(() => {
-    var roamers = List.filled_by(count, index => Roamer { name: "m{index}" })
-    for edit roamer in roamers {
-      _ = say(roamer.name, "join {roamer.name} steady")
-      roamer.connect()
-      _ = roamer.say("join {roamer.name} shaky")
-    }
-
     seeds = List.filled_by(3, _ => Sim.below(1000))
-    order = between(start_with("m0", seeds), "Order of play: ", ".").split_text(", ").list()
-    roamers[0].heard.add(start_with("m0-1", seeds))
-    roamers.sort_by(roamer => order.find(roamer.name) else panic("everyone plays"))
+    _ = start_game(["m0", "m1", "m2", "m3", "m4"][..count], seeds, "steady")
+    shaky = start_game(["m0-1", "m1-1", "m2-1", "m3-1", "m4-1"][..count], seeds, "shaky")
+    var roamers = shaky.players.map(name => {
+      Roamer { name, connection: "{name}-1", heard: shaky.heard["{name}-1"] }
+    })
+
     for step in 0..24 * count {
       if Sim.below(4) == 0 { roamers[Sim.below(count)].lose_connection() }
       is_last = step == 24 * count - 1
@@ -113,7 +109,7 @@ test "however connections come and go, the game and its reckoning are as if ever
 
 test "each merchant is told their own key after the line about the clock" with scenarios {
   with_server(() => {
-    heard = open_game(["ann", "bob", "cy"]).heard
+    heard = start_game(["ann", "bob", "cy"]).heard
     expect Set.of(heard.map((_, text) => key_in(text))).size == 3
     for _, text in heard {
       expect text.count("rejoin") == 1
@@ -127,7 +123,7 @@ test "each merchant is told their own key after the line about the clock" with s
 test "a key takes the seat from a connection that's still open" with scenarios {
   unfinished = each("", "qui", "x".repeat(2000))
   with_server(() => {
-    Opening { players, heard, .. } = open_game(["ann", "bob", "cy"])
+    Opening { players, heard, .. } = start_game(["ann", "bob", "cy"])
     (a, b, c) = (players[0], players[1], players[2])
     rejoin = "rejoin {key_in(heard[a])}"
     _ = say(a, lopsided)
@@ -135,9 +131,9 @@ test "a key takes the seat from a connection that's still open" with scenarios {
     for rival in [b, c] { _ = hear(rival) }
 
     expect say("new", rejoin).starts_with("{a} is back.\n")
-    last_words = write_bytes(a, "", 1s)
-    expect last_words.bytes().utf8_lossy() == seat_moved
-    expect last_words.is_closed() or write_bytes(a, "", 5s).is_closed()
+    ending = write_bytes(a, "", 1s)
+    expect ending.bytes().utf8_lossy() == seat_moved
+    expect ending.is_closed() or write_bytes(a, "", 5s).is_closed()
     for rival in [b, c] { expect hear(rival) == "{a} is back.\n" }
 
     expect say("new", lopsided) == refused(:already_weighed)
@@ -152,7 +148,7 @@ test "a key takes the seat from a connection that's still open" with scenarios {
 
 test "only the whole key will do, and only until its game is over" with scenarios {
   with_server(() => {
-    heard = open_game(["ann", "bob"]).heard
+    heard = start_game(["ann", "bob"]).heard
     key = key_in(heard["ann"])
     for guess in [key[..11], key[1..], "{key}0", "ann", "0".repeat(12), "é"] {
       expect say("thief", "rejoin {guess}") == refused(:no_such_key)
@@ -170,7 +166,7 @@ test "only the whole key will do, and only until its game is over" with scenario
 
 test "of connections that race for one seat, one has it, and the rest are closed" with scenarios {
   with_server(() => {
-    rejoin = "rejoin {key_in(open_game(["ann", "bob"]).heard["ann"])}"
+    rejoin = "rejoin {key_in(start_game(["ann", "bob"]).heard["ann"])}"
     racers = ["ann", "r1", "r2", "r3"]
 
     // Each goes on asking, so that some of its lines are read after it has lost the seat.
@@ -185,7 +181,7 @@ test "of connections that race for one seat, one has it, and the rest are closed
 
 test "a merchant who comes back learns what they missed, and no more" with scenarios {
   with_server(() => {
-    Opening { players, heard, .. } = open_game(["ann", "bob", "cy"])
+    Opening { players, heard, .. } = start_game(["ann", "bob", "cy"])
     (a, b, c) = (players[0], players[1], players[2])
     own = "anise{between(say(a, "weigh 1 a vs c\npass"), ": anise", "\n")}"
     for rival in [b, c] { _ = hear(rival) }
@@ -214,7 +210,7 @@ test "a merchant who comes back learns what they missed, and no more" with scena
 
 test "a game goes on with everyone cut off, and then frees its table" with scenarios {
   with_turns_of(2, () => {
-    Opening { players, began, heard } = open_game(["ann", "bob"])
+    Opening { players, began, heard } = start_game(["ann", "bob"])
     for player in players { close(player) }
     wait_until(began + 5800)
     expect say("cy", "join cy") == refused(:table_busy)
@@ -231,7 +227,7 @@ test "coming back doesn't forgive a lost turn, and a key ends when its merchant 
     with scenarios {
   comes_back = each(true, false)
   with_turns_of(5, () => {
-    Opening { players, heard, .. } = open_game(["ann", "bob", "cy"])
+    Opening { players, heard, .. } = start_game(["ann", "bob", "cy"])
     (a, rejoin) = (players[0], "rejoin {key_in(heard[players[0]])}")
     close(a)
     wait(5s)
@@ -255,7 +251,7 @@ test "coming back doesn't forgive a lost turn, and a key ends when its merchant 
 
 test "a merchant who is cut off can win, and then loses their seat without a word" with scenarios {
   with_server(() => {
-    Opening { players, heard, .. } = open_game(["ann", "bob"])
+    Opening { players, heard, .. } = start_game(["ann", "bob"])
     (a, b) = (players[0], players[1])
     for turn in 0..23 { _ = say(players[turn % 2], "{lopsided}\npass") }
     close(a)
@@ -271,7 +267,7 @@ test "a merchant who is cut off can win, and then loses their seat without a wor
 
 test "a table is freed if the last merchant who isn't cut off leaves" with scenarios {
   with_server(() => {
-    _ = open_game(["ann", "bob"])
+    _ = start_game(["ann", "bob"])
     close("ann")
     _ = say("bob", each("leave", "quit"))
     expect say("cy", "join cy") == cy_alone
@@ -282,7 +278,7 @@ test "look marks who is out, for a merchant who missed it too, but not who is cu
     with scenarios {
   way_out = each("leave", "quit", "stall")
   with_turns_of(5, () => {
-    Opening { players, heard, .. } = open_game(["ann", "bob", "cy"])
+    Opening { players, heard, .. } = start_game(["ann", "bob", "cy"])
     (a, b, c) = (players[0], players[1], players[2])
     close(c)
     expect say(b, "look").contains("Coins: {a} 0, {b} 0, {c} 0.\n")
@@ -297,7 +293,7 @@ test "look marks who is out, for a merchant who missed it too, but not who is cu
 test "a merchant who comes back late in a second turn is warned, and nobody else is"
     with scenarios {
   with_turns_of(3, () => {
-    Opening { players, began, heard } = open_game(["ann", "bob"])
+    Opening { players, began, heard } = start_game(["ann", "bob"])
     (a, b, rejoin) = (players[0], players[1], "rejoin {key_in(heard[players[0]])}")
     close(a)
     wait_until(began + 3050)
@@ -315,7 +311,7 @@ test "a merchant who comes back late in a second turn is warned, and nobody else
 test "a merchant who comes back after weighing is told their time, or that it ran out"
     with scenarios {
   with_turns_of(10, () => {
-    Opening { players, began, heard } = open_game(["ann", "bob"])
+    Opening { players, began, heard } = start_game(["ann", "bob"])
     rejoin = "rejoin {key_in(heard[players[0]])}"
     clue = "anise + cumin + ginger > 2  (only you know this)\n"
     _ = say(players[0], lopsided)

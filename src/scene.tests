@@ -45,37 +45,42 @@ pub fn key_in(opening: Str) -> Text { between(opening, "say: rejoin ", "\n") }
 
 pub fn refused(refusal: Refusal) -> Text { "! {refusal.advice}\n" }
 
-// Seats players who are named after their connections, starts a game, and returns the order of
-// play.
-pub fn start_game(players: [Str]) -> List<Text> { open_game(players).players }
-
-// `began` is by the scene's clock, and `heard` is all that each player has been told since.
-pub data Opening { players: List<Text>, began: Int, heard: Map<Text, Text> }
-
-pub fn open_game(players: [Str]) -> Opening {
-  for player in players { _ = say(player, "join {player}") }
-  for player in players { _ = glance(player) }
-  began = scenarios.now()
-  opening = say(players[0], "start")
-  var heard = Map.of_pairs([(Text(players[0]), opening)])
-  for player in players[1..] { heard[player] = glance(player) }
-  order = between(opening, "Order of play: ", ".").split_text(", ").map(name => Text(name))
-  Opening { players: order, began, heard }
-}
-
 // No deal can make this go any other way.
 pub const lopsided = "weigh anise cumin ginger vs 2"
 
-// These seed the order of play, the orders and the deal.
-pub fn start_with(player: Str, seeds: [Int]) -> Text {
+pub fn names_of(sacks: [Spice]) -> Text { sacks.map(sack => sack.name).join(" ") }
+
+// `players` is the order of play, and `began` is by the scene's clock. `heard` is all that each
+// connection has been told since.
+pub data Opening { players: List<Text>, began: Int, heard: Map<Text, Text> }
+
+// Each merchant is a person's connection, or a kind of house merchant for the first to invite. A
+// person is named after their connection, up to any dash. The seeds are for the order of play, the
+// orders and the deal.
+pub fn start_game(merchants: [Str], seeds: [Int] = [], table_name: Str = "bazaar") -> Opening {
+  host = merchants[0]
+  var people = List<Text>()
+  for merchant in merchants {
+    if merchant is "apprentice" | "master" {
+      _ = say(host, "invite {merchant}")
+    } else {
+      _ = say(merchant, "join {merchant.cut('-').0} {table_name}")
+      people.push(merchant)
+    }
+  }
+
+  for person in people { _ = glance(person) }
   for seed in seeds { Random.below.answer_next(seed) }
-  say(player, "start")
+  began = scenarios.now()
+  var heard = Map.of_pairs([(Text(host), say(host, "start"))])
+  for person in people[1..] { heard[person] = glance(person) }
+  players = between(heard[host], "Order of play: ", ".").split_text(", ").map(name => Text(name))
+  Opening { players, began, heard }
 }
 
-// Learns what these seeds deal, from the reckoning of a game that's abandoned at once.
+// Learns what these seeds deal, from the reckoning of a game that's given up at once.
 pub fn rehearse(seeds: [Int]) -> Weights {
-  for player in ["x", "y"] { _ = say(player, "join {player} rehearsal") }
-  _ = start_with("x", seeds)
+  _ = start_game(["x", "y"], seeds, "rehearsal")
   _ = say("y", "leave")
   listed = between(say("x", "leave"), "The sacks weighed: ", ".")
   var weights: Weights = [1; 6]
@@ -86,4 +91,12 @@ pub fn rehearse(seeds: [Int]) -> Weights {
   weights
 }
 
-pub fn names_of(sacks: [Spice]) -> Text { sacks.map(sack => sack.name).join(" ") }
+pub data Dealt { weights: Weights, players: List<Text>, heard: Map<Text, Text> }
+
+// Starts a game whose weights the test knows. The seed picks the order of play.
+pub fn start_rehearsed(merchants: [Str], seed: Int = 0) -> Dealt {
+  seeds = [seed, 2, 3]
+  weights = rehearse(seeds)
+  Opening { players, heard, .. } = start_game(merchants, seeds)
+  Dealt { weights, players, heard }
+}

@@ -1,7 +1,7 @@
 // Tests how house merchants come to a table and go from it, through the real main.
 import tasks
 import server/scenarios { close, wait }
-import ./scene { glance, hear, refused, rehearse, say, start_with, with_server }
+import ./scene { glance, hear, refused, say, start_rehearsed, with_server }
 import ./wording { cy_alone, goodbye, leaving_with_part, you_leave }
 
 test "an invited merchant is announced, and is numbered within its kind and its table"
@@ -50,12 +50,13 @@ test "a stranger can't invite, or take a house merchant's name" with scenarios {
 test "a table is freed when its last person goes, with no reckoning but their part" with scenarios {
   has_started = each(false, true)
   with_server(() => {
-    seeds = [1, 2, 3]
-    weights = rehearse(seeds)
-    _ = say("ann", "join ann\ninvite master\ninvite master")
-    if has_started { _ = start_with("ann", seeds) }
-    _ = hear("ann")
-    left = if has_started { leaving_with_part("ann", weights) } else { you_leave }
+    left = if has_started {
+      leaving_with_part("ann", start_rehearsed(["ann", "master", "master"], 1).weights)
+    } else {
+      _ = say("ann", "join ann\ninvite master\ninvite master")
+      Text(you_leave)
+    }
+
     (line, reply) = each(("leave", left), ("quit", goodbye))
     expect say("ann", line) == reply
     expect say("cy", "join cy") == cy_alone

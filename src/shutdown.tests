@@ -19,7 +19,7 @@ fn finish_in_shutdown(sender: Str, line: Str, rival: Str) -> (Text, Text) {
 test "a line that's finished during a shutdown doesn't move in a game or leave it" with scenarios {
   line = each("leave", lopsided, "quit")
   with_server(() => {
-    [first, second] = start_game(["ann", "bob"]) else panic("two play")
+    [first, second] = start_game(["ann", "bob"]).players else panic("two play")
     (reply, news) = finish_in_shutdown(first, line, second)
     expect reply == if line == "quit" { goodbye } else { shutting_down }
     expect news == shutting_down
@@ -28,7 +28,7 @@ test "a line that's finished during a shutdown doesn't move in a game or leave i
 
 test "a game's last pass names no winner during a shutdown" with scenarios {
   with_server(() => {
-    players = start_game(["ann", "bob"])
+    players = start_game(["ann", "bob"]).players
     for turn in 0..23 { _ = say(players[turn % 2], "{lopsided}\npass") }
     _ = say(players[1], lopsided)
     expect finish_in_shutdown(players[1], "pass", players[0]) == (shutting_down, shutting_down)

@@ -1,10 +1,10 @@
 // Tests games against house merchants, through the real main.
 import tasks
-import server/scenarios { checkpoint, close, now, send_sigterm, wait, write_bytes }
+import server/scenarios { checkpoint, close, send_sigterm, wait, write_bytes }
 import ./balance { Spice }
 import ./scene {
-  between, glance, hear, key_in, lopsided, refused, rehearse, say, start_with, wait_until,
-  with_server, with_turns_of,
+  Opening, between, glance, hear, key_in, lopsided, refused, say, start_game, start_rehearsed,
+  wait_until, with_server, with_turns_of,
 }
 import ./wording { cy_alone, leaving_with_part, play_again, ran_out, shutting_down, your_turn }
 
@@ -49,12 +49,10 @@ test "an apprentice weighs single sacks, only claims when it's certain, and play
 test "an apprentice that's shown every weight fills every order, and wins" with scenarios {
   set_time_limit(120s)
   with_server(() => {
-    seeds = [each(1, 2), 2, 3]
-    weights = rehearse(seeds)
-    _ = say("ann", "join ann\ninvite apprentice")
-    var heard = start_with("ann", seeds), last = ("", 0)
-    for spice in Spice.all.sorted_by(each => weights[Int(each)]) {
-      pounds = Int(weights[Int(spice)])
+    dealt = start_rehearsed(["ann", "apprentice"], each(1, 2))
+    var heard = copy dealt.heard["ann"], last = ("", 0)
+    for spice in Spice.all.sorted_by(each => dealt.weights[Int(each)]) {
+      pounds = Int(dealt.weights[Int(spice)])
       heard.add(say("ann", "weigh {spice.name} vs {last.0} {pounds - last.1}\npass"))
       last = (spice.name, pounds)
     }
@@ -91,8 +89,7 @@ test "a master varies its first weighing, and only gambles at even odds or bette
 test "a house merchant's palm is hidden for a round, like a person's" with scenarios {
   set_time_limit(120s)
   with_server(() => {
-    _ = say("ann", "join ann\ninvite apprentice")
-    heard = idle("ann", say("ann", "start"))
+    heard = idle("ann", start_game(["ann", "apprentice"]).heard["ann"])
     turn =
       between(heard, "-- Round 1 of 12: apprentice1's turn.\n", "apprentice1's palm from round 1")
     expect turn.starts_with("apprentice1 weighs ") and turn.count("with a hidden palm.") == 1
@@ -104,11 +101,7 @@ test "a house merchant's palm is hidden for a round, like a person's" with scena
 
 test "a game goes on while one person is left, and is abandoned when they leave" with scenarios {
   with_server(() => {
-    seeds = [1, 2, 3]
-    weights = rehearse(seeds)
-    _ = say("ann", "join ann\ninvite master")
-    _ = say("bob", "join bob")
-    _ = start_with("ann", seeds)
+    weights = start_rehearsed(["ann", "master", "bob"], 1).weights
     _ = say("bob", "leave")
     expect say("ann", "look").contains("bob 0 (out)")
     for round in 2..=3 {
@@ -122,11 +115,9 @@ test "a game goes on while one person is left, and is abandoned when they leave"
 
 test "a person who's cut off keeps the table until the clock puts them out" with scenarios {
   with_turns_of(3, () => {
-    _ = say("ann", "join ann\ninvite apprentice")
-    began = now()
-    opening = start_with("ann", [each(0..4)])
+    Opening { players, began, heard } = start_game(["ann", "apprentice"], [each(0..4)])
     close("ann")
-    rejoin = "rejoin {key_in(opening)}"
+    rejoin = "rejoin {key_in(heard["ann"])}"
     wait_until(began + 4500)
     expect say("cy", "join cy") == refused(:table_busy)
     if each(true, false) {
@@ -134,7 +125,7 @@ test "a person who's cut off keeps the table until the clock puts them out" with
       (listed, time) = (after else panic("it isn't her turn in round 2")).cut_text(ran_out)
       expect time == "2 seconds left.\n"
       clues = listed.lines()
-      expect clues.size == if opening.contains("Order of play: ann") { 1 } else { 2 }
+      expect clues.size == if players[0] == "ann" { 1 } else { 2 }
       expect clues.last() is some(clue) and clue.contains("with a hidden palm")
     } else {
       wait_until(began + 10_000)
@@ -162,7 +153,7 @@ test "no house merchant is given the turn during a shutdown, or holds it up" wit
 test "a person who leaves as the house moves takes the game with them" with scenarios {
   set_time_limit(120s)
   with_server(() => {
-    _ = say("ann", "join ann\ninvite apprentice\ninvite apprentice\nstart")
+    _ = start_game(["ann", "apprentice", "apprentice"])
     (_, joined) = simulate(
       only: [],
       () => tasks.all(() => say("ann", "{lopsided}\npass\nleave"), () => say("cy", "join cy")),

@@ -4,14 +4,14 @@ import tasks
 import server/scenarios { close, now, run_command, send_sigterm, wait, write_bytes }
 import ./plain { MerchantCount }
 import ./scene {
-  Opening, between, glance, hear, key_in, lopsided, open_game, refused, say, start_game, wait_until,
+  Opening, between, glance, hear, key_in, lopsided, refused, say, start_game, wait_until,
   with_server, with_turns_of,
 }
 import ./wording { ran_out, silent_too_long, you_leave, your_turn }
 
 test "a merchant who is losing can't win by never moving" with scenarios {
   with_server(() => {
-    [staller, rival] = start_game(["ann", "bob"]) else panic("two play")
+    [staller, rival] = start_game(["ann", "bob"]).players else panic("two play")
     pounds = between(say(staller, "look"), "Order: ", " lb")
     _ = say(staller, "{lopsided}\nclaim {pounds} mace")
     for _ in 0..2 {
@@ -42,7 +42,7 @@ test "whatever anyone does, a turn lasts until its merchant ends it or its time 
 ) with scenarios {
   turn_ms = 120_000
   with_server(() => {
-    opening = open_game(["ann", "bob", "cy", "di", "ed"][..count])
+    opening = start_game(["ann", "bob", "cy", "di", "ed"][..count])
     players = opening.players
     var began = opening.began
     watcher = sim.one_of(players)
@@ -118,7 +118,7 @@ fn prompt_after(players: [Text], present: [Text], turn: Int) -> Text {
 test "a merchant who lets two turns in a row run out is put out, as if they had left"
     with scenarios {
   with_turns_of(2, () => {
-    Opening { players, began, .. } = open_game(["ann", "bob"])
+    Opening { players, began, .. } = start_game(["ann", "bob"])
     (a, b) = (players[0], players[1])
     wait_until(began + 1950)
     expect glance(a) == "" and glance(b) == ""
@@ -149,7 +149,7 @@ test "a merchant who lets two turns in a row run out is put out, as if they had 
 test "talking doesn't hold up a turn, its weighing stands, and a turn that's played is a new start"
     with scenarios {
   with_turns_of(2, () => {
-    Opening { players, began, .. } = open_game(["ann", "bob"])
+    Opening { players, began, .. } = start_game(["ann", "bob"])
     (a, b) = (players[0], players[1])
     wait_until(began + 1000)
     _ = say(a, lopsided)
@@ -175,7 +175,7 @@ test "talking doesn't hold up a turn, its weighing stands, and a turn that's pla
 
 test "an unfinished line doesn't hold up a turn" with scenarios {
   with_turns_of(2, () => {
-    Opening { players, began, .. } = open_game(["ann", "bob"])
+    Opening { players, began, .. } = start_game(["ann", "bob"])
     _ = write_bytes(players[0], "x".repeat(2000), 1ms)
     wait_until(began + 2050)
     expect glance(players[1]).starts_with("{players[0]}'s time is up.\n")
@@ -186,7 +186,7 @@ test "only the merchant whose turn it is gets a warning, and only in a turn of o
     with scenarios {
   seconds = each(30, 31, 32)
   with_turns_of(seconds, () => {
-    Opening { players, began, heard } = open_game(["ann", "bob"])
+    Opening { players, began, heard } = start_game(["ann", "bob"])
     expect heard.all((_, text) => not text.contains("seconds left"))
     for turn, mover in players {
       ends = began + (turn + 1) * seconds * 1000
@@ -206,7 +206,7 @@ test "only the merchant whose turn it is gets a warning, and only in a turn of o
 test "the opening says how long a turn lasts" with scenarios {
   (seconds, length) = each((1, "1 second"), (120, "120 seconds"), (3600, "3600 seconds"))
   with_turns_of(seconds, () => {
-    expect open_game(["ann", "bob"]).heard
+    expect start_game(["ann", "bob"]).heard
       .all((_, text) => text.contains("will come today.\nA turn lasts up to {length}.\n"))
   })
 }
@@ -223,7 +223,7 @@ test "each table has its own clock, and a new game forgets the last one's lost t
   with_turns_of(5, () => {
     _ = say("cy", "join cy docks")
     _ = say("di", "join di docks")
-    Opening { began, .. } = open_game(["ann", "bob"])
+    Opening { began, .. } = start_game(["ann", "bob"])
     wait_until(began + 3000)
     _ = say("cy", "start")
     wait_until(began + 7800)
@@ -241,7 +241,7 @@ test "each table has its own clock, and a new game forgets the last one's lost t
 test "a move that races the clock either counts or is too late, and no turn is lost twice"
     with scenarios {
   with_turns_of(2, () => {
-    Opening { players, began, .. } = open_game(["ann", "bob"])
+    Opening { players, began, .. } = start_game(["ann", "bob"])
     (a, b) = (players[0], players[1])
     _ = say(a, lopsided)
     reply = simulate(only: [], () => {
@@ -257,7 +257,7 @@ test "a move that races the clock either counts or is too late, and no turn is l
 
 test "no time runs out during a shutdown" with scenarios {
   with_turns_of(1, () => {
-    players = start_game(["ann", "bob"])
+    players = start_game(["ann", "bob"]).players
     wait(2s)
 
     // An unfinished line keeps each connection open past the first merchant's last moment.
@@ -276,7 +276,7 @@ test "no time runs out during a shutdown" with scenarios {
 test "a merchant who is put out has half an hour to speak, like one who has left" with scenarios {
   unfinished = each("", "loo", "x".repeat(2000))
   with_turns_of(1200, () => {
-    Opening { players, began, .. } = open_game(["ann", "bob"])
+    Opening { players, began, .. } = start_game(["ann", "bob"])
     _ = write_bytes(players[0], unfinished, 1ms)
     for _ in 0..12 { wait(5m) }
     wait_until(began + 3_601_000)
@@ -291,7 +291,7 @@ test "a merchant who is put out has half an hour to speak, like one who has left
 
 test "a merchant who is partway through an over-long line is still warned" with scenarios {
   with_turns_of(32, () => {
-    staller = start_game(["ann", "bob"])[0]
+    staller = start_game(["ann", "bob"]).players[0]
     _ = write_bytes(staller, "x".repeat(each(1025, 1026, 2000, 2048, 2049, 100_000)), 1ms)
     wait(2s)
     expect glance(staller) == "30 seconds left.\n"
