@@ -6,11 +6,11 @@ import ./order { Order }
 import ./plain { MerchantCount }
 import ./refusal { Refusal }
 import ./words
-import ./scene {
+import ./scenes/scene {
   Dealt, Opening, between, glance, hear, lopsided, names_of, refused, say, start_game,
   start_rehearsed, with_server,
 }
-import ./wording {
+import ./scenes/wording {
   claim_prompt, goodbye, play_again, shutting_down, silent_too_long, you_leave, your_turn,
 }
 

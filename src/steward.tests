@@ -1,7 +1,7 @@
 import server/scenarios { send_sigterm, wait, write_bytes }
 import ./backlog { Backlog }
 import ./hourglass
-import ./scene { glance, lopsided, say }
+import ./scenes/scene { glance, lopsided, say }
 import ./talk
 
 // Work takes no time in a scene. So this server's house pauses for two seconds before its first

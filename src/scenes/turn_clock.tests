@@ -2,7 +2,7 @@
 import sim
 import tasks
 import server/scenarios { close, now, run_command, send_sigterm, wait, write_bytes }
-import ./plain { MerchantCount }
+import ../plain { MerchantCount }
 import ./scene {
   Opening, between, glance, hear, key_in, lopsided, refused, say, start_game, wait_until,
   with_server, with_turns_of,

@@ -1,9 +1,9 @@
 // Helpers for the tests that run the real main on a simulated network and clock.
 import server/scenarios { write_bytes }
-import ./balance { Spice, Weight, Weights }
-import ./main
-import ./refusal { Refusal }
-import ./words
+import ../balance { Spice, Weight, Weights }
+import ../main
+import ../refusal { Refusal }
+import ../words
 
 pub fn with_server(scenario: fn()) {
   scenarios.run(main.main, settings: ["--listen", "127.0.0.1:8090"], scenario)

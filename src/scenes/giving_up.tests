@@ -2,7 +2,7 @@
 import sim
 import tasks
 import server/scenarios { close, now, wait, write_bytes }
-import ./refusal { Refusal }
+import ../refusal { Refusal }
 import ./scene {
   Opening, between, glance, hear, key_in, last_words, lopsided, refused, say, start_game,
   start_rehearsed, wait_until, with_server, with_turns_of,

@@ -1,7 +1,7 @@
 // Tests games against house merchants, through the real main.
 import tasks
 import server/scenarios { checkpoint, close, send_sigterm, wait, write_bytes }
-import ./balance { Spice }
+import ../balance { Spice }
 import ./scene {
   Opening, between, glance, hear, key_in, lopsided, refused, say, start_game, start_rehearsed,
   wait_until, with_server, with_turns_of,

@@ -3,8 +3,8 @@
 // the same in both, byte for byte, apart from their key and the seconds that they have left.
 import sim
 import server/scenarios
-import ./balance { Palm, Pans, Spice, Weights }
-import ./plain { MerchantCount }
+import ../balance { Palm, Pans, Spice, Weights }
+import ../plain { MerchantCount }
 import ./scene { Opening, hear, key_in, names_of, rehearse, say, start_game, with_server }
 import ./wording { part_must_wait }
 

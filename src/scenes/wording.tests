@@ -1,6 +1,6 @@
 // What the scenes expect the server to say. It's written out apart from src/words.stet, since one
 // slip would otherwise change both.
-import ./balance { Spice, Weights }
+import ../balance { Spice, Weights }
 
 pub const goodbye = "Goodbye.\n"
 pub const shutting_down = "The server is shutting down. Goodbye.\n"
