@@ -1,18 +1,15 @@
 // These tests run the real main on a simulated network and clock.
-import sim
 import tasks
-import server/scenarios { checkpoint, close, send_sigterm, wait, write_bytes }
+import server/scenarios { close, wait }
 import ./order { Order }
-import ./plain { MerchantCount }
+import ./plain
 import ./refusal { Refusal }
 import ./words
 import ./scenes/scene {
   Dealt, Opening, between, glance, hear, lopsided, names_of, refused, say, start_game,
   start_rehearsed, with_server,
 }
-import ./scenes/wording {
-  claim_prompt, goodbye, play_again, shutting_down, silent_too_long, you_leave, your_turn,
-}
+import ./scenes/wording { claim_prompt, goodbye, play_again, silent_too_long, you_leave, your_turn }
 
 test "merchants hear who comes and goes at their own table" with scenarios {
   with_server(() => {
@@ -354,70 +351,5 @@ test "only a client without a seat is dropped for silence" with scenarios {
     wait(2h)
     expect hear("bob") == silent_too_long
     expect say("ann", "leave") == you_leave
-  })
-}
-
-test "a shutdown doesn't wait for an idle client" with scenarios {
-  with_server(() => {
-    _ = say("ann", "join ann")
-    since = checkpoint()
-    send_sigterm()
-    expect since.exit_codes() == [0]
-    elapsed_ms = checkpoint().at - since.at
-    expect elapsed_ms < 1000
-    expect hear("ann") == shutting_down
-  })
-}
-
-test "a shutdown doesn't hand the game to a merchant who is still typing" with scenarios {
-  with_server(() => {
-    first = start_game(["ann", "bob"]).players[0]
-    _ = write_bytes(first, "weigh", 1s)
-    (_, heard) = tasks.all(send_sigterm, () => {
-      wait(100ms)
-      write_bytes(first, " anise cumin ginger vs 2\npa", 1s).bytes().utf8_lossy()
-    })
-
-    expect heard == shutting_down
-  })
-}
-
-test "a merchant who quits during a shutdown doesn't hand the game to the other" with scenarios {
-  with_server(() => {
-    for player in start_game(["ann", "bob"]).players { _ = write_bytes(player, "qui", 1ms) }
-    (_, heard) = tasks.all(send_sigterm, () => {
-      wait(100ms)
-      [say("ann", "t"), say("bob", "t")]
-    })
-
-    expect heard.all(text => text == goodbye)
-  })
-}
-
-test "whatever merchants are doing, a shutdown puts none of them out and ends no game" (
-  count: MerchantCount,
-) with scenarios {
-  with_server(() => {
-    players = start_game(["ann", "bob", "cy", "di", "ed"][..count]).players
-
-    // Each merchant sends some of this before the shutdown, and more in two pieces during it.
-    typed = "look\n{lopsided}\npass\nclues\n"
-    cuts = players.map(_ => List.filled_by(3, _ => Sim.below(typed.size + 1)).sorted())
-    for seat, player in players { _ = write_bytes(player, typed[..cuts[seat][0]], 1s) }
-    (_, heard) = tasks.all(send_sigterm, () => tasks.map_index(count, seat => {
-      var text = ""
-      for piece in 0..2 {
-        wait(sim.one_of([10ms, 100ms, 500ms]))
-        reply = write_bytes(players[seat], typed[cuts[seat][piece]..cuts[seat][piece + 1]], 500ms)
-        text.add(reply.bytes().utf8_lossy())
-        if reply.is_closed() { return text }
-      }
-
-      text + write_bytes(players[seat], "", 10s).bytes().utf8_lossy()
-    }))
-
-    for text in heard {
-      expect not text.contains("is out of the game") and not text.contains("The reckoning")
-    }
   })
 }

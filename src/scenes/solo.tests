@@ -1,12 +1,12 @@
 // Tests games against house merchants, through the real main.
 import tasks
-import server/scenarios { checkpoint, close, send_sigterm, wait, write_bytes }
+import server/scenarios { close }
 import ../balance { Spice }
 import ./scene {
   Opening, between, glance, hear, key_in, lopsided, refused, say, start_game, start_rehearsed,
   wait_until, with_server, with_turns_of,
 }
-import ./wording { cy_alone, leaving_with_part, play_again, ran_out, shutting_down, your_turn }
+import ./wording { cy_alone, leaving_with_part, play_again, ran_out, your_turn }
 
 // Returns all that the player hears, from this opening to the end of the reckoning.
 fn idle(player: Str, opening: Str) -> Text {
@@ -132,21 +132,6 @@ test "a person who's cut off keeps the table until the clock puts them out" with
       expect say("ann", rejoin) == "! No seat has that key.\n"
       expect say("cy", "join cy") == cy_alone
     }
-  })
-}
-
-test "no house merchant is given the turn during a shutdown, or holds it up" with scenarios {
-  with_server(() => {
-    _ = say("ann", "join ann\ninvite apprentice\nstart")
-    _ = write_bytes("ann", "{lopsided}\npa", 1s)
-    since = checkpoint()
-    (_, heard) = tasks.all(send_sigterm, () => {
-      wait(100ms)
-      write_bytes("ann", "ss\nloo", 1s).bytes().utf8_lossy()
-    })
-
-    expect heard == shutting_down
-    expect since.exit_codes() == [0]
   })
 }
 

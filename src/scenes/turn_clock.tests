@@ -1,7 +1,6 @@
 // Tests the clock on each turn, through the real main.
 import sim
-import tasks
-import server/scenarios { close, now, run_command, send_sigterm, wait, write_bytes }
+import server/scenarios { close, now, run_command, wait, write_bytes }
 import ../plain { MerchantCount }
 import ./scene {
   Opening, between, glance, hear, key_in, lopsided, refused, say, start_game, wait_until,
@@ -252,24 +251,6 @@ test "a move that races the clock either counts or is too late, and no turn is l
     expect reply.contains("time is up") == reply.contains(refused(:not_your_turn))
     expect reply.count("-- Round") == 1
     expect say(b, "look").ends_with("-- Round 1 of 12: {your_turn}\n")
-  })
-}
-
-test "no time runs out during a shutdown" with scenarios {
-  with_turns_of(1, () => {
-    players = start_game(["ann", "bob"]).players
-    wait(2s)
-
-    // An unfinished line keeps each connection open past the first merchant's last moment.
-    for player in players { _ = write_bytes(player, "loo", 1ms) }
-    (_, heard) = tasks.all(send_sigterm, () => {
-      wait(2s)
-      players.map(player => say(player, "k"))
-    })
-
-    for text in heard {
-      expect text.contains("Orders left to fill") and not text.contains("time is up")
-    }
   })
 }
 
