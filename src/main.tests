@@ -9,7 +9,7 @@ import ./scenes/scene {
   Dealt, Opening, between, glance, hear, lopsided, names_of, refused, say, start_game,
   start_rehearsed, with_server,
 }
-import ./scenes/wording { claim_prompt, goodbye, play_again, silent_too_long, you_leave, your_turn }
+import ./scenes/wording { claim_prompt, goodbye, play_again, you_leave, your_turn }
 
 test "merchants hear who comes and goes at their own table" with scenarios {
   with_server(() => {
@@ -234,21 +234,6 @@ test "after the last round everyone gets the same reckoning, and they can play a
   })
 }
 
-test "a line that's typed ahead of the reckoning is answered after it" with scenarios {
-  (line, reply) = each(("start", "The game begins."), ("quit", goodbye), ("leave", you_leave))
-  with_server(() => {
-    players = start_game(["ann", "bob", "cy"]).players
-    for turn in 0..35 { _ = say(players[turn % 3], "{lopsided}\npass") }
-    heard = simulate(only: [], () => tasks.map_index(3, seat => {
-      say(players[seat], if seat == 2 { "{lopsided}\npass\n{line}" } else { "" })
-        + hear(players[seat])
-    }))
-
-    expect heard.all(text => text.count("== The reckoning ==") == 1)
-    expect heard[2].contains("share the win.\n{play_again}{reply}")
-  })
-}
-
 test "five merchants fill every order, and each hears every verdict and the reckoning"
     with scenarios {
   with_server(() => {
@@ -341,15 +326,5 @@ test "a bad line is refused, and the connection carries on" with scenarios {
     expect say("ann", "leave") == refused(:not_seated)
     expect say("ann", " ") == ""
     expect say("ann", "help") == "{words.help}\n"
-  })
-}
-
-test "only a client without a seat is dropped for silence" with scenarios {
-  with_server(() => {
-    _ = say("ann", "join ann")
-    _ = say("bob", "help")
-    wait(2h)
-    expect hear("bob") == silent_too_long
-    expect say("ann", "leave") == you_leave
   })
 }

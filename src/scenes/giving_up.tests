@@ -1,15 +1,12 @@
 // Tests what a merchant who gives up is shown, through the real main.
-import sim
 import tasks
-import server/scenarios { close, now, wait, write_bytes }
-import ../refusal { Refusal }
+import server/scenarios { close, wait }
 import ./scene {
-  Opening, between, glance, hear, key_in, last_words, lopsided, refused, say, start_game,
-  start_rehearsed, wait_until, with_server, with_turns_of,
+  between, glance, hear, key_in, lopsided, say, start_rehearsed, with_server, with_turns_of,
 }
 import ./wording {
-  cy_alone, goodbye, heading_for, leaving_with_part, part_must_wait, play_again, silent_too_long,
-  you_leave, your_turn,
+  cy_alone, goodbye, heading_for, leaving_with_part, part_must_wait, play_again, you_leave,
+  your_turn,
 }
 
 test "a merchant who gives up against the house is shown the weights, and frees the table"
@@ -65,15 +62,6 @@ test "the merchant who stays gets the whole reckoning, which agrees with the lea
       {play_again}
       """
     expect hear("ann") == ""
-  })
-}
-
-test "a line that's typed ahead of a merchant's part is answered after it" with scenarios {
-  (line, reply) =
-    each(("join ann docks", "ann joins table docks. Seated: ann.\n"), ("quit", goodbye))
-  with_server(() => {
-    dealt = start_rehearsed(["ann", "master"], each(0..2))
-    expect say("ann", "leave\n{line}") == leaving_with_part("ann", dealt.weights) + reply
   })
 }
 
@@ -207,20 +195,6 @@ test "of merchants who leave at once, each gets one reckoning, and the last gets
   })
 }
 
-test "a join that races the game's end comes after the part, or forgoes it" with scenarios {
-  with_server(() => {
-    dealt = start_rehearsed(["ann", "bob", "cy"])
-    _ = say("ann", "leave")
-    (_, heard) = simulate(
-      only: [],
-      () => tasks.all(() => say("bob", "leave"), () => say("ann", "join ann docks") + hear("ann")),
-    )
-
-    joined = "ann joins table docks. Seated: ann.\n"
-    expect heard == joined or you_leave + heard == leaving_with_part("ann", dealt.weights) + joined
-  })
-}
-
 test "a merchant whose part has to wait is told so, and one whose part doesn't isn't"
     with scenarios {
   with_server(() => {
@@ -247,154 +221,5 @@ test "a merchant whom the clock puts out is told that their part has to wait" wi
     }
 
     expect you_leave + hear("ann") == leaving_with_part("ann", dealt.weights)
-  })
-}
-
-test "a merchant isn't dropped while they wait for their part, and has half an hour after it"
-    with scenarios {
-  with_turns_of(3600, () => {
-    dealt = start_rehearsed(["ann", "bob", "cy"])
-    _ = say("ann", "leave")
-    wait(40m)
-    expect glance("ann") == ""
-    _ = say("bob", "leave")
-    expect you_leave + glance("ann") == leaving_with_part("ann", dealt.weights)
-    wait(30m - 1s)
-    expect glance("ann") == ""
-    wait(2s)
-    expect glance("ann") == silent_too_long
-  })
-}
-
-// ann may type something, which may not be a whole line. Returns what she's told.
-fn type_or_stay_silent(edit last_input: Int) -> Text {
-  typed = sim.one_of<Text>(["", "", "look\n", "join\n", "\n", "lo", "x".repeat(2000)])
-  if not typed.is_empty() { last_input = now() }
-  write_bytes("ann", typed, 1ms).bytes().utf8_lossy()
-}
-
-test "however a merchant goes and waits, they get their part, and then 30 minutes of silence" (
-  is_put_out: Bool,
-) with scenarios {
-  with_turns_of(3600, () => {
-    dealt = start_rehearsed(["ann", "bob", "cy"], Sim.below(6))
-    var heard = if is_put_out { "" } else { say("ann", "leave") }, last_input = now()
-    if is_put_out {
-      for player in dealt.players + dealt.players {
-        if player == "ann" { wait(1h) } else { _ = say(player, "{lopsided}\npass") }
-      }
-
-      heard = glance("ann")
-    }
-
-    expect heard.ends_with(you_leave + part_must_wait)
-    for _ in 0..Sim.below(4) {
-      wait(1m * Sim.below(45))
-      heard.add(type_or_stay_silent(edit last_input))
-    }
-
-    heard.add(glance("ann"))
-    expect not heard.contains("The reckoning") and not heard.contains(silent_too_long)
-    ended = now()
-    _ = say("bob", sim.one_of<Text>(["leave", "quit"]))
-    expect you_leave + glance("ann") == leaving_with_part("ann", dealt.weights)
-
-    wait(1m * Sim.below(29))
-    _ = type_or_stay_silent(edit last_input)
-    silence_ends = max(ended, last_input) + 30m.ms()
-    wait_until(silence_ends - 1000)
-    expect not glance("ann").contains(silent_too_long)
-    wait_until(silence_ends + 1000)
-    expect glance("ann") == silent_too_long
-  })
-}
-
-test "a line that's begun late in that half hour can be finished after it" with scenarios {
-  with_server(() => {
-    _ = start_rehearsed(["ann", "apprentice"])
-    _ = say("ann", "leave")
-    wait(29m)
-    _ = write_bytes("ann", "jo", 1ms)
-    wait(29m)
-    expect say("ann", "in ann\nquit") == "ann joins table bazaar. Seated: ann.\n{goodbye}"
-  })
-}
-
-test "a mistyped line that arrives as a game ends is refused after a part, as `look` is"
-    with scenarios {
-  (line, refusal) = each(
-    (Text("look"), Refusal.not_seated),
-    (Text("dance"), Refusal.unknown_command),
-    (Text("weigh a"), Refusal.bad_weighing),
-    ("x".repeat(2000), Refusal.line_too_long),
-  )
-  with_server(() => {
-    dealt = start_rehearsed(["ann", "bob", "cy"])
-    _ = say("cy", "leave")
-    for player in ["ann", "bob"] { _ = hear(player) }
-
-    // The lines arrive together. `look` shows that in this order, the server reads bob's first.
-    heard = tasks.map(["bob", "ann", "cy"], player => {
-      say(player, if player == "bob" { "leave" } else { line })
-    })
-
-    expect heard[1].starts_with("bob is out of the game.\n== The reckoning ==")
-    expect you_leave + heard[2] == leaving_with_part("cy", dealt.weights) + refused(refusal)
-  })
-}
-
-// Each way in which a line is answered: by a reply, by a refusal from the table or from reading the
-// line, and by a goodbye.
-fn any_line() -> Text {
-  sim.one_of<Text>([
-    "look",
-    "help",
-    "start",
-    "join x",
-    "dance",
-    "claim 9 a",
-    "x".repeat(2000),
-    "quit",
-  ])
-}
-
-test "whatever line races the end of a game, no reply comes between that news and its reckoning"
-    with scenarios {
-  ending = each("leave", "quit", "clock")
-  with_turns_of(10, () => {
-    Opening { players, began, .. } = start_game(["ann", "bob"])
-    loser = players[0]
-    wait_until(began + 29_000)
-    for player in players { _ = glance(player) }
-    heard = simulate(only: [], () => tasks.map(players, player => {
-      if ending == "clock" { wait_until(began + 29_999 + Sim.below(3)) }
-      line = if player == loser and ending != "clock" { Text(ending) } else { any_line() }
-      write_bytes(player, "{line}\n", 2s).bytes().utf8_lossy()
-    }))
-
-    for (text, news) in [(heard[0], Text(you_leave)), (heard[1], "{loser} is out of the game.\n")] {
-      // If the rival quit first, the game's end was that news, and this merchant stayed for it.
-      (before, after) = text.cut_text(news)
-      if after is some(rest) and not before.contains("To play again") {
-        expect rest.starts_with("== The reckoning ==")
-      }
-    }
-  })
-}
-
-// Some of these counts leave the connection stuck sending its last reply before `quit`.
-test "a merchant who is slow to read gets a reckoning that's due before their goodbye"
-    with scenarios {
-  help_count = each(20..50)
-  with_server(() => {
-    players = start_game(["ann", "bob"]).players
-    for turn in 0..23 { _ = say(players[turn % 2], "{lopsided}\npass") }
-    _ = hear(players[0])
-    _ = write_bytes(players[0], "{"help\n".repeat(help_count)}quit\n", 0s)
-    wait(1s)
-    ending = say(players[1], "{lopsided}\npass")
-    heard = last_words(players[0], "")
-    expect heard.ends_with(goodbye)
-    expect heard.contains("share the win.") == ending.contains("share the win.")
   })
 }

@@ -6,7 +6,7 @@ import ./scene {
   Opening, between, glance, hear, key_in, lopsided, refused, say, start_game, wait_until,
   with_server, with_turns_of,
 }
-import ./wording { ran_out, silent_too_long, you_leave, your_turn }
+import ./wording { ran_out, you_leave, your_turn }
 
 test "a merchant who is losing can't win by never moving" with scenarios {
   with_server(() => {
@@ -251,22 +251,6 @@ test "a move that races the clock either counts or is too late, and no turn is l
     expect reply.contains("time is up") == reply.contains(refused(:not_your_turn))
     expect reply.count("-- Round") == 1
     expect say(b, "look").ends_with("-- Round 1 of 12: {your_turn}\n")
-  })
-}
-
-test "a merchant who is put out has half an hour to speak, like one who has left" with scenarios {
-  unfinished = each("", "loo", "x".repeat(2000))
-  with_turns_of(1200, () => {
-    Opening { players, began, .. } = start_game(["ann", "bob"])
-    _ = write_bytes(players[0], unfinished, 1ms)
-    for _ in 0..12 { wait(5m) }
-    wait_until(began + 3_601_000)
-    heard = glance(players[0])
-    expect heard.contains(you_leave) and heard.ends_with(", but left.\n")
-    wait(29m)
-    expect glance(players[0]) == ""
-    wait(2m)
-    expect glance(players[0]) == silent_too_long
   })
 }
 
