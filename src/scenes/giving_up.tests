@@ -1,4 +1,4 @@
-// Tests what a merchant who gives up is shown, through the real main.
+// Tests what a merchant who gives up is shown.
 import tasks
 import server/scenarios { close, wait }
 import ./scene {

@@ -1,4 +1,4 @@
-// Tests losing a connection during a game, and coming back, through the real main.
+// Tests losing a connection during a game, and coming back.
 import sim
 import tasks
 import server/scenarios { close, now, wait, write_bytes }

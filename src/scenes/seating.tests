@@ -1,8 +1,90 @@
-// Tests how house merchants come to a table and go from it, through the real main.
+// Tests how people and house merchants come to a table and go from it, and who may start a game.
 import tasks
 import server/scenarios { close, wait }
-import ./scene { glance, hear, refused, say, start_rehearsed, with_server }
+import ../refusal { Refusal }
+import ../words
+import ./scene { glance, hear, lopsided, refused, say, start_game, start_rehearsed, with_server }
 import ./wording { cy_alone, goodbye, leaving_with_part, you_leave }
+
+test "merchants hear who comes and goes at their own table" with scenarios {
+  with_server(() => {
+    expect say("ann", "join ann") == "ann joins table bazaar. Seated: ann.\n"
+    expect say("cy", "join cy docks\r") == "cy joins table docks. Seated: cy.\n"
+    expect say("bob", "join bob") == "bob joins table bazaar. Seated: ann, bob.\n"
+    expect say("bob", "leave") == you_leave
+    expect hear("ann") == "bob joins table bazaar. Seated: ann, bob.\nbob leaves the table.\n"
+    expect hear("cy") == ""
+  })
+}
+
+test "a name is held until its connection ends" with scenarios {
+  with_server(() => {
+    _ = say("first", "join ann")
+    expect say("first", "join bob docks") == refused(:already_seated)
+    expect say("second", "join ANN") == refused(:name_taken)
+    if each(true, false) { close("first") } else { expect say("first", "quit") == goodbye }
+    wait(1s)
+    expect say("second", "join ann") == "ann joins table bazaar. Seated: ann.\n"
+  })
+}
+
+test "a merchant can't be named you, though a table can" with scenarios {
+  with_server(() => {
+    expect say("ann", each("join you", "join YOU docks")) == "! Please choose another name.\n"
+    expect say("ann", "join ann you") == "ann joins table you. Seated: ann.\n"
+    expect say("bob", "join you2") == "you2 joins table bazaar. Seated: you2.\n"
+  })
+}
+
+// The names that are tried are the server's own words, typed in any case.
+test "no news of a rival begins with the word that the server uses for the reader" with scenarios {
+  with_server(() => {
+    _ = say("reader", "join reader")
+    pronoun = say("reader", "leave").cut(' ').0.lower_ascii()
+    vocabulary = "{words.help} {Refusal.all.map(refusal => refusal.advice).join(" ")}".lower_ascii()
+    names = Set.of(vocabulary.words().filter(word => word.bytes.all(byte => byte.is_letter())))
+    expect names.has(pronoun)
+    _ = say("reader", "join reader")
+    for name in names {
+      for typed in [copy name, name.upper_ascii()] {
+        reply = say("rival", "join {typed}\nleave")
+        for line in glance("reader").lines() { expect line.cut(' ').0 != pronoun }
+        expect reply.starts_with("{name} joins") == (name != pronoun)
+      }
+    }
+  })
+}
+
+test "of seven who join at once, five get a seat" with scenarios {
+  with_server(() => {
+    replies = simulate(only: [], () => tasks.map_index(7, i => say("p{i}", "join p{i}")))
+    expect replies.count(reply => reply == refused(:table_full)) == 2
+    expect replies.count(reply => reply.contains("joins table bazaar")) == 5
+  })
+}
+
+test "a game needs two merchants, and takes no more once it has begun" with scenarios {
+  with_server(() => {
+    _ = say("ann", "join ann")
+    expect say("ann", "start") == refused(:too_few)
+    expect say("ann", lopsided) == refused(:no_game)
+    expect say("ann", "clues") == refused(:no_game)
+    expect say("ann", "look") == "Table bazaar is waiting for someone to say start. Seated: ann.\n"
+    _ = say("ann", "leave")
+    _ = start_game(["ann", "bob"])
+    expect say("bob", "start") == refused(:already_started)
+    expect say("cy", "join cy") == refused(:table_busy)
+  })
+}
+
+test "when everyone says start at once, one game begins" with scenarios {
+  with_server(() => {
+    for i in 0..3 { _ = say("p{i}", "join p{i}") }
+    heard = simulate(only: [], () => tasks.map_index(3, i => say("p{i}", "start") + hear("p{i}")))
+    expect heard.all(text => text.count("The game begins.") == 1)
+    expect heard.count(text => text.contains(refused(:already_started))) == 2
+  })
+}
 
 test "an invited merchant is announced, and is numbered within its kind and its table"
     with scenarios {

@@ -1,4 +1,4 @@
-// Tests that a shutdown stops the games, through the real main.
+// Tests that a shutdown stops the games.
 import sim
 import tasks
 import server/scenarios { checkpoint, send_sigterm, wait, write_bytes }

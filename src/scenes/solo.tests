@@ -1,4 +1,4 @@
-// Tests games against house merchants, through the real main.
+// Tests games against house merchants.
 import tasks
 import server/scenarios { close }
 import ../balance { Spice }

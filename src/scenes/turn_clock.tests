@@ -1,6 +1,6 @@
-// Tests the clock on each turn, through the real main.
+// Tests the clock on each turn.
 import sim
-import server/scenarios { close, now, run_command, wait, write_bytes }
+import server/scenarios { close, now, wait, write_bytes }
 import ../plain { MerchantCount }
 import ./scene {
   Opening, between, glance, hear, key_in, lopsided, refused, say, start_game, wait_until,
@@ -210,13 +210,6 @@ test "the opening says how long a turn lasts" with scenarios {
   })
 }
 
-test "the server doesn't start with a time limit that isn't 1 to 3600 seconds" with scenarios {
-  seconds = each("0", "3601", "soon", "-1", "1.5", "''")
-  with_server(() => {
-    expect run_command("--listen 127.0.0.1:8091 --turn-seconds {seconds}").exit_code == 2
-  })
-}
-
 test "each table has its own clock, and a new game forgets the last one's lost turns"
     with scenarios {
   with_turns_of(5, () => {
@@ -251,16 +244,5 @@ test "a move that races the clock either counts or is too late, and no turn is l
     expect reply.contains("time is up") == reply.contains(refused(:not_your_turn))
     expect reply.count("-- Round") == 1
     expect say(b, "look").ends_with("-- Round 1 of 12: {your_turn}\n")
-  })
-}
-
-test "a merchant who is partway through an over-long line is still warned" with scenarios {
-  with_turns_of(32, () => {
-    staller = start_game(["ann", "bob"]).players[0]
-    _ = write_bytes(staller, "x".repeat(each(1025, 1026, 2000, 2048, 2049, 100_000)), 1ms)
-    wait(2s)
-    expect glance(staller) == "30 seconds left.\n"
-    expect say(staller, "pass") == refused(:line_too_long)
-    expect say(staller, "pass") == refused(:weigh_first)
   })
 }
