@@ -2,7 +2,7 @@
 import tasks
 import server/scenarios { close, wait }
 import ./scene {
-  between, glance, hear, key_in, lopsided, say, start_rehearsed, with_server, with_turns_of,
+  Dealt, between, glance, hear, key_in, lopsided, say, start_rehearsed, with_server, with_turns_of,
 }
 import ./wording {
   cy_alone, goodbye, heading_for, leaving_with_part, part_must_wait, play_again, you_leave,
@@ -118,6 +118,35 @@ test "a merchant who takes another seat isn't shown an earlier table's weights" 
     _ = say("ann", each("look", "leave", "start", "start\nleave"))
     expect say("bob", "leave").contains("bob has 0 coins, but left.")
     expect hear("ann") == ""
+  })
+}
+
+test "a join or a rejoin that's refused doesn't forgo a part" with scenarios {
+  with_server(() => {
+    dealt = start_rehearsed(["ann", "bob", "cy"], each(0..3))
+    _ = say("ann", "leave")
+    expect say("ann", "join ann")
+      == "! That table is in the middle of a game. To open another, say: join NAME TABLE\n"
+    expect say("ann", "rejoin {key_in(dealt.heard["ann"])}") == "! No seat has that key.\n"
+    _ = say("bob", "leave")
+    expect you_leave + hear("ann") == leaving_with_part("ann", dealt.weights)
+  })
+}
+
+test "a part that had to wait only shows a palm if it's still hidden when the game ends"
+    with scenarios {
+  is_revealed = each(false, true)
+  with_server(() => {
+    Dealt { weights, players, .. } = start_rehearsed(["ann", "bob", "cy"])
+    (a, b, c) = (players[0], players[1], players[2])
+    _ = say(a, "weigh a c g vs 1\nleave")
+    _ = say(b, "{lopsided}\npass")
+    if is_revealed { _ = say(c, "{lopsided}\npass") }
+
+    palm = "anise + cumin + ginger > 1\n"
+    expect say(b, "leave").contains("{a}'s palm from round 1 is revealed: {palm}") == is_revealed
+    palmed = if is_revealed { "" } else { "  Still palmed from round 1: {palm}" }
+    expect you_leave + hear(a) == leaving_with_part(a, weights) + palmed
   })
 }
 

@@ -1,7 +1,10 @@
 // Tests how a line is read, and which refusal a bad one gets.
 import server/scenarios { wait, write_bytes }
+import ../order { Order }
 import ../words
-import ./scene { glance, hear, refused, say, start_game, with_server, with_turns_of }
+import ./scene {
+  Opening, glance, hear, lopsided, refused, say, start_game, with_server, with_turns_of,
+}
 
 test "a bad line is refused, and the connection carries on" with scenarios {
   with_server(() => {
@@ -11,6 +14,30 @@ test "a bad line is refused, and the connection carries on" with scenarios {
     expect say("ann", "leave") == refused(:not_seated)
     expect say("ann", " ") == ""
     expect say("ann", "help") == "{words.help}\n"
+  })
+}
+
+test "a line may have 1,024 bytes before its newline, and no more" with scenarios {
+  with_server(() => {
+    expect say("ann", "join ann".pad_end(1025)) == "! That line is too long.\n"
+    expect say("ann", "join ann".pad_end(1024)) == "ann joins table bazaar. Seated: ann.\n"
+  })
+}
+
+test "a claim's weight is checked last, unless no order could ever have it" with scenarios {
+  no_such_order = "! No open order has that weight.\n"
+  with_server(() => {
+    expect say("ann", "claim 9 a") == no_such_order
+    expect say("ann", "claim 10 a") == "! You aren't at a table. Say: join NAME\n"
+
+    Opening { players, heard, .. } = start_game(["ann", "bob"])
+    closed = Order.all.first_where(order => not heard["ann"].contains("order: {order.pounds} lb"))
+      else panic("only three are open")
+    line = "claim {closed.pounds} a"
+    expect say(players[1], line) == "! It isn't your turn.\n"
+    expect say(players[0], line) == "! You have to weigh first.\n"
+    _ = say(players[0], lopsided)
+    expect say(players[0], line) == no_such_order
   })
 }
 

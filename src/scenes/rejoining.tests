@@ -4,8 +4,8 @@ import tasks
 import server/scenarios { close, now, wait, write_bytes }
 import ../plain { MerchantCount }
 import ./scene {
-  Opening, between, glance, hear, key_in, lopsided, names_of, refused, say, start_game, wait_until,
-  with_server, with_turns_of,
+  Opening, between, glance, hear, key_in, last_words, lopsided, names_of, refused, say, start_game,
+  wait_until, with_server, with_turns_of,
 }
 import ./wording { cy_alone, goodbye, part_must_wait, play_again, ran_out, seat_moved, you_leave }
 
@@ -320,5 +320,21 @@ test "a merchant who comes back after weighing is told their time, or that it ra
     expect not say("new", "look").contains("seconds left")
     wait_until(began + 10_500)
     expect say("newer", rejoin).ends_with(clue + ran_out)
+  })
+}
+
+test "the warning goes to the connection that has taken over the seat" with scenarios {
+  with_turns_of(33, () => {
+    Opening { players, began, heard } = start_game(["ann", "bob"])
+    (a, b) = (players[0], players[1])
+    wait_until(began + 1500)
+    expect say("new", "rejoin {key_in(heard[a])}")
+      .ends_with("You have no clues yet.\n32 seconds left.\n")
+    expect last_words(a, "") == seat_moved
+    wait_until(began + 2950)
+    expect glance("new") == ""
+    wait_until(began + 3050)
+    expect glance("new") == "30 seconds left.\n"
+    expect glance(b) == "{a} is back.\n"
   })
 }

@@ -5,7 +5,7 @@ import server/scenarios { checkpoint, send_sigterm, wait, write_bytes }
 import ../plain { MerchantCount }
 import ../steward
 import ./scene { glance, hear, last_words, lopsided, say, start_game, with_server, with_turns_of }
-import ./wording { goodbye, shutting_down, you_leave }
+import ./wording { goodbye, part_must_wait, shutting_down, you_leave }
 
 test "a shutdown doesn't wait for an idle client" with scenarios {
   with_server(() => {
@@ -16,6 +16,19 @@ test "a shutdown doesn't wait for an idle client" with scenarios {
     elapsed_ms = checkpoint().at - since.at
     expect elapsed_ms < 1000
     expect hear("ann") == shutting_down
+  })
+}
+
+test "a shutdown shows nobody the weights, even a merchant who is waiting for their part"
+    with scenarios {
+  with_server(() => {
+    players = start_game(["ann", "bob", "cy"]).players
+    expect say(players[0], "leave") == you_leave + part_must_wait
+    for player in players { _ = glance(player) }
+    since = checkpoint()
+    send_sigterm()
+    for player in players { expect last_words(player, "") == shutting_down }
+    expect since.exit_codes() == [0]
   })
 }
 
