@@ -119,7 +119,7 @@ fn Market.cut_off(edit self, edit tx: Tx, id: ClientId, table_name: Name) {
     if member.id == id { member.id = none }
   }
 
-  @tell_table(edit tx, table_name, "{name} is cut off.")
+  @tell_table(edit tx, table_name, words.someone_is_cut_off(name))
 }
 
 pub fn Market.is_seated(self, id: ClientId) -> Bool { @clients.at(id).table_name is not none }
@@ -162,14 +162,13 @@ pub fn Market.dismiss(edit self, edit tx: Tx, id: ClientId, name: Str) {
 // Removes a house merchant from a waiting table.
 fn Market.send_away(edit self, edit tx: Tx, table_name: Name, at: Size) {
   gone = @rooms.at_to_edit(table_name).members.remove(at)
-  @tell_table(edit tx, table_name, words.leaving(gone.name))
+  @tell_table(edit tx, table_name, words.someone_leaves(gone.name))
 }
 
 fn Market.seat(edit self, edit tx: Tx, table_name: Name, member: Member) {
   edit room = @rooms.at_to_edit(table_name)
   room.members.push(member)
-  names = room.names().join(", ")
-  @tell_table(edit tx, table_name, "{member.name} joins table {table_name}. Seated: {names}.")
+  @tell_table(edit tx, table_name, words.someone_joins(member.name, table_name, room.names()))
 }
 
 pub fn Market.rejoin(edit self, edit tx: Tx, id: ClientId, key: Str) {
@@ -187,7 +186,7 @@ pub fn Market.rejoin(edit self, edit tx: Tx, id: ClientId, key: Str) {
   }
 
   @clients.at_to_edit(id).sit_at(table_name)
-  @tell_table(edit tx, table_name, "{was.name} is back.")
+  @tell_table(edit tx, table_name, words.someone_is_back(was.name))
   @brief(edit tx, table_name, id, :overview)
   @brief(edit tx, table_name, id, :clues)
   seconds = @rooms.at(table_name).hourglass?.seconds_left(Clock.monotonic())
@@ -227,8 +226,8 @@ pub fn Market.leave(edit self, edit tx: Tx, id: ClientId) {
 
 // Call this once the client has lost their seat, when it's known whether their part has to wait.
 fn Market.see_off(edit self, edit tx: Tx, id: ClientId, table_name: Name) {
-  @tell(edit tx, id, words.parting(table_name))
-  if @clients.at(id).old_seat is not none { @tell(edit tx, id, words.part_to_come) }
+  @tell(edit tx, id, words.you_leave(table_name))
+  if @clients.at(id).old_seat is not none { @tell(edit tx, id, words.part_must_wait) }
 }
 
 // Call this before the client loses their seat. `wind_up` keeps the promise.
@@ -263,7 +262,7 @@ fn Market.unseat(edit self, edit tx: Tx, table_name: Name, name: Str) {
     game.depart(seat_of(game, name))
     if not room.is_deserted() { return @tell_news(edit tx, table_name, told) }
   } else {
-    @tell_table(edit tx, table_name, words.leaving(name))
+    @tell_table(edit tx, table_name, words.someone_leaves(name))
   }
 
   @wind_up(edit tx, table_name)
@@ -438,8 +437,7 @@ pub fn Market.look(edit self, edit tx: Tx, id: ClientId) {
   table_name = @table_of(id)
   room = @rooms.at(table_name)
   if room.game is not none { return @brief(edit tx, table_name, id, :overview) }
-  names = room.names().join(", ")
-  @tell(edit tx, id, "Table {table_name} is waiting for someone to say start. Seated: {names}.")
+  @tell(edit tx, id, words.waiting_table(table_name, room.names()))
 }
 
 pub fn Market.list_clues(edit self, edit tx: Tx, id: ClientId) {
@@ -581,7 +579,7 @@ pub fn Market.tell_reckoning(edit self, edit tx: Tx, reckoner: ClientId, report:
   if room.reckoner != reckoner { panic("only the reckoner has the report") }
   room.game = none
   room.reckoner = none
-  @tell_table(edit tx, table_name, "{report}\nTo play again, say: start")
+  @tell_table(edit tx, table_name, "{report}\n{words.play_again}")
 }
 
 // Whether a reckoning, or their own part of one, has to be sent before this client's next reply.

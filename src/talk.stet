@@ -9,11 +9,10 @@ import ./game { Game }
 import ./market { ClientId, Market, OwnPart, Shared }
 import ./reckoning
 import ./refusal { Refusal }
-import ./words
+import ./words { Goodbye }
 
 const max_line_size = 1024
 const unseated_timeout = 30m
-const shutting_down = "The server is shutting down. Goodbye.\n"
 
 pub const options: listener.Options = listener.Options {
   idle_timeout: unseated_timeout,
@@ -48,13 +47,8 @@ pub fn handle_connection(edit connection: listener.Connection) {
     })
 
     if not outbox.text.is_empty() { connection.send(outbox.text) }
-    if outbox.has_moved {
-      return connection.send("Your seat has moved to another connection. Goodbye.\n")
-    }
-
-    if outbox.has_overflowed {
-      return connection.send("You fell too far behind. Goodbye.\n")
-    }
+    if outbox.has_moved { return connection.send(Goodbye.seat_moved.line) }
+    if outbox.has_overflowed { return connection.send(Goodbye.fell_behind.line) }
 
     // The next line waits, so that a `start` or a `quit` that was typed ahead follows the
     // reckoning.
@@ -83,19 +77,19 @@ pub fn handle_connection(edit connection: listener.Connection) {
       some(:mistake(refusal)) => refuse(guest.id, refusal)
       some(:command(:quit)) => {
         quit(guest.id)
-        return send_last(edit connection, guest.id, "Goodbye.\n")
+        return send_last(edit connection, guest.id, :quit)
       }
       some(:command(given)) => {
-        if not obey(guest.id, given) { return send_last(edit connection, guest.id, shutting_down) }
+        if not obey(guest.id, given) { return send_last(edit connection, guest.id, :shutting_down) }
       }
     }
   }
 }
 
 // A goodbye is a reply too, so it follows whatever has been queued, such as a reckoning.
-fn send_last(edit connection: listener.Connection, id: ClientId, goodbye: Str) {
+fn send_last(edit connection: listener.Connection, id: ClientId, goodbye: Goodbye) {
   outbox = shared_state.change(Shared, (state, _) => state.take_outbox(id))
-  connection.send(outbox.text + goodbye)
+  connection.send(outbox.text + goodbye.line)
 }
 
 // Works out the table's reckoning, or waits for news if another member's connection is doing that.
@@ -224,15 +218,17 @@ fn run(edit state: Market, edit tx: Tx, id: ClientId, given: Command, is_drainin
 }
 
 fn refuse(id: ClientId, refusal: Refusal) {
-  shared_state.change(Shared, (state, tx) => state.tell(edit tx, id, "! {refusal.advice}"))
+  shared_state.change(Shared, (state, tx) => state.tell(edit tx, id, words.refused(refusal)))
 }
 
 // The listener calls this whenever a connection ends, unless handle_connection returned normally.
 pub fn send_goodbye(socket: net.Conn, reason: listener.EndReason) {
-  match reason {
-    :full => _ = Net.write(socket, "The market is full. Try again later.\n")
-    :draining => _ = Net.write(socket, shutting_down)
-    :idle => _ = Net.write(socket, "You've been silent for too long. Goodbye.\n")
-    :too_long | :stopped(_) | :closed | :aborted => {}
+  goodbye: Goodbye = match reason {
+    :full => :server_full
+    :draining => :shutting_down
+    :idle => :silent_too_long
+    :too_long | :stopped(_) | :closed | :aborted => return
   }
+
+  _ = Net.write(socket, goodbye.line)
 }

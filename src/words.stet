@@ -1,14 +1,26 @@
-// What the server says to players.
+// What the server says to players. Three kinds of text are worded beside what they're about: the
+// refusals in refusal.stet, the reckoning in reckoning.stet, and a key in seat_key.stet.
 import ./balance { Palm, Sacks, Side, Tip }
 import ./event { Claim, Event, Seat, Turn, Weighing, max_rounds }
 import ./game { View }
 import ./hourglass { TurnSeconds }
 import ./order { Order }
+import ./refusal { Refusal }
 
 pub const welcome = """
   THE SPICE MERCHANTS' BALANCE
   To sit down, say: join NAME. For the rules, say: help
   """
+
+// Each reason to end a connection, with the last line that's sent on it.
+pub table Goodbye | line: Str {
+  quit            | "Goodbye.\n"
+  shutting_down   | "The server is shutting down. Goodbye.\n"
+  seat_moved      | "Your seat has moved to another connection. Goodbye.\n"
+  fell_behind     | "You fell too far behind. Goodbye.\n"
+  silent_too_long | "You've been silent for too long. Goodbye.\n"
+  server_full     | "The market is full. Try again later.\n"
+}
 
 const claim_prompt = "Now pass, or claim an order, as in: claim 14 cumin mace"
 
@@ -47,28 +59,47 @@ pub const help = """
     leave, quit                  leave the table, or the server
   """
 
+pub fn refused(refusal: Refusal) -> Text { "! {refusal.advice}" }
+
+pub fn someone_joins(name: Str, table_name: Str, seated: [Text]) -> Text {
+  "{name} joins table {table_name}. Seated: {seated.join(", ")}."
+}
+
+pub fn waiting_table(table_name: Str, seated: [Text]) -> Text {
+  "Table {table_name} is waiting for someone to say start. Seated: {seated.join(", ")}."
+}
+
+pub fn someone_is_cut_off(name: Str) -> Text { "{name} is cut off." }
+
+pub fn someone_is_back(name: Str) -> Text { "{name} is back." }
+
+pub fn someone_leaves(name: Str) -> Text { "{name} leaves the table." }
+
+pub fn you_leave(table_name: Str) -> Text { "You leave table {table_name}." }
+
+pub const part_must_wait =
+  "Your part of the reckoning comes when this game is over, unless you take another seat first."
+
+pub const play_again = "To play again, say: start"
+
 pub fn opening(names: [Text], order_count: Int, turn_seconds: TurnSeconds) -> Text {
   """
     The game begins. Order of play: {names.join(", ")}.
     The sacks are anise, cumin, ginger, mace, pepper and saffron.
     Each weighs 1 to 9 lb, and no two weigh the same.
     {order_count} customers will come today.
-    A turn lasts up to {turn_seconds} {if turn_seconds == 1 { "second" } else { "seconds" }}.
+    A turn lasts up to {in_seconds(turn_seconds)}.
     """
 }
 
 pub const warning: Text = seconds_left(hourglass.warning_seconds)
 
-fn seconds_left(seconds: Int) -> Text {
-  "{seconds} {if seconds == 1 { "second" } else { "seconds" }} left."
+fn seconds_left(seconds: Int) -> Text { "{in_seconds(seconds)} left." }
+
+// `with_noun` would put a comma in "3600 seconds".
+fn in_seconds(count: Int) -> Text {
+  if count == 1 { "1 second" } else { "{count} seconds" }
 }
-
-pub fn leaving(name: Str) -> Text { "{name} leaves the table." }
-
-pub fn parting(table_name: Str) -> Text { "You leave table {table_name}." }
-
-pub const part_to_come =
-  "Your part of the reckoning comes when this game is over, unless you take another seat first."
 
 // `news` is what has happened after the first `told` events. `clock` is for a merchant who comes
 // back, and has the seconds that are left of the turn that's under way, unless its clock has
