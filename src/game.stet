@@ -244,6 +244,9 @@ pub data View {
   phase: Phase,
 }
 
+// If so, another lost turn puts this merchant out.
+pub fn View.has_lost_last_turn(self) -> Bool { last_turn_ran_out(@seen, @seat, @turn) }
+
 pub fn Game.view_from(self, seat: Seat) -> View {
   claim result.seat == seat and result.seen == @seen_from(seat)
   claim result.turn == @turn and result.phase == @phase and result.open_orders == @open_orders()
@@ -418,10 +421,16 @@ pub fn Game.time_out(edit self) -> Bool {
     @has_moved_on(old @turn) and @has_told_turn(old @history + [:timed_out(old @turn)], old @turn)
   }
 
-  is_second = @turn.round > 1 and @history.has(:timed_out(Turn { ..@turn, round: @turn.round - 1 }))
+  is_second = last_turn_ran_out(@history, @turn.seat, @turn)
   @history.push(:timed_out(@turn))
   if not is_second { @end_turn() }
   is_second
+}
+
+// Whether the clock ended the latest turn that this seat had before `now`.
+fn last_turn_ran_out(events: [Event], seat: Seat, now: Turn) -> Bool {
+  round = if seat < now.seat { now.round } else { now.round - 1 }
+  round > 0 and events.has(:timed_out(Turn { round, seat }))
 }
 
 // The merchant's turns are skipped from now on. A game can't go on with only one merchant.

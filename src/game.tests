@@ -224,6 +224,10 @@ test "a whole game agrees with the model" (count: MerchantCount, claim_rarity: R
     expect game.open_orders() == model.orders.first_items(3)
     for seat in 0..count {
       expect game.coins(seat) == model.coins[seat]
+      if model.present[seat] and not model.is_over {
+        expect game.view_from(seat).has_lost_last_turn() == model.late.has(seat)
+      }
+
       expect game.seen_from(seat)
           .filter_map(event => if event is :revealed(_, shown) { shown } else { none })
         == model.revealed_palms()

@@ -118,8 +118,7 @@ pub fn briefing(view: View, topic: Topic) -> List<Text> {
 
 fn clock_lines(view: View, seconds: Int?) -> List<Text> {
   var lines = List<Text>()
-  last_round = if view.seat < view.turn.seat { view.turn.round } else { view.turn.round - 1 }
-  if last_round > 0 and view.seen.has(:timed_out(Turn { round: last_round, seat: view.seat })) {
+  if view.has_lost_last_turn() {
     lines.push("Your last turn ran out. Two in a row put you out.")
   }
 
