@@ -6,16 +6,15 @@ import tasks
 import server/listener
 import ./command { Command }
 import ./game { Game }
+import ./input { Request }
 import ./market { ClientId, Market, OwnPart, Shared }
 import ./reckoning
 import ./refusal { Refusal }
+import ./silence
 import ./words { Goodbye }
 
-const max_line_size = 1024
-const unseated_timeout = 30m
-
 pub const options: listener.Options = listener.Options {
-  idle_timeout: unseated_timeout,
+  idle_timeout: silence.max_silence,
   shutdown_timeout: 4s,
   memory_per_connection: 2 * market.max_outbox_size,
   limits: tasks.Limits { cpu: :per_slice(10s), memory: 16 << 20 },
@@ -40,7 +39,7 @@ fn quit(id: ClientId) {
 pub fn handle_connection(edit connection: listener.Connection) {
   guest = Guest { id: shared_state.change(Shared, (state, _) => state.connect()) }
   connection.send("{words.welcome}\n")
-  var typing = Typing {}, held: Request? = none
+  var lines = input.new(guest.id), held: Request? = none
   loop {
     (outbox, awaits_reckoning, own_part) = shared_state.change(Shared, (state, _) => {
       (state.take_outbox(guest.id), state.awaits_reckoning(guest.id), state.take_own_part(guest.id))
@@ -59,11 +58,11 @@ pub fn handle_connection(edit connection: listener.Connection) {
 
     if own_part is some(due) {
       tell_own_part(edit connection, guest.id, due)
-      typing.begin_grace()
+      lines.silence.begin_afresh()
       continue
     }
 
-    request = held.take() else next_request(edit connection, edit typing, guest.id)
+    request = held.take() else lines.next_request(edit connection)
 
     // A line that was typed ahead on an old connection mustn't take the seat back, and one that
     // arrived just as a game ended has to follow its reckoning.
@@ -113,67 +112,6 @@ fn tell_own_part(edit connection: listener.Connection, id: ClientId, due: OwnPar
 }
 
 fn has_output(id: ClientId) -> Bool { shared_state.read(Shared, state => state.has_output(id)) }
-
-// How things stand with the line that a client has yet to finish.
-type Typing {
-  is_too_long: Bool = false,
-  grace_ends: MonotonicTime? = none,  // They aren't dropped for silence before this.
-}
-
-fn Typing.begin_grace(edit self) { @grace_ends = Clock.monotonic() + unseated_timeout }
-
-// People make typing mistakes, so a bad line doesn't end the connection. It's a value and not a
-// failure, so that its refusal waits for a reckoning like any other reply.
-type Request = command(Command) | mistake(Refusal)
-
-// Returns none for a blank line, or if there may be something to send before a line arrives.
-fn next_request(
-  edit connection: listener.Connection,
-  edit typing: Typing,
-  id: ClientId,
-) -> Request? {
-  // A seated merchant may be thinking or waiting for one who is, and a leaver waiting for their
-  // part. TCP keepalive drops a dead one.
-  has_stake = shared_state.read(Shared, state => state.has_stake(id))
-  grace = if has_stake {
-    forever
-  } else {
-    typing.grace_ends.map(ends => ends - Clock.monotonic()) else 0s
-  }
-
-  line = read_line(edit connection, id, grace) catch :too_long {
-    // It's dropped in pieces, since `skip_line` would hold back the news until the line ended.
-    connection.skip(max_line_size)
-    typing.is_too_long = true
-    none
-  }
-
-  if has_stake { typing.begin_grace() }
-  text = (try line).utf8_lossy()
-  if replace(edit typing.is_too_long, false) { return :mistake(:line_too_long) }
-  if text.is_blank() { return none }
-  given = command.parse(text) catch refusal { return :mistake(refusal) }
-  :command(given)
-}
-
-// The listener's timeout counts from the client's last input, which may be long before the clock
-// put them out or their part was sent. So it's off for the `grace`, and this returns none after it.
-fn read_line(edit connection: listener.Connection, id: ClientId, grace: Duration) -> List<u8>? {
-  has_grace = grace > 0s
-  connection.idle_timeout = if has_grace { forever } else { unseated_timeout }
-  connection.mark_idle()
-  tasks.limit_waits(
-    if has_grace { grace } else { forever },
-    () => connection.read_line_or(
-      max_line_size,
-      market.output_added_for(id),
-      () => shared_state.read(Shared, state => state.has_output(id) or state.is_owed(id)),
-    ),
-  ) catch :idle {
-    if not has_grace { fail listener.EndReason.idle }
-    none
-  }
-}
 
 // Returns false, having done nothing, if the command would change a game during a shutdown.
 fn obey(id: ClientId, given: Command) -> Bool {
