@@ -8,6 +8,7 @@ import net
 import tasks
 import server/listener
 import ./backlog { Backlog }
+import ./dispatch
 import ./game
 import ./hourglass { TurnSeconds }
 import ./reckoning
@@ -43,16 +44,15 @@ claim never uses seat_key.SeatKey.instructions except [market.Market.send_key]
 
 // Once a shutdown has begun, no person, house merchant or clock changes a game. None of these
 // functions waits, so a shutdown can't begin between its test and its change.
-claim before game.Game.new(_, _, _) inside talk.obey { is_open() }
-claim before game.Game.play(_, _, _) inside talk.obey, steward.make_move { is_open() }
+claim before game.Game.new(_, _, _) inside dispatch.obey { is_open() }
+claim before game.Game.play(_, _, _) inside dispatch.obey, steward.make_move { is_open() }
 claim before game.Game.time_out(_) inside timekeeper.ring { is_open() }
 
-claim before game.Game.depart(_, _) inside talk.obey, talk.quit, talk.disconnect, timekeeper.ring {
+claim before game.Game.depart(_, _) inside dispatch.obey, talk.disconnect, timekeeper.ring {
   is_open()
 }
 
-claim before game.Game.abandon(_) inside talk.obey,
-    talk.quit,
+claim before game.Game.abandon(_) inside dispatch.obey,
     talk.disconnect,
     steward.make_move,
     timekeeper.ring {

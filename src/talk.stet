@@ -1,15 +1,13 @@
-// Handles one connection: it runs each line that the player types, and sends what's in their
-// outbox.
+// Handles one connection: it sends what's in the client's outbox and any reckoning that's due, and
+// only then has their next line answered.
 import net
-import shared_state { Tx }
+import shared_state
 import tasks
 import server/listener
-import ./command { Command }
-import ./game { Game }
+import ./dispatch
 import ./input { Request }
-import ./market { ClientId, Market, OwnPart, Shared }
+import ./market { ClientId, OwnPart, Shared }
 import ./reckoning
-import ./refusal { Refusal }
 import ./silence
 import ./words { Goodbye }
 
@@ -28,12 +26,6 @@ fn disconnect(id: ClientId) {
   // A shutdown abandons the games, so nobody is told who it has cut off.
   if listener.is_draining() { return }
   shared_state.change(Shared, (state, tx) => state.disconnect(edit tx, id))
-}
-
-fn quit(id: ClientId) {
-  // A merchant who quits because of a shutdown hasn't handed the game to the last one left.
-  if listener.is_draining() { return }
-  shared_state.change(Shared, (state, tx) => state.quit(edit tx, id))
 }
 
 pub fn handle_connection(edit connection: listener.Connection) {
@@ -71,16 +63,8 @@ pub fn handle_connection(edit connection: listener.Connection) {
       continue
     }
 
-    match request {
-      none => {}
-      some(:mistake(refusal)) => refuse(guest.id, refusal)
-      some(:command(:quit)) => {
-        quit(guest.id)
-        return send_last(edit connection, guest.id, :quit)
-      }
-      some(:command(given)) => {
-        if not obey(guest.id, given) { return send_last(edit connection, guest.id, :shutting_down) }
-      }
+    if request is some(asked) and dispatch.answer(guest.id, asked) is :hang_up(goodbye) {
+      return send_last(edit connection, guest.id, goodbye)
     }
   }
 }
@@ -112,52 +96,6 @@ fn tell_own_part(edit connection: listener.Connection, id: ClientId, due: OwnPar
 }
 
 fn has_output(id: ClientId) -> Bool { shared_state.read(Shared, state => state.has_output(id)) }
-
-// Returns false, having done nothing, if the command would change a game during a shutdown.
-fn obey(id: ClientId, given: Command) -> Bool {
-  is_draining = listener.is_draining()
-  shared_state.change(
-    Shared,
-    (state, tx) => run(edit state, edit tx, id, given, is_draining),
-  ) catch refusal {
-    refuse(id, refusal)
-    true
-  }
-}
-
-fn changes_game(state: Market, id: ClientId, given: Command) -> Bool {
-  match given {
-    :start | :play(_) => true
-    :leave | :quit => state.has_game(id)
-    :join(_, _) | :rejoin(_) | :invite(_) | :dismiss(_) | :look | :clues | :help => false
-  }
-}
-
-fn run(edit state: Market, edit tx: Tx, id: ClientId, given: Command, is_draining: Bool) -> Bool {
-  claim before Game.depart(_, _) { not is_draining }
-  claim before Game.abandon(_) { not is_draining }
-
-  if is_draining and changes_game(state, id, given) { return false }
-  match given {
-    :join(name, table_name) => state.join(edit tx, id, name, table_name)
-    :rejoin(key) => state.rejoin(edit tx, id, key)
-    :invite(kind) => state.invite(edit tx, id, kind)
-    :dismiss(name) => state.dismiss(edit tx, id, name)
-    :start => state.start(edit tx, id)
-    :play(move) => state.play(edit tx, id, move)
-    :look => state.look(edit tx, id)
-    :clues => state.list_clues(edit tx, id)
-    :leave => state.leave(edit tx, id)
-    :help => state.tell(edit tx, id, words.help)
-    :quit => panic("the connection's loop handles quit")
-  }
-
-  true
-}
-
-fn refuse(id: ClientId, refusal: Refusal) {
-  shared_state.change(Shared, (state, tx) => state.tell(edit tx, id, words.refused(refusal)))
-}
 
 // The listener calls this whenever a connection ends, unless handle_connection returned normally.
 pub fn send_goodbye(socket: net.Conn, reason: listener.EndReason) {
