@@ -32,7 +32,13 @@ claim never uses game.Game.view_from except [market.Market.brief, market.Market.
 // the clock once their time is up.
 claim never uses game.Game.play except [market.Market.play, market.Market.play_for_house]
 claim never uses market.Market.play_for_house except [steward.play]
-claim never uses game.Game.depart except [market.Market.vacate, market.Market.ring]
+
+claim never uses game.Game.depart except [
+  market.Market.leave,
+  market.Market.quit,
+  market.Market.ring,
+]
+
 claim never uses game.Game.time_out except [market.Market.ring]
 
 // The weights only leave by a reckoning, and a game is only cut short as its table is freed.

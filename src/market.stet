@@ -103,7 +103,7 @@ pub fn Market.disconnect(edit self, edit tx: Tx, id: ClientId) {
 
   if @clients.get(id)?.table_name is some(table_name) {
     if @rooms.at(table_name).game_under_way() is none {
-      @vacate(edit tx, id, table_name)
+      @quit(edit tx, id)
     } else {
       @cut_off(edit tx, id, table_name)
     }
@@ -136,7 +136,7 @@ pub fn Market.join(edit self, edit tx: Tx, id: ClientId, name: Name, table_name:
   if room.members.any(member => member.name == name) { fail Refusal.name_taken }
   if room.members.size >= max_merchants {
     newest = room.members.find_last_where(Member.is_house) else panic("not all of them are people")
-    @send_away(edit tx, table_name, newest)
+    @remove_house_merchant(edit tx, table_name, newest)
   }
 
   @clients.at_to_edit(id).sit_at(table_name)
@@ -156,11 +156,11 @@ pub fn Market.dismiss(edit self, edit tx: Tx, id: ClientId, name: Str) {
   table_name = @waiting_table_of(id)
   at = @rooms.at(table_name).members.find_where(member => member.is_house() and member.name == name)
     else fail Refusal.not_house
-  @send_away(edit tx, table_name, at)
+  @remove_house_merchant(edit tx, table_name, at)
 }
 
-// Removes a house merchant from a waiting table.
-fn Market.send_away(edit self, edit tx: Tx, table_name: Name, at: Size) {
+// This is only for a waiting table. Unlike `unseat`, it can't change a game or free the table.
+fn Market.remove_house_merchant(edit self, edit tx: Tx, table_name: Name, at: Size) {
   gone = @rooms.at_to_edit(table_name).members.remove(at)
   @tell_table(edit tx, table_name, words.someone_leaves(gone.name))
 }
@@ -216,39 +216,39 @@ fn Room.hand_over(edit self, key: Str, id: ClientId) -> Member {
 }
 
 pub fn Market.leave(edit self, edit tx: Tx, id: ClientId) {
+  // A client only takes the merchant who has their name out of the game.
+  claim before Game.depart(left, leaver) { (old self).is_own_seat(id, left, leaver) }
   claim if not (old self).has_game(id) { Game.depart never called and Game.abandon never called }
 
   table_name = @table_of(id)
-  @promise_own_part(id, table_name)
-  @vacate(edit tx, id, table_name)
-  @see_off(edit tx, id, table_name)
+  @give_up(edit tx, table_name, @rooms.at(table_name).name_of(id))
 }
 
-// Call this once the client has lost their seat, when it's known whether their part has to wait.
-fn Market.see_off(edit self, edit tx: Tx, id: ClientId, table_name: Name) {
+// Unlike `leave`, this gets no reply and no part.
+pub fn Market.quit(edit self, edit tx: Tx, id: ClientId) {
+  claim before Game.depart(left, leaver) { (old self).is_own_seat(id, left, leaver) }
+
+  table_name = @clients.at(id).table_name else return
+  @unseat(edit tx, table_name, @rooms.at(table_name).name_of(id))
+}
+
+// Unseats a merchant who leaves or is put out. If they're connected, they're told so, and are owed
+// their part of any game.
+fn Market.give_up(edit self, edit tx: Tx, table_name: Name, name: Str) {
+  edit room = @rooms.at_to_edit(table_name)
+  id = room.client_of(name) else return @unseat(edit tx, table_name, name)
+  if room.game is some(game) {
+    @clients.at_to_edit(id).old_seat = OldSeat { table_name, seat: seat_of(game, name) }
+    room.leavers.push(id)
+  }
+
+  // If this ends the game, it also turns their old seat into their part.
+  @unseat(edit tx, table_name, name)
   @tell(edit tx, id, words.you_leave(table_name))
   if @clients.at(id).old_seat is not none { @tell(edit tx, id, words.part_must_wait) }
 }
 
-// Call this before the client loses their seat. `wind_up` keeps the promise.
-fn Market.promise_own_part(edit self, id: ClientId, table_name: Name) {
-  edit room = @rooms.at_to_edit(table_name)
-  game = room.game else return
-  @clients.at_to_edit(id).old_seat = OldSeat { table_name, seat: seat_of(game, room.name_of(id)) }
-  room.leavers.push(id)
-}
-
-pub fn Market.quit(edit self, edit tx: Tx, id: ClientId) {
-  if @clients.at(id).table_name is some(table_name) { @vacate(edit tx, id, table_name) }
-}
-
-fn Market.vacate(edit self, edit tx: Tx, id: ClientId, table_name: Name) {
-  // A client only takes the merchant who has their name out of the game.
-  claim before Game.depart(left, leaver) { (old self).is_seat_of(id, table_name, left, leaver) }
-
-  @unseat(edit tx, table_name, @rooms.at(table_name).name_of(id))
-}
-
+// Takes a merchant away from their table and out of any game, and tells those who stay.
 fn Market.unseat(edit self, edit tx: Tx, table_name: Name, name: Str) {
   edit room = @rooms.at_to_edit(table_name)
   if room.client_of(name) is some(id) {
@@ -371,9 +371,7 @@ fn shuffled<T>(take items: List<T>) -> List<T> {
 pub fn Market.play(edit self, edit tx: Tx, id: ClientId, move: Move) {
   // A client only plays for the merchant who has their name.
   claim before Game.play(played, mover, made) {
-    made == move
-      and (old self).clients.get(id)?.table_name is some(at)
-      and (old self).is_seat_of(id, at, played, mover)
+    made == move and (old self).is_own_seat(id, played, mover)
   }
 
   table_name = @table_of(id)
@@ -534,15 +532,9 @@ pub fn Market.ring(edit self, edit tx: Tx, table_name: Name, now: MonotonicTime)
   alarm = glass.ring(now) else return
   game = room.game else panic("only a game has turns")
   name = copy game.merchants[game.turn.seat].name
-  mover = room.client_of(name)
   match alarm {
-    :warning => if mover is some(id) { @tell(edit tx, id, words.warning) }
-    :time_up => {
-      if not @time_out(edit tx, table_name) { return }
-      if mover is some(id) { @promise_own_part(id, table_name) }
-      @unseat(edit tx, table_name, name)
-      if mover is some(id) { @see_off(edit tx, id, table_name) }
-    }
+    :warning => if room.client_of(name) is some(id) { @tell(edit tx, id, words.warning) }
+    :time_up => if @time_out(edit tx, table_name) { @give_up(edit tx, table_name, name) }
   }
 }
 
@@ -604,6 +596,11 @@ spec fn Market.is_seat_of(self, id: ClientId, table_name: Name, game: Game, seat
   merchant = game.merchants.get(seat) else return false
   room.game == game
     and any member in room.members { member.id == id and member.name == merchant.name }
+}
+
+// The same, at the table where the client is seated.
+spec fn Market.is_own_seat(self, id: ClientId, game: Game, seat: Seat) -> Bool {
+  @clients.get(id)?.table_name is some(table_name) and @is_seat_of(id, table_name, game, seat)
 }
 
 // Whether it's the turn of a house merchant of the cue's kind, and the cue has that seat's view.
