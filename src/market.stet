@@ -260,7 +260,7 @@ fn Market.unseat(edit self, edit tx: Tx, table_name: Name, name: Str) {
   if edit room.game is some(game) and game.phase != :over {
     told = game.event_count()
     game.depart(seat_of(game, name))
-    if not room.is_deserted() { return @tell_news(edit tx, table_name, told) }
+    if not room.is_deserted() { return @follow_up(edit tx, table_name, told) }
   } else {
     @tell_table(edit tx, table_name, words.someone_leaves(name))
   }
@@ -340,7 +340,7 @@ pub fn Market.start(edit self, edit tx: Tx, id: ClientId) {
     @send_key(edit tx, member)
   }
 
-  @tell_news(edit tx, table_name, 0)
+  @follow_up(edit tx, table_name, 0)
 }
 
 fn Market.send_key(edit self, edit tx: Tx, member: Member) {
@@ -381,7 +381,7 @@ pub fn Market.play(edit self, edit tx: Tx, id: ClientId, move: Move) {
   seat = seat_of(game, name)
   told = game.event_count()
   game.play(seat, move)
-  @tell_news(edit tx, table_name, told)
+  @follow_up(edit tx, table_name, told)
 }
 
 // All that a house merchant is told when it has to move.
@@ -422,7 +422,7 @@ pub fn Market.play_for_house(edit self, edit tx: Tx, cue: Cue, move: Move) {
   edit game = @rooms.at_to_edit(cue.table_name).game else panic("only a game has turns")
   told = game.event_count()
   game.play(cue.view.seat, move)
-  @tell_news(edit tx, cue.table_name, told)
+  @follow_up(edit tx, cue.table_name, told)
 }
 
 // Returns none unless it's a house merchant's turn.
@@ -459,24 +459,37 @@ fn Market.brief(edit self, edit tx: Tx, table_name: Name, id: ClientId, topic: T
   for line in words.briefing(view, topic) { @tell(edit tx, id, line) }
 }
 
-// Tells each merchant what they saw after the first `told` events. A turn's time runs from here.
-// If the news ends the game, those who are cut off lose their seats.
+// Call this whenever a game has changed, with the number of events that it had before.
+fn Market.follow_up(edit self, edit tx: Tx, table_name: Name, told: Size) {
+  @tell_news(edit tx, table_name, told)
+  @set_clock(table_name)
+  @cue_house(edit tx, table_name)
+  if @rooms.at(table_name).game_under_way() is none { @end_game(edit tx, table_name) }
+}
+
+// Tells each merchant what they saw after the first `told` events.
 fn Market.tell_news(edit self, edit tx: Tx, table_name: Name, told: Size) {
   for id in @rooms.at(table_name).ids() { @brief(edit tx, table_name, id, :news(told)) }
+}
+
+fn Market.set_clock(edit self, table_name: Name) {
+  @rooms.at_to_edit(table_name).time_turn(Clock.monotonic(), @turn_seconds)
+}
+
+fn Market.cue_house(edit self, edit tx: Tx, table_name: Name) {
+  if @rooms.at(table_name).kind_of_mover() is none { return }
+  @cued.push_back(table_name)
+  tx.wake_all(cue_added)
+}
+
+// Those who are cut off lose their seats, and the rest are woken for the reckoning.
+fn Market.end_game(edit self, edit tx: Tx, table_name: Name) {
   edit room = @rooms.at_to_edit(table_name)
-  room.time_turn(Clock.monotonic(), @turn_seconds)
-  if room.kind_of_mover() is not none {
-    @cued.push_back(table_name)
-    tx.wake_all(cue_added)
-  }
+  room.members.retain(member => not member.is_cut_off())
 
-  if room.game_under_way() is none {
-    room.members.retain(member => not member.is_cut_off())
-
-    // The last pass of a game makes no news, and if the house made it, no connection is awake.
-    for id in room.ids() { tx.wake_all(output_added_for(id)) }
-    @wind_up(edit tx, table_name)
-  }
+  // The last pass of a game makes no news, and if the house made it, no connection is awake.
+  for id in room.ids() { tx.wake_all(output_added_for(id)) }
+  @wind_up(edit tx, table_name)
 }
 
 fn Room.time_turn(edit self, now: MonotonicTime, seconds: TurnSeconds) {
@@ -543,7 +556,7 @@ fn Market.time_out(edit self, edit tx: Tx, table_name: Name) -> Bool {
   edit game = @rooms.at_to_edit(table_name).game else panic("only a game has turns")
   told = game.event_count()
   is_out = game.time_out()
-  @tell_news(edit tx, table_name, told)
+  @follow_up(edit tx, table_name, told)
   is_out
 }
 
