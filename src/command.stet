@@ -2,11 +2,9 @@
 import ./balance { Brass, Palm, Pans, Sacks, Side, Spice }
 import ./game { Move }
 import ./house { Kind }
+import ./name { Name }
 import ./order { Order }
 import ./refusal { Refusal }
-
-// Other players see a name, so it can't hold anything that could pass for the server's words.
-pub type Name = Text where 1 <= it.size <= 20 and it.bytes.all(b => b is 'a'..='z' | '0'..='9')
 
 pub type Command =
   | join(name: Name, table_name: Name)
@@ -22,7 +20,7 @@ pub type Command =
   | quit
 
 const default_table = "bazaar"
-const house_names: List<Text> = Kind.all.flat_map(kind => kind.names())
+const house_names: List<Name> = Kind.all.flat_map(kind => kind.names())
 
 pub fn parse(line: Str) -> Command {
   lowered = line.lower_ascii().replace("+", " ")  // The server writes "cumin + 3", so players may.
@@ -54,8 +52,9 @@ fn parse_name(word: Str) -> Name { Name.of(word) else fail Refusal.bad_name }
 
 // News about a merchant begins with their name, and the server calls its reader "you".
 fn parse_merchant_name(word: Str) -> Name {
-  if word == "you" or house_names.has(word) { fail Refusal.reserved_name }
-  parse_name(word)
+  name = parse_name(word)
+  if name == "you" or house_names.has(name) { fail Refusal.reserved_name }
+  name
 }
 
 // Reads `LEFT vs RIGHT`, where each side lists sacks, and one of them also has the palmed weight.

@@ -4,13 +4,19 @@ import ./balance { Palm, Pans, Sacks, Side, Spice, Weights }
 import ./certainty
 import ./event { Event, max_merchants }
 import ./game { Game, Move, View }
+import ./name { Name }
 import ./order { Order }
 import ./tally { Tally }
 
 pub type Kind = apprentice | master
 
 // Lowest number first. A person always has one of a table's seats, so these are enough.
-pub fn Kind.names(self) -> List<Text> { List.filled_by(max_merchants - 1, at => "{@name}{at + 1}") }
+pub fn Kind.names(self) -> List<Name> {
+  List.filled_by(
+    max_merchants - 1,
+    at => Name.of("{@name}{at + 1}") else panic("it's a plain word"),
+  )
+}
 
 // This may try every weighing on every deal, so keep it out of the shared state.
 pub fn choose(kind: Kind, view: View, seed: Int) -> Move uses nothing {

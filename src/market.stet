@@ -4,11 +4,11 @@ import random
 import shared_state { KeyQueue, SharedState, Table, Tx, Visitor }
 import tasks
 import ./balance { Weight, Weights }
-import ./command { Name }
 import ./event { Seat, max_merchants, min_merchants }
 import ./game { Game, Move, View }
 import ./hourglass { Hourglass, TurnSeconds }
 import ./house { Kind }
+import ./name { Name }
 import ./order { Order }
 import ./refusal { Refusal }
 import ./seat_key { SeatKey }

@@ -2,8 +2,8 @@
 import shared_state
 import tasks
 import server/listener
-import ./command { Name }
 import ./market { Shared }
+import ./name { Name }
 
 pub fn run() {
   while not listener.is_draining() {
