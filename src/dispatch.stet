@@ -1,10 +1,11 @@
 // Answers a client's request, by passing it to the market or refusing it.
 import shared_state { Tx }
 import server/listener
+import ./client { ClientId }
 import ./command { Command }
 import ./game { Game }
 import ./input { Request }
-import ./market { ClientId, Market, Shared }
+import ./market { Market, Shared }
 import ./refusal { Refusal }
 import ./words { Goodbye }
 

@@ -1,8 +1,9 @@
 // Reads a connection's lines, and turns each into a request.
 import shared_state
 import server/listener { Connection }
+import ./client { ClientId }
 import ./command { Command }
-import ./market { ClientId, Shared }
+import ./market { Shared }
 import ./refusal { Refusal }
 import ./silence { Silence }
 

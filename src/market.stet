@@ -4,72 +4,22 @@ import random
 import shared_state { KeyQueue, SharedState, Table, Tx, Visitor }
 import tasks
 import ./balance { Weight, Weights }
+import ./client { Client, ClientId, OldSeat, Outbox, OwnPart, max_outbox_size }
 import ./event { Seat, max_merchants, min_merchants }
 import ./game { Game, Move, View }
-import ./hourglass { Hourglass, TurnSeconds }
+import ./hourglass { TurnSeconds }
 import ./house { Kind }
 import ./name { Name }
 import ./order { Order }
 import ./refusal { Refusal }
+import ./room { Member, Room }
 import ./seat_key { SeatKey }
 import ./words { Topic }
-
-// A client that falls further behind than this is disconnected.
-pub const max_outbox_size = 64 << 10
 
 const output_added = tasks.Notify.new()
 pub const cue_added = tasks.Notify.new()
 
 pub shared port Shared = SharedState<Market>
-
-pub type ClientId = distinct Int
-
-// What a client has yet to be sent. If it has overflowed, or their seat has moved to another
-// connection, this one ends after that.
-pub data Outbox { text: Text = "", has_overflowed: Bool = false, has_moved: Bool = false }
-
-// A seat that was given up, at a game that has yet to end.
-data OldSeat { table_name: Name, seat: Seat }
-
-// All that's needed to work out a merchant's own part of the reckoning.
-pub type OwnPart { pub readonly game: Game, pub readonly seat: Seat }
-  claim @game.phase == :over
-
-data Client {
-  table_name: Name? = none,
-  outbox: Outbox = Outbox {},
-  old_seat: OldSeat? = none,  // until that game ends, or they take another seat
-  own_part: OwnPart? = none,  // from when it ends until their connection works it out
-}
-
-// Their part of an earlier game could now pass for this table's, so they forgo it.
-fn Client.sit_at(edit self, table_name: Name) {
-  @table_name = table_name
-  @old_seat = none
-}
-
-data Member {
-  id: ClientId?,  // A person only lacks one while they're cut off, which is during a game.
-  name: Name,
-  key: SeatKey? = none,  // from the latest game that they were in
-  kind: Kind? = none,    // if this is a house merchant
-} where kind is none or (id is none and key is none)
-
-fn Member.is_person(self) -> Bool { @kind is none }
-
-fn Member.is_house(self) -> Bool { @kind is not none }
-
-fn Member.is_cut_off(self) -> Bool { @is_person() and @id is none }
-
-// One of the game's tables. It lasts while a person has a seat at it.
-data Room {
-  members: List<Member> = [],  // in the order in which they sat down
-  // It stays until its reckoning is told, so nobody joins or starts before then.
-  game: Game? = none,
-  hourglass: Hourglass? = none,  // for the turn that's under way
-  reckoner: ClientId? = none,    // whose connection is working out the reckoning
-  leavers: List<ClientId> = [],  // who gave up this game, and may still be waiting for its end
-}
 
 pub type Market {
   clients: Table<ClientId, Client> = Table(),
@@ -193,28 +143,6 @@ pub fn Market.rejoin(edit self, edit tx: Tx, id: ClientId, key: Str) {
   @brief(edit tx, table_name, id, :clock(seconds))
 }
 
-fn Room.find_key(self, key: Str) -> Size? {
-  if @game_under_way() is none { return none }
-  @members.find_where(member => member.key?.matches(key) == true)
-}
-
-// Gives a seat to this client, and returns its member as they were.
-fn Room.hand_over(edit self, key: Str, id: ClientId) -> Member {
-  // Only a seat's own key takes it, and only while its game is under way.
-  claim result.key is some(own) and own.matches(key) and @game_under_way() is not none
-  claim any at, member in old @members {
-    member == result and @members == (old @members).with_item_at(at, Member { ..member, id })
-  }
-
-  // The game and its clock carry on.
-  claim identical(self, Room { ..old self, members: @members })
-
-  at = @find_key(key) else panic("the key was found at this table")
-  was = @members[at]
-  @members[at].id = id
-  was
-}
-
 pub fn Market.leave(edit self, edit tx: Tx, id: ClientId) {
   // A client only takes the merchant who has their name out of the game.
   claim before Game.depart(left, leaver) { (old self).is_own_seat(id, left, leaver) }
@@ -305,15 +233,13 @@ fn Market.wind_up(edit self, edit tx: Tx, table_name: Name) {
             and held.table_name == table_name
             and @clients.get(each) is some(served)
             and served.old_seat is none
-            and served.own_part == OwnPart { game, seat: held.seat })
+            and served.own_part is some(given)
+            and given.game == game
+            and given.seat == held.seat)
       }
 
       edit client = @clients.get_to_edit(id) else continue
-      if client.old_seat is some(was) and was.table_name == table_name {
-        client.own_part = OwnPart { game, seat: was.seat }
-        client.old_seat = none
-        tx.wake_all(output_added_for(id))
-      }
+      if client.receive_part(table_name, game) { tx.wake_all(output_added_for(id)) }
     }
   }
 
@@ -425,12 +351,6 @@ pub fn Market.play_for_house(edit self, edit tx: Tx, cue: Cue, move: Move) {
   @follow_up(edit tx, cue.table_name, told)
 }
 
-// Returns none unless it's a house merchant's turn.
-fn Room.kind_of_mover(self) -> Kind? {
-  game = try @game_under_way()
-  @member_named(game.merchants[game.turn.seat].name).kind
-}
-
 pub fn Market.look(edit self, edit tx: Tx, id: ClientId) {
   table_name = @table_of(id)
   room = @rooms.at(table_name)
@@ -490,26 +410,6 @@ fn Market.end_game(edit self, edit tx: Tx, table_name: Name) {
   // The last pass of a game makes no news, and if the house made it, no connection is awake.
   for id in room.ids() { tx.wake_all(output_added_for(id)) }
   @wind_up(edit tx, table_name)
-}
-
-fn Room.time_turn(edit self, now: MonotonicTime, seconds: TurnSeconds) {
-  // A new turn gets its whole time, and one that's under way gets no more.
-  claim match @game_under_way() {
-    none => @hourglass is none
-    some(game) if (old @hourglass)?.turn == game.turn => @hourglass == old @hourglass
-    some(game) => {
-      @hourglass?.turn == game.turn and @hourglass?.ends == now + Duration.from_seconds(seconds)
-    }
-  }
-
-  turn = @game_under_way()?.turn
-  if @hourglass?.turn != turn {
-    @hourglass = turn.map(begun => Hourglass(begun, now, seconds))
-  }
-}
-
-fn Room.game_under_way(self) -> read Game? {
-  if @game is some(game) and game.phase != :over { game } else { none }
 }
 
 pub fn Market.tables_due(self, now: MonotonicTime) -> List<Name> {
@@ -640,23 +540,6 @@ fn Market.waiting_table_of(self, id: ClientId) -> Name {
   table_name = @table_of(id)
   if @rooms.at(table_name).game is not none { fail Refusal.already_started }
   table_name
-}
-
-fn Room.is_deserted(self) -> Bool { not @members.any(Member.is_person) }
-
-fn Room.names(self) -> List<Text> { @members.map(member => Text(member.name)) }
-
-fn Room.ids(self) -> List<ClientId> { @members.filter_map(member => member.id) }
-
-// Returns none if that merchant is cut off, or is the house's.
-fn Room.client_of(self, name: Str) -> ClientId? { @member_named(name).id }
-
-fn Room.member_named(self, name: Str) -> read Member {
-  @members.first_where(member => member.name == name) else panic("{name} has no seat")
-}
-
-fn Room.name_of(self, id: ClientId) -> Name {
-  @members.first_where(member => member.id == id)?.name else panic("a seated client is a member")
 }
 
 fn Market.tell_table(edit self, edit tx: Tx, table_name: Name, text: Str) {

@@ -4,9 +4,10 @@ import net
 import shared_state
 import tasks
 import server/listener
+import ./client { ClientId, OwnPart }
 import ./dispatch
 import ./input { Request }
-import ./market { ClientId, OwnPart, Shared }
+import ./market { Shared }
 import ./reckoning
 import ./silence
 import ./words { Goodbye }
@@ -14,7 +15,7 @@ import ./words { Goodbye }
 pub const options: listener.Options = listener.Options {
   idle_timeout: silence.max_silence,
   shutdown_timeout: 4s,
-  memory_per_connection: 2 * market.max_outbox_size,
+  memory_per_connection: 2 * client.max_outbox_size,
   limits: tasks.Limits { cpu: :per_slice(10s), memory: 16 << 20 },
 }
 
