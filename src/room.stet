@@ -19,7 +19,7 @@ pub fn Member.is_house(self) -> Bool { @kind is not none }
 
 pub fn Member.is_cut_off(self) -> Bool { @is_person() and @id is none }
 
-// It lasts while a person has a seat at it. `Table` is taken, as the name of a shared map.
+// A table lasts while a person has a seat at it. It's a Room because shared_state has a Table.
 pub data Room {
   members: List<Member> = [],  // in the order in which they sat down
   // It stays until its reckoning is told, so nobody joins or starts before then.
