@@ -1,4 +1,5 @@
 import sim
+import tasks
 import ./backlog { Backlog }
 import ./balance { Palm, Pans, Weights }
 import ./command
@@ -105,6 +106,14 @@ test "a merchant's own part has the weights and their lines, and no rival's or w
         A gamble until the verdict: 240 of 3,360 possible sets of weights made it exact.
       Still palmed from round 2: cumin = 2
     """
+}
+
+test "only a part with claims to judge waits behind another part" {
+  finished = played(["ann", "bob"], "weigh mace vs 1\nclaim 10 mace\nleave")
+  _stuck_part = backlog.line_up(:parts)
+  expect tasks.limit_waits(1m, () => report(finished)) succeeds
+  expect tasks.limit_waits(1m, () => own_part(finished, 1)) succeeds
+  expect tasks.limit_waits(1m, () => own_part(finished, 0)) fails _
 }
 
 // A plain model of one merchant's reasoning. They cross deals off as each clue arrives.

@@ -3,8 +3,17 @@ import exec
 import net
 import settings
 import sockets { Sockets }
+import tasks
 
-pub data Player { name: Text, socket: net.Conn, unread: Text = "" }
+pub data Wait { what: Text, began: MonotonicTime, ended: MonotonicTime }
+
+pub fn check_all_under(limit: Duration, waits: [Wait]) {
+  for wait in waits {
+    if wait.ended - wait.began >= limit { panic("{wait.what} took {wait.ended - wait.began}") }
+  }
+}
+
+pub data Player { name: Text, socket: net.Conn, unread: Text = "", waits: List<Wait> = [] }
 
 pub fn Player.say(self, line: Str) { @socket.add("{line}\n".bytes) }
 
@@ -19,6 +28,18 @@ pub fn Player.hear(edit self, marker: Str) -> Text {
   (before, after) = text.cut_text(marker)
   @unread = after else panic("the marker has arrived")
   before
+}
+
+// The same, but it's timed.
+pub fn Player.wait_for(edit self, marker: Str) -> Text {
+  began = Clock.monotonic()
+  heard = @hear(marker)
+  @note_wait(began, marker)
+  heard
+}
+
+fn Player.note_wait(edit self, began: MonotonicTime, marker: Str) {
+  @waits.push(Wait { what: "{@name}'s wait for `{marker}`", began, ended: Clock.monotonic() })
 }
 
 pub fn Player.hear_key(edit self) -> Text {
@@ -88,16 +109,15 @@ pub fn Player.invite(edit self, kind: Str, count: Int) {
 }
 
 // Plays without learning anything, and returns all that was heard before the last line of the
-// reckoning. Each wait for a house merchant's turn has to be shorter than `patience`.
-pub fn Player.idle(edit self, patience: Duration) -> Text {
+// reckoning. Each turn is timed, and so is the reckoning.
+pub fn Player.idle(edit self) -> Text {
   var heard = "", since = Clock.monotonic()
   loop {
     line = @hear("\n")
     if line.starts_with("To play again") { return heard }
     heard.add("{line}\n")
     if line.starts_with("-- Round") or line.starts_with("== The reckoning") {
-      waited = Clock.monotonic() - since
-      if waited >= patience { panic("{@name} waited {waited} for: {line}") }
+      @note_wait(since, line)
       since = Clock.monotonic()
     }
 
@@ -105,17 +125,31 @@ pub fn Player.idle(edit self, patience: Duration) -> Text {
   }
 }
 
-pub fn give_up(edit players: [Player], claim_count: Int) {
-  for player in players { player.say("leave") }
-  for edit player in players {
-    _ = player.hear("== The reckoning ==")
-    player.say("look")
-    text = player.hear("You aren't at a table")
-    if text.count(" coins") != 1
-        or not text.contains("{player.name} has {-2 * claim_count} coins, but left.")
-        or text.count("Certain to fail from the start.") != claim_count {
-      panic("a wrong part: {text}")
-    }
+// Starts a game of two, and returns its merchants in their order of play.
+pub fn start_pair(port: net.Port, table_name: Str) -> (Player, Player) {
+  var ann = seat(port, "a".repeat(20), table_name), bob = seat(port, "b".repeat(20), table_name)
+  ann.say("start")
+  if ann.hear("The sacks").contains("Order of play: {ann.name}") { (ann, bob) } else { (bob, ann) }
+}
+
+// Two people look and make no move until a turn of 2 seconds runs out, which has to be on time.
+pub fn watch_the_clock(port: net.Port, table_name: Str) {
+  not_begun = Clock.monotonic()
+  var (looker, _rival) = start_pair(port, table_name)
+  begun = Clock.monotonic()
+  var heard = ""
+  while not heard.contains("time is up") {
+    _ = tasks.sleep(20ms)
+    asked = Clock.monotonic()
+    looker.say("look")
+    heard = looker.hear("Coins: ")
+    waited = Clock.monotonic() - asked
+    if waited > 250ms { panic("a look took {waited}") }
+  }
+
+  ended = Clock.monotonic()
+  if ended - not_begun < 2s or ended - begun > 2250ms {
+    panic("a turn of 2 seconds took {ended - begun}")
   }
 }
 

@@ -4,7 +4,9 @@
 import net
 import tasks
 import ./crowd
-import ./player { Player, give_up, play_rounds, seat, with_server }
+import ./player {
+  Player, check_all_under, play_rounds, seat, start_pair, watch_the_clock, with_server,
+}
 
 const table_count = 4
 const round_count = 12
@@ -52,13 +54,6 @@ fn outlast_a_sleeper(port: net.Port) {
   }
 }
 
-// Starts a game of two, and returns its merchants in their order of play.
-fn start_pair(port: net.Port, table_name: Str) -> (Player, Player) {
-  var ann = seat(port, "a".repeat(20), table_name), bob = seat(port, "b".repeat(20), table_name)
-  ann.say("start")
-  if ann.hear("The sacks").contains("Order of play: {ann.name}") { (ann, bob) } else { (bob, ann) }
-}
-
 fn rejoin(port: net.Port, name: Str, key: Str) -> Player {
   var player = Player { name, socket: net.connect("127.0.0.1", port) }
   player.say("rejoin {key}")
@@ -93,7 +88,8 @@ fn play_until_the_house_passes_last(port: net.Port) {
   ann.invite("apprentice", 1)
   for _ in 0..40 {
     ann.say("start")
-    :whole(heard) = tasks.within(30s, () => ann.idle(1s)) else panic("there was no reckoning")
+    :whole(heard) = tasks.within(30s, () => ann.idle()) else panic("there was no reckoning")
+    check_all_under(1s, ann.waits)
     last_news = heard.cut_text("== The reckoning").0.lines().last() else panic("there was news")
     if last_news.starts_with("apprentice1 weighs") { return }
   }
@@ -105,7 +101,8 @@ fn play_four_masters(port: net.Port) {
   var ann = seat(port, "ann", "masters")
   ann.invite("master", 4)
   ann.say("start")
-  _ = ann.idle(1s)
+  _ = ann.idle()
+  check_all_under(1s, ann.waits)
 }
 
 // Twenty tables of masters start at once, while two people at another look and make no move.
@@ -118,40 +115,9 @@ fn outlast_the_masters(port: net.Port) {
 
   for idler in idlers { idler.say("start") }
   _ = tasks.all(
-    () => tasks.each(edit idlers, (_, idler) => { _ = idler.idle(forever) }),
+    () => tasks.each(edit idlers, (_, idler) => { _ = idler.idle() }),
     () => watch_the_clock(port, "quiet"),
   )
-}
-
-// At eight tables, four of five merchants give up in the last round, so that their parts are all
-// worked out together. Two people at another table look and make no move.
-fn outlast_the_leavers(port: net.Port) {
-  rounds = round_count - 1
-  var tables = tasks.map_index(8, index => play_rounds(port, "weary{index}", 5, rounds))
-  _ = tasks.all(
-    () => tasks.each(edit tables, (_, players) => give_up(edit players[1..], rounds)),
-    () => watch_the_clock(port, "calm"),
-  )
-}
-
-fn watch_the_clock(port: net.Port, table_name: Str) {
-  not_begun = Clock.monotonic()
-  var (looker, _rival) = start_pair(port, table_name)
-  begun = Clock.monotonic()
-  var heard = ""
-  while not heard.contains("time is up") {
-    _ = tasks.sleep(20ms)
-    asked = Clock.monotonic()
-    looker.say("look")
-    heard = looker.hear("Coins: ")
-    waited = Clock.monotonic() - asked
-    if waited > 250ms { panic("a look took {waited}") }
-  }
-
-  ended = Clock.monotonic()
-  if ended - not_begun < 2s or ended - begun > 2250ms {
-    panic("a turn of 2 seconds took {ended - begun}")
-  }
 }
 
 fn main() {
@@ -171,7 +137,7 @@ fn main() {
   with_server(2, port => {
     outlast_a_staller(port)
     outlast_the_masters(port)
-    outlast_the_leavers(port)
     crowd.outlast_a_crowd(port, :separate, leaver_count: 32, seat_count: 5)
+      .check_nobody_was_held_up()
   })
 }
