@@ -43,8 +43,8 @@
 ### Lines and connections
 - Case is ignored, and `+` counts as a space.
 - A line may have 1,024 bytes. A longer one is refused when it ends.
-- A refused line gets a reply that begins with `!`. It doesn't cost the turn or close the connection.
-  A line of the wrong form is told the right one, whatever else is wrong with it.
+- A refused line gets a reply that begins with `!`. It doesn't cost the turn or close the
+  connection. A line of the wrong form is told the right one, whatever else is wrong with it.
 - A client is dropped if it falls 64 KB behind in reading.
 - During a shutdown, `start`, any move, or `leave` during a game is answered only by the shutdown's
   goodbye, which ends the connection. Other lines that were under way are answered as usual, and so
