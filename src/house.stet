@@ -11,11 +11,12 @@ import ./tally { Tally }
 pub type Kind = apprentice | master
 
 // Lowest number first. A person always has one of a table's seats, so these are enough.
-pub fn Kind.names(self) -> List<Name> {
-  List.filled_by(
-    max_merchants - 1,
-    at => Name.of("{@name}{at + 1}") else panic("it's a plain word"),
-  )
+pub fn Kind.names(self) -> [Name] { names_by_kind[Int(self)] }
+
+const names_by_kind: List<List<Name>> = Kind.all.map(kind => numbered_names(kind))
+
+fn numbered_names(kind: Kind) -> List<Name> {
+  List.filled_by(max_merchants - 1, at => Name.of("{kind.name}{at + 1}") else panic("not a name"))
 }
 
 // This may try every weighing on every deal, so keep it out of the shared state.

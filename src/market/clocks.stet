@@ -1,9 +1,5 @@
-// Sets each table's clock, and acts on its alarms. src/timekeeper.stet says when to check them.
+// Acts on the alarms of each table's clock. src/timekeeper.stet says when to check them.
 part of market
-
-fn Market.set_clock(edit self, table_name: Name) {
-  @rooms.at_to_edit(table_name).time_turn(Clock.monotonic(), @turn_seconds)
-}
 
 pub fn Market.tables_due(self, now: MonotonicTime) -> List<Name> {
   @rooms.keys_where((_, room) => room.hourglass is some(glass) and glass.next_alarm <= now)

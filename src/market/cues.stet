@@ -7,7 +7,6 @@ pub const cue_added = tasks.Notify.new()
 pub data Cue { table_name: Name, kind: Kind, view: View }
 
 fn Market.cue_house(edit self, edit tx: Tx, table_name: Name) {
-  if @rooms.at(table_name).kind_of_mover() is none { return }
   @cued.push_back(table_name)
   tx.wake_all(cue_added)
 }

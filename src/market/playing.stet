@@ -48,9 +48,13 @@ fn Market.brief(edit self, edit tx: Tx, table_name: Name, id: ClientId, topic: T
 // Call this whenever a game has changed, with the number of events that it had before.
 fn Market.follow_up(edit self, edit tx: Tx, table_name: Name, told: Size) {
   @tell_news(edit tx, table_name, told)
-  @set_clock(table_name)
-  @cue_house(edit tx, table_name)
-  if @rooms.at(table_name).game_under_way() is none { @end_game(edit tx, table_name) }
+  edit room = @rooms.at_to_edit(table_name)
+  room.time_turn(Clock.monotonic(), @turn_seconds)
+  if room.game_under_way() is none {
+    @end_game(edit tx, table_name)
+  } else if room.kind_of_mover() is not none {
+    @cue_house(edit tx, table_name)
+  }
 }
 
 // Tells each merchant what they saw after the first `told` events.
